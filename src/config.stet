@@ -1,0 +1,35 @@
+// The operator's config file.
+import json { Json }
+import ./policy { Period, Policy }
+
+// A name is one word of a request, and begins each line that a viewer is sent.
+pub type Name = Text
+  where is_name(it), "must begin with a letter or a digit, and have only those and . _ -"
+
+pub fn is_name(text: Str) -> Bool {
+  first = text.bytes.first() else return false
+  (first.is_letter() or first.is_digit())
+    and text.bytes.all(byte => byte.is_letter() or byte.is_digit() or byte is '.' | '_' | '-')
+}
+
+pub type Words = List<Text> where not it.is_empty(), "must name a program to run"
+
+pub data ProgramConfig {
+  name: Name,
+  command: Words,
+  restart: Policy = Policy {},
+  stop_grace: Period = 10s,  // The time between SIGTERM and SIGKILL.
+}
+
+pub ProgramConfig is Json { stop_grace as "stop_grace_ms" }
+
+pub type ProgramConfigs = List<ProgramConfig>
+  where has_distinct_names(it), "two programs have the same name"
+
+fn has_distinct_names(programs: [ProgramConfig]) -> Bool {
+  Set.of(programs.map(program => copy program.name)).size == programs.size
+}
+
+pub data Config { programs: ProgramConfigs }
+
+pub Config is Json
