@@ -1,0 +1,43 @@
+// The event loop, which owns all of the supervisor's state.
+import logging
+import sockets { SignalQueue }
+import tasks
+import ./programs { Programs }
+
+pub type Daemon { programs: Programs, is_shutting_down: Bool = false }
+
+pub fn Daemon.new(take programs: Programs) -> Daemon { Daemon { programs } }
+
+// Supervises until a signal has come and every program has stopped. Returns false if that leaves an
+// exit unrecorded.
+pub fn Daemon.run(edit self, signals: SignalQueue) -> Bool {
+  loop {
+    @programs.do_due_work()
+    if @is_shutting_down and not @programs.has_process() { break }
+
+    has_signal = @wait(signals)
+    @programs.handle_events()
+    if has_signal and not @is_shutting_down { @begin_shutdown() }
+  }
+
+  @programs.finish_recording()
+}
+
+// Waits for the next event or deadline, and returns whether a signal came.
+fn Daemon.wait(edit self, signals: SignalQueue) -> Bool {
+  timeout = @programs.next_deadline().map(deadline => deadline - Clock.monotonic()) else forever
+  signal = tasks.cancel_when_with(
+    edit @programs,
+    () => signals.next(max(timeout, 0s)),
+    (edit programs) => programs.wait(),
+  )
+
+  // A wait that's canceled at once, as each is under a flood of output, doesn't look for a signal.
+  signal is not none or signals.next(0s) is not none
+}
+
+fn Daemon.begin_shutdown(edit self) {
+  logging.info("shutting down")
+  @is_shutting_down = true
+  @programs.stop_all()
+}

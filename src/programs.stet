@@ -1,0 +1,156 @@
+// Runs the programs. It carries out what each one's Lifecycle decides, and logs it.
+import children { Children }
+import exec
+import logging
+import ./config { Config, ProgramConfig }
+import ./exits { Exit, ExitFile, Status }
+import ./lifecycle { Action, Lifecycle }
+import ./process
+
+const record_retry_delay = 1s
+
+// A program's position in the config.
+pub type ProgramId = Size
+
+pub type Program {
+  pub readonly config: ProgramConfig,
+  pub readonly lifecycle: Lifecycle,
+  // When to try again to record its exit. It's none unless the last try failed.
+  record_retry: MonotonicTime? = none,
+}
+
+pub type Programs {
+  pub readonly all: List<Program>,
+  processes: Children<ProgramId>,
+  exit_file: ExitFile,
+}
+
+pub fn Programs.new(config: Config, exit_file: ExitFile) -> Programs {
+  now = Clock.monotonic()
+  Programs {
+    all: config.programs.map(program => {
+      Program { config: program, lifecycle: Lifecycle.new(program.restart, now) }
+    }),
+    processes: Children<ProgramId>.new(max_queued_bytes: 0),  // They're sent no input.
+    exit_file,
+  }
+}
+
+// Waits until there's something for `handle_events`, or until it's canceled.
+pub fn Programs.wait(edit self) { @processes.wait() }
+
+pub fn Programs.handle_events(edit self) {
+  while @processes.next() is some(event) {
+    if event is :exited(id, result) { @end_run(id, process.status_of(result)) }
+  }
+}
+
+// Returns when `do_due_work` next has something to do.
+pub fn Programs.next_deadline(self) -> MonotonicTime? {
+  @all.filter_map(program => program.record_retry else program.lifecycle.next_start()).min()
+}
+
+pub fn Programs.do_due_work(edit self) {
+  for id in 0..@all.size {
+    if @all[id].record_retry is some(due) and due <= Clock.monotonic() { @record_exit(id) }
+    if @all[id].lifecycle.begin_run(Clock.monotonic()) { @launch(id) }
+  }
+}
+
+pub fn Programs.apply(edit self, id: ProgramId, action: Action) {
+  had_to_stop = @all[id].lifecycle.state is :stopping | :restarting
+  @all[id].lifecycle.apply(action, Clock.monotonic())
+  if not had_to_stop and @all[id].lifecycle.state is :stopping | :restarting { @processes.stop(id) }
+}
+
+pub fn Programs.stop_all(edit self) {
+  for id in 0..@all.size { @apply(id, :stop) }
+}
+
+pub fn Programs.has_process(self) -> Bool {
+  @all.any(program => program.lifecycle.state.has_process())
+}
+
+// Tries once more to record the exits that couldn't be, and returns whether none is left.
+pub fn Programs.finish_recording(edit self) -> Bool {
+  for id in 0..@all.size { @record_exit(id) }
+  @all.all(program => program.lifecycle.unrecorded is none)
+}
+
+pub fn Programs.pid(self, id: ProgramId) -> Int? { Exec.pid(try @processes.child(id)) }
+
+fn Programs.launch(edit self, id: ProgramId) {
+  started = process.start(@all[id].config)
+  match started {
+    :started(child) => @all[id].log(:info, "started", numbers: [("pid", Exec.pid(child))])
+    :not_runnable => return @end_run(id, :not_started("it isn't a program"))
+    :failed(cause) => return @end_run(id, :not_started("{cause}"))
+  }
+
+  if not @processes.add(id, started, stop: exec.StopOptions { grace: @all[id].config.stop_grace }) {
+    panic("a Lifecycle never begins a run before the last one has ended")
+  }
+}
+
+fn Programs.end_run(edit self, id: ProgramId, status: Status) {
+  edit program = @all[id]
+  now = Clock.monotonic()
+  run = program.lifecycle.starts
+  program.lifecycle.end_run(
+    Exit { program: program.config.name, run, time: Clock.now(), status },
+    now,
+  )
+  program.log_exit(status)
+  program.log_backoff(now)
+  @record_exit(id)
+}
+
+fn Programs.record_exit(edit self, id: ProgramId) {
+  edit program = @all[id]
+  exit = program.lifecycle.unrecorded else return
+  recorded = @exit_file.record(exit) catch e {
+    if program.record_retry is none {
+      program.log(:error, "held until its exit can be recorded", [("error", "{e}")])
+    }
+
+    program.record_retry = Clock.monotonic() + record_retry_delay
+    return
+  }
+
+  program.lifecycle.mark_recorded(recorded)
+  if program.record_retry.take() is not none { program.log(:info, "exit recorded") }
+}
+
+fn Program.log_exit(self, status: Status) {
+  match status {
+    :code(code) => @log(:info, "exited", numbers: [("code", code)])
+    :signal(signal) => @log(:info, "exited", numbers: [("signal", signal)])
+    :not_started(reason) => @log(:error, "not started", [("reason", "{reason}")])
+    :unknown => @log(:error, "didn't end when killed")
+  }
+}
+
+fn Program.log_backoff(self, now: MonotonicTime) {
+  failures: (LogLine, Int) = ("quick_failures", @lifecycle.quick_failures)
+  match @lifecycle.state {
+    :waiting(until) =>
+      @log(:warn, "will restart", numbers: [failures, ("delay_ms", (until - now).ms())])
+    :gave_up => @log(:error, "gave up", numbers: [failures])
+    :running(_) | :stopping | :restarting | :stopped | :finished => {}
+  }
+}
+
+fn Program.log(
+  self,
+  level: logging.Level,
+  message: LogLine,
+  fields: [(LogLine, LogLine)] = [],
+  numbers: [(LogLine, Int)] = [],
+) {
+  with Log = logging.ExtraFields {
+    fields: [("program", "{@config.name}")],
+    numbers: [("run", @lifecycle.starts)],
+  } {
+    logging.log(level, message, fields, numbers)
+  }
+}

@@ -1,0 +1,59 @@
+import exec { FakeExec, FakeStreams, Script, Scripts }
+import system { FakeDisk, FakeLog }
+import tasks
+import ./config { ProgramConfig }
+
+with Fs, Disk, FileInfo, FileControl = FakeDisk.new(),
+  Exec, Scripts = FakeExec.new(),
+  Net = FakeStreams.new(),
+  Log = FakeLog.new()
+
+fn one_program() -> Programs {
+  config = Config { programs: [ProgramConfig { name: "web", command: ["httpd"] }] }
+  Programs.new(config, ExitFile.open("exits"))
+}
+
+fn Programs.run_for(edit self, time: Duration) {
+  end = Clock.monotonic() + time
+  while Clock.monotonic() < end {
+    @do_due_work()
+    tasks.limit_waits(min(@next_deadline() else end, end) - Clock.monotonic(), () => @wait())
+    @handle_events()
+  }
+}
+
+type Step = ask(Action) | pass_time | fail_next_write | fail_next_sync
+type Steps = List<Step> where it.size <= 20
+
+test "each exit is on the disk before that program starts again" (steps: Steps) {
+  Exec.register("httpd", Script { steps: [:sleep(1s)], code: 3 })
+  var programs = one_program()
+  programs.run_for(3s)
+  for step in steps {
+    match step {
+      :ask(action) => programs.apply(0, action)
+      :pass_time => programs.run_for(1s)
+      :fail_next_write => FileControl.append.answer_next(:failed(:full))
+      :fail_next_sync => Disk.sync_yielding.answer_next(:failed(:other))
+    }
+
+    programs.run_for(10ms)
+  }
+
+  expect Exec.spawn.calls.size >= 2
+  expect before Exec.spawn(_, _) {
+    earlier_runs = Exec.spawn.calls.count(call => call.end_index is not none)
+    List.filled_by(earlier_runs, at => at + 1).all(run => is_on_disk(run))
+  }
+}
+
+// Whether this run's exit has been written, and the file has then been synced.
+fn is_on_disk(run: Int) -> Bool {
+  write = FileControl.append.calls.last_where(call => {
+    call.args.data.contains("\"run\":{run},") and call.result is some(:done)
+  }) else return false
+
+  Disk.sync_yielding.calls.any(
+    sync => sync.start_index > write.start_index and sync.result is some(:done)
+  )
+}
