@@ -4,6 +4,8 @@ stet 55 sha384:26ddffcae810c9e652173bd82c143449b901fbec22662ef3d37be99e9c436ea6b
 limits src/main.stet
   may read $--config
   may edit $--exits
+  may listen on $--socket, /run/supervisor.sock
+  may connect to $--socket, /run/supervisor.sock
   may run anything
   only src/process may use exec.any_command
   only src/exits may use files except files.read

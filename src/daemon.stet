@@ -2,11 +2,14 @@
 import logging
 import sockets { SignalQueue }
 import tasks
+import ./control { Control }
 import ./programs { Programs }
 
-pub type Daemon { programs: Programs, is_shutting_down: Bool = false }
+pub type Daemon { programs: Programs, control: Control, is_shutting_down: Bool = false }
 
-pub fn Daemon.new(take programs: Programs) -> Daemon { Daemon { programs } }
+pub fn Daemon.new(take programs: Programs, take control: Control) -> Daemon {
+  Daemon { programs, control }
+}
 
 // Supervises until a signal has come and every program has stopped. Returns false if that leaves an
 // exit unrecorded.
@@ -17,6 +20,7 @@ pub fn Daemon.run(edit self, signals: SignalQueue) -> Bool {
 
     has_signal = @wait(signals)
     @programs.handle_events()
+    @control.handle_events(@programs)
     if has_signal and not @is_shutting_down { @begin_shutdown() }
   }
 
@@ -26,9 +30,9 @@ pub fn Daemon.run(edit self, signals: SignalQueue) -> Bool {
 // Waits for the next event or deadline, and returns whether a signal came.
 fn Daemon.wait(edit self, signals: SignalQueue) -> Bool {
   timeout = @programs.next_deadline().map(deadline => deadline - Clock.monotonic()) else forever
-  signal = tasks.cancel_when_with(
+  (_, signal) = tasks.cancel_when_with(
     edit @programs,
-    () => signals.next(max(timeout, 0s)),
+    () => tasks.race(() => @control.wait(), () => signals.next(max(timeout, 0s))),
     (edit programs) => programs.wait(),
   )
 

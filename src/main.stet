@@ -3,38 +3,49 @@ import io
 import logging
 import settings
 import sockets
+import ./client
 import ./config { Config }
+import ./control { Control }
 import ./daemon { Daemon }
 import ./exits { ExitFile }
 import ./programs { Programs }
 
 // Keeps programs running, and lets operators control them and watch their output.
-data Options { command: Subcommand }
+data Options {
+  socket: cli.File?,  // the control socket, if it isn't /run/supervisor.sock
+  command: Subcommand,
+}
 
 type Subcommand =
   | serve(Serve)  // run the programs in a config file
+  | list          // show each program's state
 
 data Serve {
   config: cli.File,  // the programs to run, in JSON
   exits: cli.File,   // the file to record each exit in
 }
 
-Options is cli.Cli { command as "COMMAND" }
+Options is cli.Cli {
+  socket as "-s --socket PATH"
+  command as "COMMAND"
+}
 
 Serve is cli.Cli {
   config as "--config FILE"
   exits as "--exits FILE"
 }
 
-fn serve(options: Serve) -> u8 {
+fn serve(socket: Path, options: Serve) -> u8 {
   config = settings.json_file<Config>(options.config.path()) catch e {
     return io.report(2, "supervisor: {e}")
   }
 
+  // This fails if another supervisor has the socket, so no program is started twice.
+  control = Control.listen(socket) catch e { return io.report(1, "supervisor: {e}") }
   exit_file = ExitFile.open(options.exits.path()) catch e { return io.report(1, "supervisor: {e}") }
 
   with Log = logging.JsonLogger.new() {
-    var daemon = Daemon.new(Programs.new(config, exit_file))
+    var daemon = Daemon.new(Programs.new(config, exit_file), control)
     if sockets.receive_signals([:term, :int, :hup], signals => daemon.run(signals)) { return 0 }
     logging.error("some exits are only in this log, since they couldn't be recorded")
     1
@@ -43,7 +54,9 @@ fn serve(options: Serve) -> u8 {
 
 fn main() -> u8 {
   options = cli.read<Options>("supervisor") catch e { return cli.report(e) }
+  socket = options.socket?.path() else "/run/supervisor.sock"
   match options.command {
-    :serve(serving) => serve(serving)
+    :serve(serving) => serve(socket, serving)
+    :list => client.run(socket, :list)
   }
 }

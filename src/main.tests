@@ -1,44 +1,10 @@
-// These run the real main, with a simulated disk, clock and child processes.
 import exec { Script }
-import json
-import server/scenarios { HostProcess, read_file, run_command, set_disk_fault, start_command, wait }
+import server/scenarios { run_command, set_disk_fault, wait }
+import ./scenes {
+  logged, long_run, recorded_exits, serve_command, start_supervisor, web_config, with_config,
+}
 
 with scenarios
-
-const serve_command = "serve --config config.json --exits exits"
-
-const web_config = `
-  {"programs": [{"name": "web", "command": ["httpd", "-f"], "restart": {"max_quick_failures": 4}}]}
-  `
-
-const long_run = Script { steps: [:sleep(24h)] }
-
-fn with_config(config: Str, scene: fn()) {
-  scenarios.run(main, autostart: false, files: [("config.json", config)], () => {
-    Exec.only_scripts = true
-    scene()
-  })
-}
-
-fn start_supervisor() -> HostProcess {
-  supervisor = start_command(serve_command)
-  wait(100ms)
-  supervisor
-}
-
-// Returns the exit file's lines, from the program's name on.
-fn recorded_exits() -> List<Text> {
-  text = read_file("exits") else panic("there's no exit file")
-  text.lines().map(line => copy (line.cut_text(`"program":`).1 else line).trim_suffix("}"))
-}
-
-// Returns one number from each of the log's records that have this message.
-fn logged(supervisor: HostProcess, message: Str, field: Str) -> List<Int> {
-  supervisor.stderr().lines().filter_map(line => {
-    record = json.parse(line)
-    if record.at("msg").text() == message { record.at(field).int() } else { none }
-  })
-}
 
 test "a crashing program waits longer each time, until the supervisor gives up" {
   with_config(web_config, () => {

@@ -1,0 +1,37 @@
+// What's said on the control socket.
+//
+// A connection carries one request, which is one line. The reply is any number of lines, and then
+// an ending. Only the ending begins with a dot, so a reply that's cut short can be told from a
+// whole one.
+
+pub const max_request_bytes = 64 << 10
+
+pub type Request = | list
+
+pub fn Request.parse(line: [u8]) -> Request? {
+  match (try line.utf8()).words().list() {
+    ["list"] => :list
+    else => none
+  }
+}
+
+pub fn Request.line(self) -> Text {
+  match self {
+    :list => "list\n"
+  }
+}
+
+pub type Ending = ok | error(message: Text)
+
+pub fn Ending.line(self) -> Text {
+  match self {
+    :ok => ".ok\n"
+    :error(message) => ".error {message}\n"
+  }
+}
+
+// Returns none for any other line of a reply.
+pub fn Ending.parse(line: [u8]) -> Ending? {
+  if line == ".ok" { return :ok }
+  :error((try line.strip_prefix(".error ")).utf8_lossy())
+}
