@@ -4,15 +4,21 @@ import logging
 import net
 import sockets
 import streams { LineReader }
+import tasks
 import unix
+import ./goals { Goal }
+import ./lifecycle { Action }
 import ./listing
-import ./programs { Programs }
+import ./programs { ProgramId, Programs }
 import ./protocol { Ending, Request }
 
 // Further operators wait for a place. That keeps file descriptors free for starting programs.
 const max_connections = 256
 
 const max_unsent_bytes = 64 << 10
+
+// How long a shutdown waits for clients to take their last lines.
+const farewell_time = 2s
 
 type ClientId = Int
 
@@ -22,6 +28,8 @@ pub type Control {
   last_id: ClientId = 0,
   // The clients whose requests haven't fully arrived.
   requesting: Map<ClientId, LineReader> = Map(),
+  // The clients that are waiting for a program to start or stop.
+  waiting: Map<ClientId, (ProgramId, Goal)> = Map(),
 }
 
 pub fn Control.listen(socket: Path) -> Control {
@@ -39,11 +47,11 @@ pub fn Control.listen(socket: Path) -> Control {
 // Sends and receives until there's something for `handle_events`, or until it's canceled.
 pub fn Control.wait(edit self) { @connections.wait_and_accept([@listener.id()]) }
 
-pub fn Control.handle_events(edit self, programs: Programs) {
+pub fn Control.handle_events(edit self, edit programs: Programs) {
   while @connections.next() is some(event) {
     match take event {
       :accepted(connection, _) => @admit(connection)
-      :data(client, bytes) => @receive(client, bytes, programs)
+      :data(client, bytes) => @receive(client, bytes, edit programs)
       :read_closed(client) => if @requesting.has(client) {
         @finish(client, :error("a request has to end with a newline"))
       }
@@ -51,6 +59,25 @@ pub fn Control.handle_events(edit self, programs: Programs) {
       :closed(client, _) => @forget(client)
     }
   }
+}
+
+// Answers each start, stop and restart that's now complete.
+pub fn Control.answer_waiting(edit self, programs: Programs) {
+  for client, (id, goal) in copy @waiting {
+    if goal.outcome(programs.all[id].lifecycle) is some(ending) { @finish(client, ending) }
+  }
+}
+
+// Ends every connection, once its client has had a moment to read what's left.
+pub fn Control.close(edit self) {
+  for client in @requesting.keys() { @finish(client, :error("it's shutting down")) }
+
+  tasks.limit_waits(farewell_time, () => {
+    while not @connections.is_empty() and not tasks.is_canceled() {
+      @connections.wait()
+      while @connections.next() is not none {}
+    }
+  })
 }
 
 fn Control.admit(edit self, take connection: net.Conn) {
@@ -68,7 +95,7 @@ fn Control.admit(edit self, take connection: net.Conn) {
   }
 }
 
-fn Control.receive(edit self, client: ClientId, take bytes: List<u8>, programs: Programs) {
+fn Control.receive(edit self, client: ClientId, take bytes: List<u8>, edit programs: Programs) {
   edit reader = @requesting.get(client) else return  // Whatever follows a request is ignored.
   has_line = reader.next_from_buffer(edit bytes, false) catch _ {
     return @finish(client, :error("that request is too long"))
@@ -79,7 +106,19 @@ fn Control.receive(edit self, client: ClientId, take bytes: List<u8>, programs: 
   _ = @requesting.swap_remove(client)
   match request {
     :list => @finish(client, :ok, listing.of_programs(programs, Clock.monotonic()))
+    :act(action, name) => @act(client, action, name, edit programs)
   }
+}
+
+fn Control.act(edit self, client: ClientId, action: Action, name: Str, edit programs: Programs) {
+  id = programs.find(name) else return @finish(client, :error("no program is named {name}"))
+  if programs.is_shutting_down and action is not :stop {
+    return @finish(client, :error("it's shutting down"))
+  }
+
+  logging.info("requested", [("action", "{action}"), ("program", "{name}")])
+  programs.apply(id, action)
+  @waiting[client] = (id, Goal.of(action, programs.all[id].lifecycle))
 }
 
 // Sends the rest of the reply, however much is already waiting, and then closes the connection.
@@ -90,4 +129,7 @@ fn Control.finish(edit self, client: ClientId, ending: Ending, last_lines: [u8] 
   @forget(client)
 }
 
-fn Control.forget(edit self, client: ClientId) { _ = @requesting.swap_remove(client) }
+fn Control.forget(edit self, client: ClientId) {
+  _ = @requesting.swap_remove(client)
+  _ = @waiting.swap_remove(client)
+}

@@ -1,11 +1,10 @@
 // The event loop, which owns all of the supervisor's state.
-import logging
 import sockets { SignalQueue }
 import tasks
 import ./control { Control }
 import ./programs { Programs }
 
-pub type Daemon { programs: Programs, control: Control, is_shutting_down: Bool = false }
+pub type Daemon { programs: Programs, control: Control }
 
 pub fn Daemon.new(take programs: Programs, take control: Control) -> Daemon {
   Daemon { programs, control }
@@ -16,14 +15,16 @@ pub fn Daemon.new(take programs: Programs, take control: Control) -> Daemon {
 pub fn Daemon.run(edit self, signals: SignalQueue) -> Bool {
   loop {
     @programs.do_due_work()
-    if @is_shutting_down and not @programs.has_process() { break }
+    @control.answer_waiting(@programs)
+    if @programs.is_shutting_down and not @programs.has_process() { break }
 
     has_signal = @wait(signals)
     @programs.handle_events()
-    @control.handle_events(@programs)
-    if has_signal and not @is_shutting_down { @begin_shutdown() }
+    @control.handle_events(edit @programs)
+    if has_signal and not @programs.is_shutting_down { @programs.begin_shutdown() }
   }
 
+  @control.close()
   @programs.finish_recording()
 }
 
@@ -38,10 +39,4 @@ fn Daemon.wait(edit self, signals: SignalQueue) -> Bool {
 
   // A wait that's canceled at once, as each is under a flood of output, doesn't look for a signal.
   signal is not none or signals.next(0s) is not none
-}
-
-fn Daemon.begin_shutdown(edit self) {
-  logging.info("shutting down")
-  @is_shutting_down = true
-  @programs.stop_all()
 }

@@ -4,7 +4,7 @@ import logging
 import settings
 import sockets
 import ./client
-import ./config { Config }
+import ./config { Config, Name }
 import ./control { Control }
 import ./daemon { Daemon }
 import ./exits { ExitFile }
@@ -17,8 +17,11 @@ data Options {
 }
 
 type Subcommand =
-  | serve(Serve)  // run the programs in a config file
-  | list          // show each program's state
+  | serve(Serve)         // run the programs in a config file
+  | list                 // show each program's state
+  | start(name: Name)    // start a program, if it isn't running
+  | stop(name: Name)     // stop a program, and keep it stopped
+  | restart(name: Name)  // stop a program, and start it again
 
 data Serve {
   config: cli.File,  // the programs to run, in JSON
@@ -58,5 +61,8 @@ fn main() -> u8 {
   match options.command {
     :serve(serving) => serve(socket, serving)
     :list => client.run(socket, :list)
+    :start(name) => client.run(socket, :act(:start, name))
+    :stop(name) => client.run(socket, :act(:stop, name))
+    :restart(name) => client.run(socket, :act(:restart, name))
   }
 }

@@ -23,6 +23,7 @@ pub type Programs {
   pub readonly all: List<Program>,
   processes: Children<ProgramId>,
   exit_file: ExitFile,
+  pub readonly is_shutting_down: Bool = false,
 }
 
 pub fn Programs.new(config: Config, exit_file: ExitFile) -> Programs {
@@ -57,13 +58,21 @@ pub fn Programs.do_due_work(edit self) {
   }
 }
 
+pub fn Programs.find(self, name: Str) -> ProgramId? {
+  @all.find_where(program => program.config.name == name)
+}
+
 pub fn Programs.apply(edit self, id: ProgramId, action: Action) {
+  require action is :stop or not @is_shutting_down
+
   had_to_stop = @all[id].lifecycle.state is :stopping | :restarting
   @all[id].lifecycle.apply(action, Clock.monotonic())
   if not had_to_stop and @all[id].lifecycle.state is :stopping | :restarting { @processes.stop(id) }
 }
 
-pub fn Programs.stop_all(edit self) {
+pub fn Programs.begin_shutdown(edit self) {
+  logging.info("shutting down")
+  @is_shutting_down = true
   for id in 0..@all.size { @apply(id, :stop) }
 }
 

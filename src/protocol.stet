@@ -3,14 +3,17 @@
 // A connection carries one request, which is one line. The reply is any number of lines, and then
 // an ending. Only the ending begins with a dot, so a reply that's cut short can be told from a
 // whole one.
+import ./config { Name }
+import ./lifecycle { Action }
 
 pub const max_request_bytes = 64 << 10
 
-pub type Request = | list
+pub type Request = list | act(Action, Name)
 
 pub fn Request.parse(line: [u8]) -> Request? {
   match (try line.utf8()).words().list() {
     ["list"] => :list
+    [verb, name] => :act(try Action.from_name(verb), try Name.of(name))
     else => none
   }
 }
@@ -18,6 +21,7 @@ pub fn Request.parse(line: [u8]) -> Request? {
 pub fn Request.line(self) -> Text {
   match self {
     :list => "list\n"
+    :act(action, name) => "{action.name} {name}\n"
   }
 }
 
