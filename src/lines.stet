@@ -1,0 +1,40 @@
+// Lines as a viewer is sent them, such as `web out: listening`.
+
+// Where a line came from: the program's standard output or error, or the supervisor itself.
+pub type Source = out | err | note
+
+// Whole lines. Nothing else is queued for a viewer, so no line can begin inside another.
+pub type Lines { pub readonly bytes: List<u8> = [], pub readonly count: Size = 0 }
+  claim @bytes.is_empty() or @bytes.last() == '\n'
+  claim @count == @bytes.count(byte => byte == '\n')
+
+pub fn Lines.empty() -> Lines { Lines {} }
+
+// Returns `text` as one line, labeled with where it came from.
+pub fn Lines.one(program: Str, source: Source, text: [u8]) -> Lines {
+  require not program.bytes.has('\n') and not text.has('\n')
+
+  claim result.count == 1
+  claim result.bytes == program.bytes + label(source).bytes + text + ['\n']
+
+  var bytes = List<u8>()
+  bytes.reserve(program.size + label(source).size + text.size + 1)
+  bytes.extend(program)
+  bytes.extend(label(source))
+  bytes.extend(text)
+  bytes.push('\n')
+  Lines { bytes, count: 1 }
+}
+
+table label(source: Source) -> Str {
+  :out  => " out: "
+  :err  => " err: "
+  :note => " note: "
+}
+
+pub fn Lines.add(edit self, more: Lines) {
+  claim @bytes == old @bytes + more.bytes and @count == old @count + more.count
+
+  @bytes.extend(more.bytes)
+  @count += more.count
+}

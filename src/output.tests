@@ -1,0 +1,69 @@
+fn Lines.text(self) -> Text { @bytes.utf8_lossy() }
+
+test "a line waits for its end, and an error doesn't land inside it" {
+  var output = Output.new("web", 100, 10)
+  output.add_output(copy "one\ntw".bytes)
+  output.add_error(copy "oops\n".bytes)
+  expect output.take_fresh().text() == "web out: one\nweb err: oops\n"
+  output.add_output(copy "o\n".bytes)
+  expect output.take_fresh().text() == "web out: two\n"
+}
+
+test "a line's bytes are passed on as they are" {
+  var output = Output.new("web", 100, 10)
+  line: List<u8> = [0xef, 0xbb, 0xbf, 0, 0xff, '\r', '\n']
+  output.add_output(line)
+  expect output.take_fresh().bytes == concat(["web out: ", line])
+}
+
+test "only the latest lines are kept, once they've been taken" {
+  var output = Output.new("web", 100, 2)
+  output.add_output(copy "1\n2\n3\n".bytes)
+  expect output.recent_lines().count == 0
+  expect output.take_fresh().count == 3
+  expect output.recent_lines().text() == "web out: 2\nweb out: 3\n"
+}
+
+table Piece | text: Str {
+  letter    | "a"
+  word      | "bcd"
+  newline   | "\n"
+}
+
+type Step = print(List<Piece>) | exit
+
+// What a run's whole output should become, if a line may have 6 bytes with its newline.
+fn expected_lines(printed: Str) -> Text {
+  var expected = "", rest = printed
+  while not rest.is_empty() {
+    (line, after) = rest.cut('\n')
+    is_too_long = line.size + (if after is none { 0 } else { 1 }) > 6
+    expected.add(
+      if is_too_long { "w note: left out a line of over 6 bytes\n" } else { "w out: {line}\n" }
+    )
+    rest = after else ""
+  }
+
+  expected
+}
+
+test "the lines don't depend on how the output was cut into chunks" (steps: List<Step>) {
+  var output = Output.new("w", 6, 3), printed = "", expected = ""
+  for step in steps + [:exit] {
+    match step {
+      :print(pieces) => {
+        chunk = pieces.map(piece => piece.text).join("")
+        printed.add(chunk)
+        output.add_output(copy chunk.bytes)
+      }
+      :exit => {
+        expected.add(expected_lines(printed))
+        printed.clear()
+        output.end_run()
+      }
+    }
+  }
+
+  expect output.take_fresh().text() == expected
+  expect output.recent_lines().text().lines() == expected.lines().last_items(3)
+}
