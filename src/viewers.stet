@@ -1,0 +1,86 @@
+// Decides what each viewer is owed, when a program's output is read, and who is too far behind. It
+// knows nothing about sockets, so its rules can be proved.
+import json { Json }
+import ./lines { Lines }
+import ./policy { Period }
+
+// A viewer is cut off once it has been full for this long, or while this much more has come.
+pub data MaxLag { time: Period = 1m, bytes: Size = 4 << 20 }
+
+pub MaxLag is Json { time as "ms" }
+
+// The lines that made a viewer full don't count against it. Otherwise one large read could cut off
+// a viewer that the program is waiting for.
+pub data Stall { since: MonotonicTime, first_bytes: Size }
+
+pub type Viewer {
+  pub readonly programs: List<Size>,
+  // The lines that its connection has yet to take.
+  pub readonly backlog: Lines,
+  // This is set while its connection has no room for them.
+  pub readonly stall: Stall? = none,
+}
+
+pub fn Viewer.new(programs: [Size], take context: Lines) -> Viewer {
+  Viewer { programs: copy programs, backlog: context }
+}
+
+pub fn Viewer.mark_sent(edit self) {
+  @backlog = Lines.empty()
+  @stall = none
+}
+
+pub fn Viewer.mark_full(edit self, now: MonotonicTime) {
+  claim @backlog == old @backlog and @stall is not none
+  claim if old @stall is not none { @stall == old @stall }
+
+  if @stall is none {
+    @stall = Stall { since: now, first_bytes: @backlog.bytes.size }
+  }
+}
+
+// Returns when it will have been full for too long.
+pub fn Viewer.deadline(self, max_lag: MaxLag) -> MonotonicTime? {
+  (try @stall).since + max_lag.time
+}
+
+pub fn Viewer.is_far_behind(self, max_lag: MaxLag, now: MonotonicTime) -> Bool {
+  // A viewer that has room is never cut off.
+  claim if result { @stall is not none }
+
+  stall = @stall else return false
+  now >= stall.since + max_lag.time or @backlog.bytes.size - stall.first_bytes > max_lag.bytes
+}
+
+// Queues a program's lines for each of its viewers.
+pub fn publish(edit viewers: Map<Int, Viewer>, program: Size, lines: Lines) {
+  claim every client: Int { viewers.has(client) == (old viewers).has(client) }
+  claim every client, before in old viewers {
+    viewers[client].backlog.bytes
+      == if before.programs.has(program) {
+        before.backlog.bytes + lines.bytes
+      } else {
+        before.backlog.bytes
+      }
+  }
+
+  for _, edit viewer in viewers {
+    if viewer.programs.has(program) { viewer.backlog.add(lines) }
+  }
+}
+
+// Whether to read a program's output.
+pub fn wants_output(viewers: Map<Int, Viewer>, program: Size) -> Bool {
+  claim result
+    == ((every _, viewer in viewers { not viewer.programs.has(program) })
+      or (any _, viewer in viewers { viewer.programs.has(program) and viewer.stall is none }))
+
+  var is_watched = false
+  for _, viewer in viewers {
+    if not viewer.programs.has(program) { continue }
+    if viewer.stall is none { return true }
+    is_watched = true
+  }
+
+  not is_watched
+}
