@@ -1,8 +1,10 @@
 // The operator's commands, which send one request and print its reply.
 import io
 import net
+import printf
 import streams { LineReader }
 import system
+import unix
 import ./protocol { Ending, Request }
 
 // Returns the exit code.
@@ -18,11 +20,29 @@ fn exchange(socket: Path, request: Request) -> Ending {
   connection = net.connect_at(socket)
   connection.add(request.line())
 
+  is_terminal = Terminal.is_terminal(:output)
   var lines = LineReader.new(system.no_limit)
-  while connection.next_line(edit lines) {
-    if Ending.parse(lines.line()) is some(ending) { return ending }
-    Console.print(lines.line().utf8_lossy())
+  while connection.next() is some(received) {
+    var chunk = received, to_print = List<u8>(), ending: Ending? = none
+    while lines.next_from_buffer(edit chunk, false) {
+      ending = Ending.parse(lines.line())
+      if ending is not none { break }
+      if is_terminal {
+        to_print.extend("{safe_to_show(lines.line())}\n")
+      } else {
+        to_print.extend(lines.line_with_ending())
+      }
+    }
+
+    io.write_stdout(to_print)
+    if ending is some(found) { return found }
   }
 
+  // If that was in the middle of a line, the piece isn't printed.
   :error("the connection ended before the reply did")
+}
+
+// With a control character, a line could overwrite its label, and pass for another program's.
+fn safe_to_show(line: [u8]) -> Text {
+  line.split('\t').map(part => printf.replace_control_chars(part.utf8_lossy())).join("\t")
 }

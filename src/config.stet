@@ -1,6 +1,7 @@
 // The operator's config file.
 import json { Json }
 import ./policy { Period, Policy }
+import ./viewers { MaxLag }
 
 // A name is one word of a request, and begins each line that a viewer is sent.
 pub type Name = Text
@@ -30,6 +31,13 @@ fn has_distinct_names(programs: [ProgramConfig]) -> Bool {
   Set.of(programs.map(program => copy program.name)).size == programs.size
 }
 
-pub data Config { programs: ProgramConfigs }
+pub data Config {
+  programs: ProgramConfigs,
+  recent_lines: Size = 100,
+  max_line_bytes: LineLimit = 64 << 10,  // This includes the newline.
+  max_lag: MaxLag = MaxLag {},
+}
+
+pub type LineLimit = Size where it >= 1
 
 pub Config is Json

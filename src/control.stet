@@ -8,13 +8,16 @@ import tasks
 import unix
 import ./goals { Goal }
 import ./lifecycle { Action }
+import ./lines { Lines }
 import ./listing
 import ./programs { ProgramId, Programs }
 import ./protocol { Ending, Request }
+import ./viewers { MaxLag, Viewer }
 
 // Further operators wait for a place. That keeps file descriptors free for starting programs.
 const max_connections = 256
 
+// A viewer is full if its new lines would take its connection past this.
 const max_unsent_bytes = 64 << 10
 
 // How long a shutdown waits for clients to take their last lines.
@@ -25,14 +28,16 @@ type ClientId = Int
 pub type Control {
   listener: net.Conn,
   connections: Conns<ClientId>,
+  max_lag: MaxLag,
   last_id: ClientId = 0,
   // The clients whose requests haven't fully arrived.
   requesting: Map<ClientId, LineReader> = Map(),
   // The clients that are waiting for a program to start or stop.
   waiting: Map<ClientId, (ProgramId, Goal)> = Map(),
+  viewers: Map<ClientId, Viewer> = Map(),
 }
 
-pub fn Control.listen(socket: Path) -> Control {
+pub fn Control.listen(socket: Path, max_lag: MaxLag) -> Control {
   // A timeout would reset the connection, and so could split a line.
   limits = conns.Limits {
     max_unsent_bytes,
@@ -41,7 +46,7 @@ pub fn Control.listen(socket: Path) -> Control {
     write_timeout: forever,
   }
 
-  Control { listener: net.listen_at(socket), connections: Conns<ClientId>.new(limits) }
+  Control { listener: net.listen_at(socket), connections: Conns<ClientId>.new(limits), max_lag }
 }
 
 // Sends and receives until there's something for `handle_events`, or until it's canceled.
@@ -54,8 +59,10 @@ pub fn Control.handle_events(edit self, edit programs: Programs) {
       :data(client, bytes) => @receive(client, bytes, edit programs)
       :read_closed(client) => if @requesting.has(client) {
         @finish(client, :error("a request has to end with a newline"))
+      } else {
+        @detach(client)
       }
-      :writable(_) => {}
+      :writable(_) => {}  // This has ended the wait, so `serve_viewers` will try again.
       :closed(client, _) => @forget(client)
     }
   }
@@ -68,9 +75,39 @@ pub fn Control.answer_waiting(edit self, programs: Programs) {
   }
 }
 
+pub fn Control.publish(edit self, id: ProgramId, lines: Lines) {
+  if lines.count > 0 { viewers.publish(edit @viewers, id, lines) }
+}
+
+pub fn Control.wants_output(self, id: ProgramId) -> Bool { viewers.wants_output(@viewers, id) }
+
+// Offers each viewer's backlog to its connection, which takes all of it or none, and cuts off the
+// viewers that are far behind.
+pub fn Control.serve_viewers(edit self) {
+  now = Clock.monotonic()
+  for client in @viewers.keys() {
+    edit viewer = @viewers[client]
+    if viewer.backlog.count == 0 { continue }
+    match @connections.send(client, viewer.backlog.bytes) {
+      :queued => viewer.mark_sent()
+      :full => {
+        viewer.mark_full(now)
+        if viewer.is_far_behind(@max_lag, now) { @cut_off(client) }
+      }
+      :closed => @forget(client)
+    }
+  }
+}
+
+// Returns when `serve_viewers` next has to look for a viewer that's far behind.
+pub fn Control.next_deadline(self) -> MonotonicTime? {
+  @viewers.filter_map((_, viewer) => viewer.deadline(@max_lag)).min()
+}
+
 // Ends every connection, once its client has had a moment to read what's left.
 pub fn Control.close(edit self) {
   for client in @requesting.keys() { @finish(client, :error("it's shutting down")) }
+  for client in @viewers.keys() { @detach(client) }
 
   tasks.limit_waits(farewell_time, () => {
     while not @connections.is_empty() and not tasks.is_canceled() {
@@ -107,6 +144,7 @@ fn Control.receive(edit self, client: ClientId, take bytes: List<u8>, edit progr
   match request {
     :list => @finish(client, :ok, listing.of_programs(programs, Clock.monotonic()))
     :act(action, name) => @act(client, action, name, edit programs)
+    :attach(names) => @attach(client, names, programs)
   }
 }
 
@@ -121,6 +159,38 @@ fn Control.act(edit self, client: ClientId, action: Action, name: Str, edit prog
   @waiting[client] = (id, Goal.of(action, programs.all[id].lifecycle))
 }
 
+fn Control.attach(edit self, client: ClientId, names: [Text], programs: Programs) {
+  var ids = List<ProgramId>(), context = Lines.empty()
+  for name in names {
+    id = programs.find(name) else return @finish(client, :error("no program is named {name}"))
+    if ids.has(id) { continue }
+    ids.push(id)
+
+    state = listing.describe_state(programs.all[id].lifecycle, Clock.monotonic())
+    context.add(programs.all[id].output.recent_lines())
+    context.add(Lines.one(name, :note, "attached ({state})"))
+  }
+
+  @viewers[client] = Viewer.new(ids, context)
+}
+
+// If the client is a viewer, ends its reply after all that it's owed.
+fn Control.detach(edit self, client: ClientId) {
+  if @viewers.swap_remove(client) is some(viewer) { @finish(client, :ok, viewer.backlog.bytes) }
+}
+
+fn Control.cut_off(edit self, client: ClientId) {
+  lines = @viewers[client].backlog.count
+  bytes = @viewers[client].backlog.bytes.size
+  logging.log(:warn, "cut off a viewer", numbers: [
+    ("missed_lines", lines),
+    ("missed_bytes", bytes),
+  ])
+
+  missed = "{lines.with_noun("line", "lines")} ({bytes} bytes)"
+  @finish(client, :error("cut off for falling too far behind, and missed {missed}"))
+}
+
 // Sends the rest of the reply, however much is already waiting, and then closes the connection.
 fn Control.finish(edit self, client: ClientId, ending: Ending, last_lines: [u8] = []) {
   @connections.set_max_unsent(client, Size.largest())
@@ -132,4 +202,5 @@ fn Control.finish(edit self, client: ClientId, ending: Ending, last_lines: [u8] 
 fn Control.forget(edit self, client: ClientId) {
   _ = @requesting.swap_remove(client)
   _ = @waiting.swap_remove(client)
+  _ = @viewers.swap_remove(client)
 }

@@ -16,6 +16,7 @@ pub fn Daemon.run(edit self, signals: SignalQueue) -> Bool {
   loop {
     @programs.do_due_work()
     @control.answer_waiting(@programs)
+    @pass_on_output()
     if @programs.is_shutting_down and not @programs.has_process() { break }
 
     has_signal = @wait(signals)
@@ -28,9 +29,18 @@ pub fn Daemon.run(edit self, signals: SignalQueue) -> Bool {
   @programs.finish_recording()
 }
 
+// Gives the new lines to the viewers, and pauses the programs whose viewers are then all full. It
+// comes just before each wait, which is the only place that reads a running program's output.
+fn Daemon.pass_on_output(edit self) {
+  for id in 0..@programs.all.size { @control.publish(id, @programs.take_fresh_lines(id)) }
+  @control.serve_viewers()
+  for id in 0..@programs.all.size { @programs.set_reading(id, @control.wants_output(id)) }
+}
+
 // Waits for the next event or deadline, and returns whether a signal came.
 fn Daemon.wait(edit self, signals: SignalQueue) -> Bool {
-  timeout = @programs.next_deadline().map(deadline => deadline - Clock.monotonic()) else forever
+  deadline = [@programs.next_deadline(), @control.next_deadline()].filter_map(time => time).min()
+  timeout = deadline.map(time => time - Clock.monotonic()) else forever
   (_, signal) = tasks.cancel_when_with(
     edit @programs,
     () => tasks.race(() => @control.wait(), () => signals.next(max(timeout, 0s))),

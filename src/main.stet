@@ -9,6 +9,7 @@ import ./control { Control }
 import ./daemon { Daemon }
 import ./exits { ExitFile }
 import ./programs { Programs }
+import ./protocol { Names }
 
 // Keeps programs running, and lets operators control them and watch their output.
 data Options {
@@ -17,11 +18,12 @@ data Options {
 }
 
 type Subcommand =
-  | serve(Serve)         // run the programs in a config file
-  | list                 // show each program's state
-  | start(name: Name)    // start a program, if it isn't running
-  | stop(name: Name)     // stop a program, and keep it stopped
-  | restart(name: Name)  // stop a program, and start it again
+  | serve(Serve)          // run the programs in a config file
+  | list                  // show each program's state
+  | start(name: Name)     // start a program, if it isn't running
+  | stop(name: Name)      // stop a program, and keep it stopped
+  | restart(name: Name)   // stop a program, and start it again
+  | attach(names: Names)  // print programs' recent lines, and then each new one
 
 data Serve {
   config: cli.File,  // the programs to run, in JSON
@@ -44,7 +46,10 @@ fn serve(socket: Path, options: Serve) -> u8 {
   }
 
   // This fails if another supervisor has the socket, so no program is started twice.
-  control = Control.listen(socket) catch e { return io.report(1, "supervisor: {e}") }
+  control = Control.listen(socket, config.max_lag) catch e {
+    return io.report(1, "supervisor: {e}")
+  }
+
   exit_file = ExitFile.open(options.exits.path()) catch e { return io.report(1, "supervisor: {e}") }
 
   with Log = logging.JsonLogger.new() {
@@ -64,5 +69,6 @@ fn main() -> u8 {
     :start(name) => client.run(socket, :act(:start, name))
     :stop(name) => client.run(socket, :act(:stop, name))
     :restart(name) => client.run(socket, :act(:restart, name))
+    :attach(names) => client.run(socket, :attach(names))
   }
 }

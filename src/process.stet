@@ -5,7 +5,8 @@ import ./exits { Status }
 
 pub fn start(program: ProgramConfig) -> exec.StartResult {
   // In a tree, whatever the program started ends with it, so nothing of one run meets the next.
-  exec.start(exec.any_command(program.command), exec.Start { group: :tree(0s) })
+  options = exec.Start { output: :pipe, error: :pipe, group: :tree(0s) }
+  exec.start(exec.any_command(program.command), options)
 }
 
 pub fn status_of(result: exec.RunResult) -> Status {

@@ -1,10 +1,13 @@
-// Runs the programs. It carries out what each one's Lifecycle decides, and logs it.
+// Runs the programs. It carries out what each one's Lifecycle decides, and reports it to the log
+// and to the viewers.
 import children { Children }
 import exec
 import logging
 import ./config { Config, ProgramConfig }
 import ./exits { Exit, ExitFile, Status }
 import ./lifecycle { Action, Lifecycle }
+import ./lines { Lines }
+import ./output { Output }
 import ./process
 
 const record_retry_delay = 1s
@@ -15,6 +18,7 @@ pub type ProgramId = Size
 pub type Program {
   pub readonly config: ProgramConfig,
   pub readonly lifecycle: Lifecycle,
+  pub readonly output: Output,
   // When to try again to record its exit. It's none unless the last try failed.
   record_retry: MonotonicTime? = none,
 }
@@ -30,7 +34,11 @@ pub fn Programs.new(config: Config, exit_file: ExitFile) -> Programs {
   now = Clock.monotonic()
   Programs {
     all: config.programs.map(program => {
-      Program { config: program, lifecycle: Lifecycle.new(program.restart, now) }
+      Program {
+        config: program,
+        lifecycle: Lifecycle.new(program.restart, now),
+        output: Output.new(program.name, config.max_line_bytes, config.recent_lines),
+      }
     }),
     processes: Children<ProgramId>.new(max_queued_bytes: 0),  // They're sent no input.
     exit_file,
@@ -42,8 +50,21 @@ pub fn Programs.wait(edit self) { @processes.wait() }
 
 pub fn Programs.handle_events(edit self) {
   while @processes.next() is some(event) {
-    if event is :exited(id, result) { @end_run(id, process.status_of(result)) }
+    match take event {
+      :output(id, chunk) => @all[id].output.add_output(chunk)
+      :error(id, chunk) => @all[id].output.add_error(chunk)
+      :exited(id, result) => @end_run(id, process.status_of(result))
+      :writable(_) => {}
+    }
   }
+}
+
+pub fn Programs.take_fresh_lines(edit self, id: ProgramId) -> Lines { @all[id].output.take_fresh() }
+
+// A program that isn't read blocks once its pipe is full.
+pub fn Programs.set_reading(edit self, id: ProgramId, is_reading: Bool) {
+  @processes.pause(id, :output, not is_reading)
+  @processes.pause(id, :error, not is_reading)
 }
 
 // Returns when `do_due_work` next has something to do.
@@ -91,7 +112,7 @@ pub fn Programs.pid(self, id: ProgramId) -> Int? { Exec.pid(try @processes.child
 fn Programs.launch(edit self, id: ProgramId) {
   started = process.start(@all[id].config)
   match started {
-    :started(child) => @all[id].log(:info, "started", numbers: [("pid", Exec.pid(child))])
+    :started(child) => @all[id].report_start(Exec.pid(child))
     :not_runnable => return @end_run(id, :not_started("it isn't a program"))
     :failed(cause) => return @end_run(id, :not_started("{cause}"))
   }
@@ -109,8 +130,9 @@ fn Programs.end_run(edit self, id: ProgramId, status: Status) {
     Exit { program: program.config.name, run, time: Clock.now(), status },
     now,
   )
-  program.log_exit(status)
-  program.log_backoff(now)
+  program.output.end_run()
+  program.report_exit(status)
+  program.report_backoff(now)
   @record_exit(id)
 }
 
@@ -130,7 +152,13 @@ fn Programs.record_exit(edit self, id: ProgramId) {
   if program.record_retry.take() is not none { program.log(:info, "exit recorded") }
 }
 
-fn Program.log_exit(self, status: Status) {
+fn Program.report_start(edit self, pid: Int) {
+  @output.add_note("started as process {pid}")
+  @log(:info, "started", numbers: [("pid", pid)])
+}
+
+fn Program.report_exit(edit self, status: Status) {
+  @output.add_note(status.describe())
   match status {
     :code(code) => @log(:info, "exited", numbers: [("code", code)])
     :signal(signal) => @log(:info, "exited", numbers: [("signal", signal)])
@@ -139,12 +167,19 @@ fn Program.log_exit(self, status: Status) {
   }
 }
 
-fn Program.log_backoff(self, now: MonotonicTime) {
+fn Program.report_backoff(edit self, now: MonotonicTime) {
   failures: (LogLine, Int) = ("quick_failures", @lifecycle.quick_failures)
   match @lifecycle.state {
-    :waiting(until) =>
+    :waiting(until) => {
+      @output.add_note("will restart in {until - now}")
       @log(:warn, "will restart", numbers: [failures, ("delay_ms", (until - now).ms())])
-    :gave_up => @log(:error, "gave up", numbers: [failures])
+    }
+    :gave_up => {
+      @output.add_note(
+        "won't restart, after {@lifecycle.quick_failures.with_noun("quick failure", "quick failures")}"
+      )
+      @log(:error, "gave up", numbers: [failures])
+    }
     :running(_) | :stopping | :restarting | :stopped | :finished => {}
   }
 }

@@ -8,11 +8,18 @@ import ./lifecycle { Action }
 
 pub const max_request_bytes = 64 << 10
 
-pub type Request = list | act(Action, Name)
+pub type Request = list | act(Action, Name) | attach(Names)
+pub type Names = List<Name> where not it.is_empty(), "name a program"
 
 pub fn Request.parse(line: [u8]) -> Request? {
-  match (try line.utf8()).words().list() {
+  words = (try line.utf8()).words().list()
+  match words {
     ["list"] => :list
+    ["attach", _, ..] => {
+      var names = List<Name>()
+      for word in words[1..] { names.push(try Name.of(word)) }
+      :attach(try Names.of(names))
+    }
     [verb, name] => :act(try Action.from_name(verb), try Name.of(name))
     else => none
   }
@@ -22,6 +29,7 @@ pub fn Request.line(self) -> Text {
   match self {
     :list => "list\n"
     :act(action, name) => "{action.name} {name}\n"
+    :attach(names) => "attach {names.join(" ")}\n"
   }
 }
 
