@@ -187,7 +187,7 @@ fn Control.cut_off(edit self, client: ClientId) {
     ("missed_bytes", bytes),
   ])
 
-  missed = "{lines.with_noun("line", "lines")} ({bytes} bytes)"
+  missed = "{lines} {if lines == 1 { "line" } else { "lines" }} ({bytes} bytes)"
   @finish(client, :error("cut off for falling too far behind, and missed {missed}"))
 }
 

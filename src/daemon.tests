@@ -1,6 +1,6 @@
 import exec { Script, ScriptStep }
 import tasks
-import server/scenarios { CommandResult, start_command, wait }
+import server/scenarios { CommandResult, HostProcess, start_command, wait }
 import ./scenes {
   ask, logged, long_run, read_to_end, recorded_exits, send_raw, start_supervisor, with_config,
 }
@@ -79,5 +79,119 @@ test "a program's control characters don't reach a terminal" {
     viewer = start_command("-s control attach web", has_terminal: true)
     wait(1s)
     expect viewer.stdout().contains("web out: a\tb\u{fffd}db out: fake")
+  })
+}
+
+// 2,000 numbered lines of 500 bytes, which is far more than a viewer's buffers hold.
+fn flood_lines() -> List<Text> { List.filled_by(2000, number => number.zero_pad(499)) }
+
+// Starts a supervisor whose `web` prints the flood after a second, and exits with 0 after `linger`.
+fn start_flood(linger: Duration = 0s) -> HostProcess {
+  var steps: List<ScriptStep> = [:sleep(1s)]
+  for part in flood_lines().chunks(40) { steps += [:stdout("{part.join("\n")}\n"), :sleep(10ms)] }
+  Exec.register("httpd", Script { steps: steps + [:sleep(linger)] })
+  Exec.register("dbd", long_run)
+  start_supervisor()
+}
+
+// Checks that a viewer got the start of the flood, and was told the size of a gap after it. Returns
+// how many of the flood's lines that accounts for.
+fn check_cut_off(reply: Str, supervisor: HostProcess) -> Int {
+  got = printed_by("web", reply)
+  expect got == flood_lines()[..got.size]
+
+  [missed] = logged(supervisor, "cut off a viewer", "missed_lines") else panic("not cut off once")
+  note =
+    ".error cut off for falling too far behind, and missed {missed} lines ({missed * 509} bytes)"
+  expect reply.ends_with("\n{note}\n")
+  got.size + missed
+}
+
+test "a program that nobody watches isn't held up by another's viewer" {
+  with_config(config, () => {
+    _ = start_flood()
+    _stuck = send_raw("attach db\n")
+    wait(5s)
+    expect recorded_exits() == [`"web","run":1,"code":0`]
+  })
+}
+
+test "a program waits while all of its viewers are full, and they lose nothing" {
+  with_config(config, () => {
+    supervisor = start_flood()
+    stuck = List.filled_by(each(1, 3), _ => send_raw("attach web\n"))
+    wait(50s)
+    expect recorded_exits().is_empty() and ask("list").stdout.contains("web   running")
+
+    (replies, _) = tasks.all(
+      () => tasks.map(stuck, viewer => read_to_end(viewer)),
+      () => {
+        wait(5s)
+        supervisor.signal(:term)
+      },
+    )
+    expect replies.all(reply => printed_by("web", reply) == flood_lines())
+  })
+}
+
+test "a stuck viewer doesn't hold up a quick one, and is told how much it missed" {
+  with_config(config, () => {
+    supervisor = start_flood()
+    stuck = send_raw("attach web\n")
+    quick = start_command("-s control attach web")
+    wait(5s)
+    expect printed_by("web", quick.stdout()) == flood_lines()
+
+    wait(1h)  // The note waits for as long as it has to.
+    expect check_cut_off(read_to_end(stuck), supervisor) < 2000
+    expect logged(supervisor, "cut off a viewer", "missed_bytes")[0] > 200_000
+  })
+}
+
+test "what a viewer got and what it missed add up to all that was printed" {
+  with_config(config.replace("200000", "2000000"), () => {
+    supervisor = start_flood(linger: 24h)
+    stuck = send_raw("attach web\n")
+    _ = start_command("-s control attach web")
+    wait(2m)
+    expect check_cut_off(read_to_end(stuck), supervisor) == 2000
+  })
+}
+
+test "a lone stuck viewer holds up a program for a minute at most" {
+  with_config(config, () => {
+    supervisor = start_flood()
+    stuck = send_raw("attach web\n")
+    wait(60s)
+    expect recorded_exits().is_empty()
+    wait(5s)
+    expect recorded_exits() == [`"web","run":1,"code":0`]
+    _ = check_cut_off(read_to_end(stuck), supervisor)
+  })
+}
+
+test "a program carries on as soon as its full viewer leaves" {
+  with_config(config, () => {
+    _ = start_flood()
+    stuck = send_raw("attach web\n")
+    wait(10s)
+    if each(true, false) { Net.close(stuck) } else { Net.shutdown(stuck) }
+    wait(5s)
+    expect recorded_exits() == [`"web","run":1,"code":0`]
+  })
+}
+
+test "a paused program's exit is recorded, and its next run begins paused" {
+  with_config(config, () => {
+    supervisor = start_flood()
+    _stuck = send_raw("attach web\n")
+    wait(10s)
+    expect ask("restart web") == CommandResult {}
+    wait(10s)
+    expect recorded_exits() == [`"web","run":1,"signal":15`]
+
+    supervisor.signal(:term)
+    expect supervisor.wait_for_exit(5s) == 0
+    expect recorded_exits().has(`"web","run":2,"signal":15`)
   })
 }
