@@ -1,0 +1,195 @@
+#!/usr/bin/env python3
+"""Runs the built supervisor with real processes, pipes, sockets and signals."""
+import contextlib
+import json
+import os
+import re
+import socket
+import subprocess
+import tempfile
+import time
+from concurrent.futures import ThreadPoolExecutor
+from pathlib import Path
+
+PROGRAM = os.environ["PROGRAM"]
+COMMAND = [PROGRAM, "--socket", "control"]
+
+
+def wait_until(condition):
+    deadline = time.monotonic() + 30
+    while not condition():
+        assert time.monotonic() < deadline, "timed out"
+        time.sleep(0.02)
+
+
+def ask(*words):
+    return subprocess.run(COMMAND + list(words), capture_output=True, text=True, timeout=60)
+
+
+def shell(name, script, **settings):
+    return {"name": name, "command": ["sh", "-c", script], **settings}
+
+
+@contextlib.contextmanager
+def supervising(programs, **settings):
+    os.chdir(tempfile.mkdtemp(dir=TOP))
+    Path("config.json").write_text(json.dumps({"programs": programs, **settings}))
+    arguments = ["serve", "--config", "config.json", "--exits", "exits"]
+    with open("log", "w") as log:
+        supervisor = subprocess.Popen(COMMAND + arguments, stderr=log)
+    try:
+        wait_until(lambda: ask("list").returncode == 0)
+        yield supervisor
+        if supervisor.poll() is None:
+            supervisor.terminate()
+            assert supervisor.wait(30) == 0
+    finally:
+        supervisor.kill()
+        supervisor.wait()
+
+
+def records(file):
+    return [json.loads(line) for line in Path(file).read_text().split("\n")[:-1]]
+
+
+def attach(*names):
+    """Returns a viewer's stream, once it has been read as far as the last `attached` note."""
+    with socket.socket(socket.AF_UNIX) as connection:
+        connection.connect("control")
+        connection.settimeout(60)
+        connection.sendall(f"attach {' '.join(names)}\n".encode())
+        stream = connection.makefile("rb")
+    assert any(line.startswith(f"{names[-1]} note: attached".encode()) for line in stream)
+    return stream
+
+
+def read_until_exits(stream, count):
+    lines = []
+    while count:
+        lines.append(stream.readline().decode())
+        assert lines[-1].endswith("\n") and not lines[-1].startswith("."), lines[-1]
+        count -= " note: exited" in lines[-1]
+    return lines
+
+
+def read_pid(file):
+    wait_until(lambda: Path(file).exists() and Path(file).read_text().endswith("\n"))
+    return int(Path(file).read_text())
+
+
+def is_running(pid):
+    try:
+        return ") Z " not in Path(f"/proc/{pid}/stat").read_text()
+    except (FileNotFoundError, ProcessLookupError):
+        return False
+
+
+AWAIT_GO = "while [ ! -e go ]; do sleep 0.05; done"
+
+
+def each_run_finds_the_earlier_exits_recorded():
+    restart = {"base_delay_ms": 1, "max_delay_ms": 4, "max_quick_failures": 30}
+    with supervising([shell("a", "wc -l < exits >> seen; kill -SEGV $$", restart=restart)]):
+        wait_until(lambda: "gave up" in ask("list").stdout)
+        assert Path("seen").read_text().split() == [str(count) for count in range(30)]
+        assert [exit["signal"] for exit in records("exits")] == [11] * 30
+
+
+def a_stop_ends_all_that_a_program_started():
+    polite = shell("polite", "trap 'exit 7' TERM; sleep 100 & echo $! > helper; wait")
+    stubborn = shell("stubborn", "trap '' TERM; echo $$ > pid; sleep 100", stop_grace_ms=200)
+    with supervising([polite, stubborn]):
+        pids = [read_pid("helper"), read_pid("pid")]
+        assert ask("stop", "polite").returncode == 0 and ask("stop", "stubborn").returncode == 0
+        assert not any(is_running(pid) for pid in pids)
+        assert [(e.get("code"), e.get("signal")) for e in records("exits")] == [(7, None), (None, 9)]
+
+
+def no_program_outlives_a_killed_supervisor():
+    with supervising([shell("a", "setsid sleep 100 & echo $! > helper; wait")]) as supervisor:
+        helper = read_pid("helper")
+        supervisor.kill()
+        supervisor.wait()
+        wait_until(lambda: not is_running(helper))
+
+
+def a_dozen_programs_wait_for_their_one_viewer():
+    names = [f"p{number}" for number in range(12)]
+    script = f"{AWAIT_GO}; seq 100000 >&2 & seq 100000; wait"
+    with supervising([shell(name, script) for name in names]):
+        viewer = attach(*names)
+        Path("go").touch()
+        time.sleep(1.5)
+        assert records("exits") == [] and ask("list").stdout.count("running") == 12
+
+        by_label = {}
+        for line in read_until_exits(viewer, 12):
+            label, text = line.split(": ", 1)
+            by_label.setdefault(label, []).append(text)
+        expected = [f"{number}\n" for number in range(1, 100001)]
+        assert all(by_label[f"{n} {source}"] == expected for n in names for source in ["out", "err"])
+
+
+def a_stuck_viewer_is_cut_off_between_lines():
+    with supervising([shell("a", f"{AWAIT_GO}; seq 1000000")]):
+        stuck, quick = attach("a"), attach("a")
+        Path("go").touch()
+        expected = [f"a out: {number}\n" for number in range(1, 1000001)]
+        assert read_until_exits(quick, 1)[:-1] == expected
+
+        *got, note = stuck.read().decode().splitlines(keepends=True)
+        assert got == expected[: len(got)]
+        missed = re.fullmatch(r"\.error cut off .* missed (\d+) lines \((\d+) bytes\)\n", note)
+        assert len("".join(expected[len(got) : len(got) + int(missed[1])])) == int(missed[2])
+
+
+def the_longest_line_is_whole_and_a_longer_one_is_left_out():
+    line = "head -c {} /dev/zero | tr '\\0' x; echo"
+    script = "; ".join([AWAIT_GO, line.format(65535), line.format(65536), line.format(200 << 20)])
+    with supervising([shell("a", script + "; printf last")]) as supervisor:
+        viewer = attach("a")
+        Path("go").touch()
+        note = "a note: left out a line of over 65536 bytes\n"
+        expected = [f"a out: {'x' * 65535}\n", note, note, "a out: last\n"]
+        assert read_until_exits(viewer, 1)[:-1] == expected
+        peak = re.search(r"VmHWM:\s+(\d+) kB", Path(f"/proc/{supervisor.pid}/status").read_text())
+        assert int(peak[1]) < 100 << 10
+
+
+def operators_are_served_during_a_flood():
+    with supervising([{"name": "flood", "command": ["yes"]}, shell("a", "exec sleep 100")]):
+        with ThreadPoolExecutor(8) as pool:
+            results = list(pool.map(lambda _: ask("restart", "a"), range(40)))
+        assert all(result.returncode == 0 for result in results)
+
+    events = [(r["msg"], r["run"]) for r in records("log") if r.get("program") == "a" and "run" in r]
+    runs = range(1, events[-1][1] + 1)
+    assert [e for e in events if e[0] != "will restart"] == [
+        (message, run) for run in runs for message in ["started", "exited"]
+    ]
+    assert [exit["run"] for exit in records("exits") if exit["program"] == "a"] == list(runs)
+
+
+def viewers_that_leave_free_their_places():
+    with supervising([shell("a", f"{AWAIT_GO}; echo hello")]):
+        for _ in range(600):
+            attach("a").close()
+        viewers = [attach("a") for _ in range(256)]
+        Path("go").touch()
+        assert all(read_until_exits(viewer, 1)[0] == "a out: hello\n" for viewer in viewers)
+
+
+TOP = os.getcwd()
+for test in [
+    each_run_finds_the_earlier_exits_recorded,
+    a_stop_ends_all_that_a_program_started,
+    no_program_outlives_a_killed_supervisor,
+    a_dozen_programs_wait_for_their_one_viewer,
+    a_stuck_viewer_is_cut_off_between_lines,
+    the_longest_line_is_whole_and_a_longer_one_is_left_out,
+    operators_are_served_during_a_flood,
+    viewers_that_leave_free_their_places,
+]:
+    began = time.monotonic()
+    test()
+    print(f"{test.__name__}: {time.monotonic() - began:.1f}s", flush=True)
