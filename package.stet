@@ -7,5 +7,5 @@ limits src/main.stet
   may listen on $--socket, /run/supervisor.sock
   may connect to $--socket, /run/supervisor.sock
   may run anything
-  only src/process may use exec.any_command
+  only src/process may use exec.any_command, exec.any_environment, exec.any_privileges
   only src/exits may use files except files.read

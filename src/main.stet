@@ -1,6 +1,7 @@
 import cli
 import io
 import logging
+import serving
 import settings
 import sockets
 import ./client
@@ -45,6 +46,9 @@ fn serve(socket: Path, options: Serve) -> u8 {
     return io.report(2, "supervisor: {e}")
   }
 
+  // Without this, a log reader that stalls would stall the supervisor and all of its programs.
+  _serving = serving.begin()
+
   // This fails if another supervisor has the socket, so no program is started twice.
   control = Control.listen(socket, config.max_lag) catch e {
     return io.report(1, "supervisor: {e}")
@@ -64,7 +68,7 @@ fn main() -> u8 {
   options = cli.read<Options>("supervisor") catch e { return cli.report(e) }
   socket = options.socket?.path() else "/run/supervisor.sock"
   match options.command {
-    :serve(serving) => serve(socket, serving)
+    :serve(files) => serve(socket, files)
     :list => client.run(socket, :list)
     :start(name) => client.run(socket, :act(:start, name))
     :stop(name) => client.run(socket, :act(:stop, name))

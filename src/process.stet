@@ -4,8 +4,16 @@ import ./config { ProgramConfig }
 import ./exits { Status }
 
 pub fn start(program: ProgramConfig) -> exec.StartResult {
-  // In a tree, whatever the program started ends with it, so nothing of one run meets the next.
-  options = exec.Start { output: :pipe, error: :pipe, group: :tree(0s) }
+  options = exec.Start {
+    output: :pipe,
+    error: :pipe,
+    // In a tree, whatever the program started ends with it, so nothing of one run meets the next.
+    group: :tree(0s),
+    // The operator chose the command, so it gets the variables and rights that it would in a shell.
+    overrides: exec.any_environment(),
+    privileges: exec.any_privileges(),
+  }
+
   exec.start(exec.any_command(program.command), options)
 }
 

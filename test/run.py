@@ -31,12 +31,12 @@ def shell(name, script, **settings):
 
 
 @contextlib.contextmanager
-def supervising(programs, **settings):
+def supervising(programs, stderr=None, **settings):
     os.chdir(tempfile.mkdtemp(dir=TOP))
     Path("config.json").write_text(json.dumps({"programs": programs, **settings}))
     arguments = ["serve", "--config", "config.json", "--exits", "exits"]
     with open("log", "w") as log:
-        supervisor = subprocess.Popen(COMMAND + arguments, stderr=log)
+        supervisor = subprocess.Popen(COMMAND + arguments, stderr=stderr or log)
     try:
         wait_until(lambda: ask("list").returncode == 0)
         yield supervisor
@@ -93,6 +93,25 @@ def each_run_finds_the_earlier_exits_recorded():
         wait_until(lambda: "gave up" in ask("list").stdout)
         assert Path("seen").read_text().split() == [str(count) for count in range(30)]
         assert [exit["signal"] for exit in records("exits")] == [11] * 30
+
+
+def a_stalled_or_closed_log_loses_no_exit():
+    restart = {"base_delay_ms": 1, "max_delay_ms": 1, "max_quick_failures": 300}
+    with supervising([shell("a", "exit 1", restart=restart)], subprocess.PIPE) as supervisor:
+        wait_until(lambda: len(records("exits")) == 300)
+        supervisor.stderr.close()
+        assert ask("start", "a").returncode == 0
+        wait_until(lambda: len(records("exits")) == 600)
+
+
+def a_program_starts_as_it_would_from_a_shell():
+    os.environ["GREETING"] = "hello"
+    script = "echo $GREETING $(grep -E 'NoNewPrivs|SigBlk' /proc/self/status)"
+    expected = subprocess.check_output(["sh", "-c", script], text=True)
+    with supervising([shell("a", f"{AWAIT_GO}; {script}")]):
+        viewer = attach("a")
+        Path("go").touch()
+        assert read_until_exits(viewer, 1)[0] == f"a out: {expected}"
 
 
 def a_stop_ends_all_that_a_program_started():
@@ -182,6 +201,8 @@ def viewers_that_leave_free_their_places():
 TOP = os.getcwd()
 for test in [
     each_run_finds_the_earlier_exits_recorded,
+    a_stalled_or_closed_log_loses_no_exit,
+    a_program_starts_as_it_would_from_a_shell,
     a_stop_ends_all_that_a_program_started,
     no_program_outlives_a_killed_supervisor,
     a_dozen_programs_wait_for_their_one_viewer,
