@@ -9,15 +9,26 @@ import ./protocol { Ending, Request }
 
 // Returns the exit code.
 pub fn run(socket: Path, request: Request) -> u8 {
-  ending = exchange(socket, request) catch e { return io.report(1, "supervisor: {e}") }
+  connection = net.connect_at(socket) catch e {
+    return io.report(1, "supervisor: can't connect, so it may not be running: {e}")
+  }
+
+  ending = exchange(connection, request) catch e {
+    // The output was piped to something like `head`, which has had enough.
+    if e is io.Error(output) and output.reason is :closed {
+      return unix.SignalKind.pipe.exit_code()
+    }
+
+    return io.report(1, "supervisor: {e}")
+  }
+
   match ending {
     :ok => 0
     :error(message) => io.report(1, "supervisor: {system.unquoted_line(message)}")
   }
 }
 
-fn exchange(socket: Path, request: Request) -> Ending {
-  connection = net.connect_at(socket)
+fn exchange(connection: net.Conn, request: Request) -> Ending {
   connection.add(request.line())
 
   is_terminal = Terminal.is_terminal(:output)

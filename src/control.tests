@@ -75,7 +75,7 @@ test "a second supervisor starts nothing, but one can follow a killed one" {
 
     first.signal(:kill)
     wait(1s)
-    expect ask("list").exit_code == 1
+    expect ask("list") == failure(`can't connect, so it may not be running: "./control": refused`)
     _ = start_supervisor()
     expect ask("list").exit_code == 0 and Exec.calls.size == 2
   })

@@ -1,4 +1,5 @@
 import exec { Script, ScriptStep }
+import net
 import tasks
 import server/scenarios { CommandResult, HostProcess, start_command, wait }
 import ./scenes {
@@ -193,5 +194,28 @@ test "a paused program's exit is recorded, and its next run begins paused" {
     supervisor.signal(:term)
     expect supervisor.wait_for_exit(5s) == 0
     expect recorded_exits().has(`"web","run":2,"signal":15`)
+  })
+}
+
+test "a viewer whose own output is closed ends quietly" {
+  with_config(config, () => {
+    _ = start_flood()
+    viewer = start_command("-s control attach web")
+    viewer.close_output()
+    expect viewer.wait_for_exit(5s) == 141 and viewer.stderr() == ""
+  })
+}
+
+test "a viewer prints no part of a line when the supervisor dies" {
+  with_config(config, () => {
+    listener = net.listen_at("control")
+    viewer = start_command("-s control attach web")
+    :ok(connection) = Net.accept(listener) else panic("the viewer didn't connect")
+    expect connection.next()?.utf8_lossy() == "attach web\n"
+    connection.add("web out: whole\nweb out: ha")
+    Net.close(connection)
+
+    expect viewer.wait_for_exit(5s) == 1 and viewer.stdout() == "web out: whole\n"
+    expect viewer.stderr() == "supervisor: the connection ended before the reply did\n"
   })
 }
