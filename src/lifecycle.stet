@@ -59,7 +59,7 @@ pub fn Lifecycle.begin_run(edit self, now: MonotonicTime) -> Bool {
 pub fn Lifecycle.end_run(edit self, exit: Exit, now: MonotonicTime) {
   require @state.has_process()
 
-  claim @unrecorded == exit and @recorded_exits == old @recorded_exits
+  claim @unrecorded == exit and @recorded_exits == old @recorded_exits and @policy == old @policy
   claim if old @state is :stopping { @state is :stopped }
   claim if old @state is :restarting { @state == :waiting(now) }
   claim if old @state is :running(since) and exit.status != :code(0) {
