@@ -21,3 +21,29 @@
 5. As a viewer I get every line in order, or else I'm cut off and told how much I missed.
 6. A program never runs twice at once, and one that I stopped stays stopped.
 7. A crashed program comes back, until it has failed quickly the set number of times in a row.
+
+## Other rules
+- Only root and the supervisor's own user may connect. Beyond 256 connections, a new one waits. A
+  request may have 64 KiB.
+- A second supervisor on the same socket exits with 1, and starts nothing. A wrong config or command
+  line exits with 2, and a request that fails or a viewer that's cut off exits with 1.
+- A program that can't be started counts as a quick failure, and is recorded like an exit.
+- A crash after a healthy run sets the count of quick failures to 0, and so does any request that
+  starts or stops the program. A start or a restart skips any wait.
+- `start`, `stop` and `restart` answer once they're done. The latest request wins, so a restart that
+  a stop overtakes gets an error. Starting a running program or stopping a stopped one does nothing.
+- `list` shows a program as `held` while its exit can't be recorded.
+- A program gets the supervisor's variables and working folder, and no input. When it ends, whatever
+  it started is killed. If the supervisor is killed, so are the programs, and those exits aren't
+  recorded.
+- SIGTERM, SIGINT and SIGHUP stop every program, and then the supervisor. It exits with 1 if an exit
+  is still unrecorded.
+- At a shutdown, viewers get 2 s to read what's left. A stuck one's stream may then end inside a
+  line, with no ending. The `attach` command prints no such piece.
+- Lines keep their order within standard output and within standard error, but not between the two.
+  A last line with no newline is sent when the program ends.
+- The supervisor's notes count as lines, both among the recent ones and in what a viewer missed.
+- On a terminal, `attach` replaces control characters other than tabs. In a pipe it changes nothing.
+- The exits file is only ever added to, and may be moved away to rotate it. Run numbers begin at 1
+  each time that the supervisor starts.
+- If the log's reader stalls, log lines are dropped. The exits file isn't affected.
