@@ -78,3 +78,10 @@ test "a wrong config starts nothing" {
     expect result.exit_code == 2 and result.stderr.contains("restrat") and Exec.calls.is_empty()
   })
 }
+
+test "an exit file that can't be written starts nothing" {
+  with_config(web_config, () => {
+    result = run_command("-s control serve --config config.json --exits nowhere/exits")
+    expect result.exit_code == 1 and result.stderr.contains("nowhere") and Exec.calls.is_empty()
+  })
+}
