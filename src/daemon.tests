@@ -182,6 +182,22 @@ test "a program carries on as soon as its full viewer leaves" {
   })
 }
 
+test "a full viewer that leaves, or is there at a shutdown, gets all that it's owed" {
+  with_config(config.replace("200000", "2000000"), () => {
+    supervisor = start_flood(linger: 24h)
+    full = send_raw("attach web\n")
+    _ = start_command("-s control attach web")  // This keeps the flood coming.
+    wait(10s)
+    is_shutdown = each(false, true)
+    if is_shutdown { supervisor.signal(:term) } else { Net.shutdown(full) }
+    wait(if is_shutdown { 1s } else { 1h })
+
+    reply = read_to_end(full)
+    expect printed_by("web", reply) == flood_lines()
+    expect reply.ends_with(if is_shutdown { "killed by signal 15\n.ok\n" } else { "1999\n.ok\n" })
+  })
+}
+
 test "a paused program's exit is recorded, and its next run begins paused" {
   with_config(config, () => {
     supervisor = start_flood()

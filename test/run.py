@@ -162,6 +162,20 @@ def a_stuck_viewer_is_cut_off_between_lines():
         assert len("".join(expected[len(got) : len(got) + int(missed[1])])) == int(missed[2])
 
 
+def a_shutdown_says_ok_only_to_a_viewer_that_got_every_line():
+    with supervising([shell("a", f"{AWAIT_GO}; seq 200000")]) as supervisor:
+        late, stuck, quick = attach("a"), attach("a"), attach("a")
+        Path("go").touch()
+        everything = "".join(read_until_exits(quick, 1)).encode()
+        supervisor.terminate()
+        assert quick.read() == b".ok\n"
+        assert late.read() == everything + b".ok\n"
+
+        assert supervisor.wait(30) == 0
+        got = stuck.read()
+        assert 0 < len(got) < len(everything) and everything.startswith(got)
+
+
 def the_longest_line_is_whole_and_a_longer_one_is_left_out():
     line = "head -c {} /dev/zero | tr '\\0' x; echo"
     script = "; ".join([AWAIT_GO, line.format(65535), line.format(65536), line.format(200 << 20)])
@@ -207,6 +221,7 @@ for test in [
     no_program_outlives_a_killed_supervisor,
     a_dozen_programs_wait_for_their_one_viewer,
     a_stuck_viewer_is_cut_off_between_lines,
+    a_shutdown_says_ok_only_to_a_viewer_that_got_every_line,
     the_longest_line_is_whole_and_a_longer_one_is_left_out,
     operators_are_served_during_a_flood,
     viewers_that_leave_free_their_places,
