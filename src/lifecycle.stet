@@ -29,13 +29,20 @@ pub type Lifecycle {
   claim not (@state.has_process() and @unrecorded is not none)
   claim (@state is :gave_up) == (@quick_failures == @policy.max_quick_failures)
   claim @quick_failures <= @policy.max_quick_failures
+  claim every method { @policy == old @policy }
 
 pub fn Lifecycle.new(policy: Policy, now: MonotonicTime) -> Lifecycle {
+  claim result.policy == policy and result.state == :waiting(now)
+  claim result.starts == 0 and result.quick_failures == 0
+
   Lifecycle { policy, state: :waiting(now) }
 }
 
 // Returns when the next run may begin, or none if something else has to happen first.
 pub fn Lifecycle.next_start(self) -> MonotonicTime? {
+  claim result
+    == if @state is :waiting(until) and @starts == @recorded_exits { until } else { none }
+
   if @state is :waiting(until) and @unrecorded is none { until } else { none }
 }
 
@@ -59,13 +66,28 @@ pub fn Lifecycle.begin_run(edit self, now: MonotonicTime) -> Bool {
 pub fn Lifecycle.end_run(edit self, exit: Exit, now: MonotonicTime) {
   require @state.has_process()
 
-  claim @unrecorded == exit and @recorded_exits == old @recorded_exits and @policy == old @policy
+  claim @unrecorded == exit and @last_status == exit.status
+  claim @recorded_exits == old @recorded_exits
+
+  // An exit that an operator asked for is no failure, whatever its status.
   claim if old @state is :stopping { @state is :stopped }
   claim if old @state is :restarting { @state == :waiting(now) }
+  claim if old @state is :stopping | :restarting { @quick_failures == old @quick_failures }
+
+  claim if old @state is :running(_) and exit.status == :code(0) {
+    @state is :finished and @quick_failures == 0
+  }
+
   claim if old @state is :running(since) and exit.status != :code(0) {
     is_quick = now - since < @policy.healthy_after
     @quick_failures == (if is_quick { old @quick_failures + 1 } else { 0 })
       and (@state is :gave_up or @state == :waiting(now + @policy.delay(@quick_failures)))
+  }
+
+  // A program is never left down for longer than the cap, nor given up on after a healthy run.
+  claim if @state is :waiting(until) { now <= until <= now + @policy.max_delay }
+  claim if @state is :gave_up {
+    old @state is :running(since) and now - since < @policy.healthy_after
   }
 
   @unrecorded = exit
@@ -105,7 +127,17 @@ pub type Action = start | stop | restart
 pub fn Lifecycle.apply(edit self, action: Action, now: MonotonicTime) {
   claim @state.has_process() == (old @state).has_process()
   claim @unrecorded == old @unrecorded and @starts == old @starts
+  claim @last_status == old @last_status
   claim (action is :stop) == (@state is :stopping | :stopped)
+
+  // A start leaves a running program alone. Any other request gives it all of its tries again.
+  spec is_ignored = action is :start and old @state is :running(_)
+  claim if is_ignored { self == old self } else { @quick_failures == 0 }
+
+  // A start or a restart skips any wait, though not the end of the last run.
+  claim if action is not :stop and not is_ignored {
+    @state == if (old @state).has_process() { :restarting } else { :waiting(now) }
+  }
 
   if action is :start and @state is :running(_) { return }
   @quick_failures = 0
