@@ -20,19 +20,28 @@ pub type Viewer {
   // This is set while its connection has no room for them.
   pub readonly stall: Stall? = none,
 }
+  // A full viewer is still owed the lines that didn't fit, so they'll be offered to it again.
+  claim if @stall is some(stall) { 0 < stall.first_bytes <= @backlog.bytes.size }
+  claim every method { @programs == old @programs }
 
 pub fn Viewer.new(programs: [Size], take context: Lines) -> Viewer {
+  claim result.programs == programs and result.backlog == context and result.stall is none
+
   Viewer { programs: copy programs, backlog: context }
 }
 
 pub fn Viewer.mark_sent(edit self) {
+  claim @backlog.bytes.is_empty() and @stall is none
+
   @backlog = Lines.empty()
   @stall = none
 }
 
 pub fn Viewer.mark_full(edit self, now: MonotonicTime) {
-  claim @backlog == old @backlog and @stall is not none
-  claim if old @stall is not none { @stall == old @stall }
+  require @backlog.count > 0
+
+  claim @backlog == old @backlog
+  claim @stall == (old @stall else Stall { since: now, first_bytes: @backlog.bytes.size })
 
   if @stall is none {
     @stall = Stall { since: now, first_bytes: @backlog.bytes.size }
@@ -41,12 +50,20 @@ pub fn Viewer.mark_full(edit self, now: MonotonicTime) {
 
 // Returns when it will have been full for too long.
 pub fn Viewer.deadline(self, max_lag: MaxLag) -> MonotonicTime? {
+  claim (result is none) == (@stall is none)
+  claim if result is some(time) { @is_far_behind(max_lag, time) }
+  claim if @stall is some(stall) { result == stall.since + max_lag.time }
+
   (try @stall).since + max_lag.time
 }
 
 pub fn Viewer.is_far_behind(self, max_lag: MaxLag, now: MonotonicTime) -> Bool {
   // A viewer that has room is never cut off.
   claim if result { @stall is not none }
+  claim if @stall is some(stall) {
+    is_late = now >= stall.since + max_lag.time
+    result == (is_late or @backlog.bytes.size > stall.first_bytes + max_lag.bytes)
+  }
 
   stall = @stall else return false
   now >= stall.since + max_lag.time or @backlog.bytes.size - stall.first_bytes > max_lag.bytes
@@ -62,6 +79,10 @@ pub fn publish(edit viewers: Map<Int, Viewer>, program: Size, lines: Lines) {
       } else {
         before.backlog.bytes
       }
+  }
+
+  claim every client, before in old viewers {
+    viewers[client].programs == before.programs and viewers[client].stall == before.stall
   }
 
   for _, edit viewer in viewers {

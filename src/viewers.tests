@@ -17,6 +17,7 @@ test "a viewer is owed the lines of its own programs, in the order that they cam
 
 test "a program is paused only while all of its own viewers are full" {
   var viewers = two_viewers()
+  publish(edit viewers, web, Lines.one("web", :out, "a"))
   viewers[2].mark_full(Clock.monotonic())
   expect wants_output(viewers, web) and not wants_output(viewers, db)
 
