@@ -26,7 +26,7 @@ pub fn Lines.one(program: Str, source: Source, text: [u8]) -> Lines {
   Lines { bytes, count: 1 }
 }
 
-table label(source: Source) -> Str {
+pub table label(source: Source) -> Str {
   :out  => " out: "
   :err  => " err: "
   :note => " note: "
@@ -38,3 +38,5 @@ pub fn Lines.add(edit self, more: Lines) {
   @bytes.extend(more.bytes)
   @count += more.count
 }
+
+pub spec fn joined(all: [Lines]) -> [u8] { all.flat_map(lines => lines.bytes) }

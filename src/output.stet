@@ -1,59 +1,66 @@
 // Turns what one program prints into whole lines, and keeps the recent ones.
-import streams { LineReader }
 import ./config { Name }
-import ./lines { Lines, Source }
+import ./lines { Lines, joined }
+import ./splitter { Format, Splitter }
 
 pub type Output {
   program: Name,
-  max_line_bytes: Size,
   max_recent: Size,
-  // Each stream has its own reader, so that an error can't land in the middle of another line.
-  out: LineReader,
-  err: LineReader,
+  // Each stream has its own splitter, so that an error can't land in the middle of another line.
+  out: Splitter,
+  err: Splitter,
   fresh: List<Lines> = [],
   recent: Deque<Lines> = Deque(),
 }
+  claim @out.format.program == @program and @out.format.source is :out
+  claim @err.format == Format { ..@out.format, source: :err }
 
 pub fn Output.new(program: Name, max_line_bytes: Size, max_recent: Size) -> Output {
   Output {
     program,
-    max_line_bytes,
     max_recent,
-    out: LineReader.new(max_line_bytes),
-    err: LineReader.new(max_line_bytes),
+    out: Splitter.new(Format { program, source: :out, max_line_bytes }),
+    err: Splitter.new(Format { program, source: :err, max_line_bytes }),
   }
 }
 
-pub fn Output.add_output(edit self, take chunk: List<u8>) { @split(:out, chunk, false) }
-pub fn Output.add_error(edit self, take chunk: List<u8>) { @split(:err, chunk, false) }
+pub fn Output.add_output(edit self, chunk: [u8]) {
+  claim @out.printed == old @out.printed + chunk and @err == old @err
+  claim @out.has_queued(old @out, old @fresh, @fresh)
 
-pub fn Output.add_note(edit self, text: Str) { @fresh.push(Lines.one(@program, :note, text)) }
+  @out.add(chunk, edit @fresh)
+}
+
+pub fn Output.add_error(edit self, chunk: [u8]) {
+  claim @err.printed == old @err.printed + chunk and @out == old @out
+  claim @err.has_queued(old @err, old @fresh, @fresh)
+
+  @err.add(chunk, edit @fresh)
+}
+
+pub fn Output.add_note(edit self, text: Str) {
+  claim @out == old @out and @err == old @err
+  claim joined(@fresh)
+    == joined(old @fresh) + @program.bytes + " note: ".bytes + text.bytes + ['\n']
+
+  @fresh.push(Lines.one(@program, :note, text))
+}
 
 // Ends any unfinished lines, so that the next run's output isn't joined to them.
 pub fn Output.end_run(edit self) {
-  @split(:out, [], true)
-  @split(:err, [], true)
-  @out = LineReader.new(@max_line_bytes)
-  @err = LineReader.new(@max_line_bytes)
-}
+  claim @out.printed.is_empty() and @err.printed.is_empty()
+  claim joined(@fresh) == old (joined(@fresh) + @out.owed_at_exit() + @err.owed_at_exit())
 
-fn Output.split(edit self, stream: Source, take chunk: List<u8>, has_ended: Bool) {
-  edit reader = if stream is :out { @out } else { @err }
-  loop {
-    has_line = reader.next_from_buffer(edit chunk, has_ended) catch _ {
-      @fresh.push(Lines.one(@program, :note, "left out a line of over {@max_line_bytes} bytes"))
-      continue
-    }
-
-    if not has_line { return }
-    line = reader.line_with_ending()
-    @fresh.push(Lines.one(@program, stream, line.strip_suffix("\n") else line))
-  }
+  @out.end_run(edit @fresh)
+  @err.end_run(edit @fresh)
 }
 
 // Returns the lines since the last call, for the current viewers. Only now do they count as recent,
 // so a new viewer gets each line once, whenever it attaches.
 pub fn Output.take_fresh(edit self) -> Lines {
+  claim result.bytes == joined(old @fresh) and @fresh.is_empty()
+  claim @out == old @out and @err == old @err
+
   var all = Lines.empty()
   for line in replace(edit @fresh, []) {
     all.add(line)

@@ -2,10 +2,10 @@ fn Lines.text(self) -> Text { @bytes.utf8_lossy() }
 
 test "a line waits for its end, and an error doesn't land inside it" {
   var output = Output.new("web", 100, 10)
-  output.add_output(copy "one\ntw".bytes)
-  output.add_error(copy "oops\n".bytes)
+  output.add_output("one\ntw")
+  output.add_error("oops\n")
   expect output.take_fresh().text() == "web out: one\nweb err: oops\n"
-  output.add_output(copy "o\n".bytes)
+  output.add_output("o\n")
   expect output.take_fresh().text() == "web out: two\n"
 }
 
@@ -16,9 +16,18 @@ test "a line's bytes are passed on as they are" {
   expect output.take_fresh().bytes == concat(["web out: ", line])
 }
 
+test "a line that's too long gets one note, when it ends" {
+  var output = Output.new("web", 4, 10)
+  output.add_output("12345")
+  output.add_output("6".repeat(100_000))
+  expect output.take_fresh().count == 0
+  output.add_output("7\nok\n")
+  expect output.take_fresh().text() == "web note: left out a line of over 4 bytes\nweb out: ok\n"
+}
+
 test "only the latest lines are kept, once they've been taken" {
   var output = Output.new("web", 100, 2)
-  output.add_output(copy "1\n2\n3\n".bytes)
+  output.add_output("1\n2\n3\n")
   expect output.recent_lines().count == 0
   expect output.take_fresh().count == 3
   expect output.recent_lines().text() == "web out: 2\nweb out: 3\n"
@@ -54,7 +63,7 @@ test "the lines don't depend on how the output was cut into chunks" (steps: List
       :print(pieces) => {
         chunk = pieces.map(piece => piece.text).join("")
         printed.add(chunk)
-        output.add_output(copy chunk.bytes)
+        output.add_output(chunk)
       }
       :exit => {
         expected.add(expected_lines(printed))
