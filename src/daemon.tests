@@ -83,6 +83,16 @@ test "a program's control characters don't reach a terminal" {
   })
 }
 
+test "a program can't end a viewer's reply, and a pipe gets its bytes as they are" {
+  with_config(config, () => {
+    Exec.register("httpd", Script { steps: [:sleep(1s), :stdout(".ok\n\r.ok\r\n\n"), :sleep(24h)] })
+    _ = start_supervisor()
+    viewer = start_command("-s control attach web")
+    expect viewer.wait_for_exit(5s) is none
+    expect viewer.stdout().ends_with("\nweb out: .ok\nweb out: \r.ok\r\nweb out: \n")
+  })
+}
+
 // 2,000 numbered lines of 500 bytes, which is far more than a viewer's buffers hold.
 fn flood_lines() -> List<Text> { List.filled_by(2000, number => number.zero_pad(499)) }
 

@@ -7,12 +7,17 @@ pub type Source = out | err | note
 pub type Lines { pub readonly bytes: List<u8> = [], pub readonly count: Size = 0 }
   claim @bytes.is_empty() or @bytes.last() == '\n'
   claim @count == @bytes.count(byte => byte == '\n')
+  // No line begins with a dot, so nothing that a program prints can pass for a reply's ending.
+  claim every at, byte in @bytes {
+    if byte == '.' { at > 0 and @bytes[at - 1] != '\n' }
+  }
 
 pub fn Lines.empty() -> Lines { Lines {} }
 
 // Returns `text` as one line, labeled with where it came from.
 pub fn Lines.one(program: Str, source: Source, text: [u8]) -> Lines {
   require not program.bytes.has('\n') and not text.has('\n')
+  require not program.starts_with(".")
 
   claim result.count == 1
   claim result.bytes == program.bytes + label(source).bytes + text + ['\n']
