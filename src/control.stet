@@ -36,6 +36,14 @@ pub type Control {
   waiting: Map<ClientId, (ProgramId, Goal)> = Map(),
   viewers: Map<ClientId, Viewer> = Map(),
 }
+  // A viewer is nothing else, so no other reply can end its connection.
+  claim every client, _ in @viewers { not @requesting.has(client) and not @waiting.has(client) }
+  claim every client, _ in @requesting { not @waiting.has(client) }
+  claim every client: ClientId {
+    if @requesting.has(client) or @waiting.has(client) or @viewers.has(client) {
+      client <= @last_id
+    }
+  }
 
 pub fn Control.listen(socket: Path, max_lag: MaxLag) -> Control {
   // A timeout would reset the connection, and so could split a line.
@@ -81,21 +89,16 @@ pub fn Control.publish(edit self, id: ProgramId, lines: Lines) {
 
 pub fn Control.wants_output(self, id: ProgramId) -> Bool { viewers.wants_output(@viewers, id) }
 
-// Offers each viewer's backlog to its connection, which takes all of it or none, and cuts off the
-// viewers that are far behind.
-pub fn Control.serve_viewers(edit self) {
-  now = Clock.monotonic()
-  for client in @viewers.keys() {
-    edit viewer = @viewers[client]
-    if viewer.backlog.count == 0 { continue }
-    match @connections.send(client, viewer.backlog.bytes) {
-      :queued => viewer.mark_sent()
-      :full => {
-        viewer.mark_full(now)
-        if viewer.is_far_behind(@max_lag, now) { @cut_off(client) }
-      }
-      :closed => @forget(client)
+pub fn Control.serve_viewers(edit self, now: MonotonicTime) {
+  claim every _, viewer in @viewers { viewer.is_served(@max_lag, now) }
+
+  clients = @viewers.keys()
+  for done, client in clients {
+    invariant every other, viewer in @viewers {
+      clients[done..].has(other) or viewer.is_served(@max_lag, now)
     }
+
+    @serve_viewer(client, now)
   }
 }
 
@@ -106,8 +109,27 @@ pub fn Control.next_deadline(self) -> MonotonicTime? {
 
 // Ends every connection, once its client has had a moment to read what's left.
 pub fn Control.close(edit self) {
+  claim every client, viewer in old @viewers {
+    Conns<ClientId>.send(key: client, bytes: viewer.backlog.bytes + ".ok\n".bytes) called
+  }
+
+  clients = @viewers.keys()
+  for done, client in clients {
+    invariant every at in done..clients.size {
+      @viewers.get(clients[at]) == (old @viewers).get(clients[at])
+    }
+
+    invariant every at in 0..done {
+      Conns<ClientId>.send(
+        key: clients[at],
+        bytes: (old @viewers)[clients[at]].backlog.bytes + ".ok\n".bytes,
+      ) called
+    }
+
+    @detach(client)
+  }
+
   for client in @requesting.keys() { @finish(client, :error("it's shutting down")) }
-  for client in @viewers.keys() { @detach(client) }
 
   tasks.limit_waits(farewell_time, () => {
     while not @connections.is_empty() and not tasks.is_canceled() {
@@ -148,7 +170,21 @@ fn Control.receive(edit self, client: ClientId, take bytes: List<u8>, edit progr
   }
 }
 
+spec fn Control.keeps_other_viewers(self, before: Control, client: ClientId) -> Bool {
+  @max_lag == before.max_lag and every other: ClientId {
+    other == client or @viewers.get(other) == before.viewers.get(other)
+  }
+}
+
+// Whether its request has just been read.
+spec fn Control.is_between_roles(self, client: ClientId) -> Bool {
+  client <= @last_id
+    and not (@requesting.has(client) or @waiting.has(client) or @viewers.has(client))
+}
+
 fn Control.act(edit self, client: ClientId, action: Action, name: Str, edit programs: Programs) {
+  proved require @is_between_roles(client)
+
   id = programs.find(name) else return @finish(client, :error("no program is named {name}"))
   if programs.is_shutting_down and action is not :stop {
     return @finish(client, :error("it's shutting down"))
@@ -160,6 +196,8 @@ fn Control.act(edit self, client: ClientId, action: Action, name: Str, edit prog
 }
 
 fn Control.attach(edit self, client: ClientId, names: [Text], programs: Programs) {
+  proved require @is_between_roles(client)
+
   var ids = List<ProgramId>(), context = Lines.empty()
   for name in names {
     id = programs.find(name) else return @finish(client, :error("no program is named {name}"))
@@ -174,8 +212,54 @@ fn Control.attach(edit self, client: ClientId, names: [Text], programs: Programs
   @viewers[client] = Viewer.new(ids, context)
 }
 
+// Offers a viewer's backlog to its connection, which takes all of it or none, and cuts the viewer
+// off if it's far behind.
+fn Control.serve_viewer(edit self, client: ClientId, now: MonotonicTime) {
+  require @viewers.has(client)
+
+  claim @keeps_other_viewers(old self, client)
+
+  spec owed = old @viewers[client].backlog
+  claim if owed.count > 0 { Conns<ClientId>.send(key: client, bytes: owed.bytes) called }
+
+  // Its backlog is only forgotten once it has been sent, and it's full just if that was refused.
+  claim if @viewers.get(client) is some(viewer) {
+    if Conns<ClientId>.send returned :full {
+      viewer.backlog == owed
+        and viewer.stall is not none
+        and not viewer.is_far_behind(@max_lag, now)
+    } else {
+      viewer.backlog.bytes.is_empty() and viewer.stall is none
+    }
+  }
+
+  // It's only dropped if its connection has closed, or it's told what it missed.
+  claim @viewers.has(client)
+    or Conns<ClientId>.send returned :closed
+    or Conns<ClientId>.send(key: client, bytes: cut_off_note(owed).line().bytes) called
+  claim before Control.cut_off(control, _) {
+    control.viewers[client].is_far_behind(control.max_lag, now)
+  }
+
+  edit viewer = @viewers[client]
+  if viewer.backlog.count == 0 { return }
+  match @connections.send(client, viewer.backlog.bytes) {
+    :queued => viewer.mark_sent()
+    :full => {
+      viewer.mark_full(now)
+      if viewer.is_far_behind(@max_lag, now) { @cut_off(client) }
+    }
+    :closed => @forget(client)
+  }
+}
+
 // If the client is a viewer, ends its reply after all that it's owed.
 fn Control.detach(edit self, client: ClientId) {
+  claim @keeps_other_viewers(old self, client)
+  claim if (old @viewers).get(client) is some(viewer) {
+    Conns<ClientId>.send(key: client, bytes: viewer.backlog.bytes + ".ok\n".bytes) called
+  }
+
   if @viewers.swap_remove(client) is some(viewer) { @finish(client, :ok, viewer.backlog.bytes) }
 }
 
@@ -187,12 +271,33 @@ fn Control.cut_off(edit self, client: ClientId) {
     ("missed_bytes", bytes),
   ])
 
-  missed = "{lines} {if lines == 1 { "line" } else { "lines" }} ({bytes} bytes)"
-  @finish(client, :error("cut off for falling too far behind, and missed {missed}"))
+  @finish(client, cut_off_note(@viewers[client].backlog))
+}
+
+fn cut_off_note(missed: Lines) -> Ending {
+  claim result is :error(message)
+    and message.bytes
+      == "cut off for falling too far behind, and missed ".bytes
+        + signed_decimal(missed.count)
+        + (if missed.count == 1 { " line (" } else { " lines (" }).bytes
+        + signed_decimal(missed.bytes.size)
+        + " bytes)".bytes
+
+  lines = "{missed.count} {if missed.count == 1 { "line" } else { "lines" }}"
+  :error("cut off for falling too far behind, and missed {lines} ({missed.bytes.size} bytes)")
 }
 
 // Sends the rest of the reply, however much is already waiting, and then closes the connection.
 fn Control.finish(edit self, client: ClientId, ending: Ending, last_lines: [u8] = []) {
+  // Unless `detach` has taken its backlog, a viewer has to be told how much that was.
+  proved require if @viewers.get(client) is some(viewer) {
+    last_lines.is_empty() and ending == cut_off_note(viewer.backlog)
+  }
+
+  claim @keeps_other_viewers(old self, client) and not @viewers.has(client)
+  claim Conns<ClientId>.send(key: client, bytes: last_lines + ending.line().bytes) called
+  claim before Conns<ClientId>.close(_, _) { Conns<ClientId>.send called }
+
   @connections.set_max_unsent(client, Size.largest())
   _ = @connections.send(client, concat([last_lines, ending.line()]))  // The client may have gone.
   @connections.close(client)

@@ -33,7 +33,7 @@ pub fn Daemon.run(edit self, signals: SignalQueue) -> Bool {
 // comes just before each wait, which is the only place that reads a running program's output.
 fn Daemon.pass_on_output(edit self) {
   for id in 0..@programs.all.size { @control.publish(id, @programs.take_fresh_lines(id)) }
-  @control.serve_viewers()
+  @control.serve_viewers(Clock.monotonic())
   for id in 0..@programs.all.size { @programs.set_reading(id, @control.wants_output(id)) }
 }
 

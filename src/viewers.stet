@@ -69,6 +69,11 @@ pub fn Viewer.is_far_behind(self, max_lag: MaxLag, now: MonotonicTime) -> Bool {
   now >= stall.since + max_lag.time or @backlog.bytes.size - stall.first_bytes > max_lag.bytes
 }
 
+// Whether it's either owed nothing, or known to be full and not yet far behind.
+pub spec fn Viewer.is_served(self, max_lag: MaxLag, now: MonotonicTime) -> Bool {
+  (@stall is none) == @backlog.bytes.is_empty() and not @is_far_behind(max_lag, now)
+}
+
 // Queues a program's lines for each of its viewers.
 pub fn publish(edit viewers: Map<Int, Viewer>, program: Size, lines: Lines) {
   claim every client: Int { viewers.has(client) == (old viewers).has(client) }
