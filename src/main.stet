@@ -1,4 +1,5 @@
 import cli
+import exec
 import io
 import logging
 import serving
@@ -11,6 +12,11 @@ import ./daemon { Daemon }
 import ./exits { ExitFile }
 import ./programs { Programs }
 import ./protocol { Names }
+import ./viewers
+
+// These functions' claims hold for the whole program, since there's no way around them.
+claim never uses exec.start except [Programs.start_if_due]
+claim never uses viewers.Viewer.mark_sent except [Control.serve_viewer]
 
 // Keeps programs running, and lets operators control them and watch their output.
 data Options {

@@ -49,6 +49,13 @@ pub fn Programs.new(config: Config, exit_file: ExitFile) -> Programs {
 pub fn Programs.wait(edit self) { @processes.wait() }
 
 pub fn Programs.handle_events(edit self) {
+  // A run only ends when its own process does, and with that status.
+  claim before Programs.end_run(_, id, status) {
+    last Children<ProgramId>.next returned some(:exited(ended, how))
+      and ended == id
+      and status == process.status_of(how)
+  }
+
   while @processes.next() is some(event) {
     match take event {
       :output(id, chunk) => @all[id].output.add_output(chunk)
@@ -75,7 +82,7 @@ pub fn Programs.next_deadline(self) -> MonotonicTime? {
 pub fn Programs.do_due_work(edit self) {
   for id in 0..@all.size {
     if @all[id].record_retry is some(due) and due <= Clock.monotonic() { @record_exit(id) }
-    if @all[id].lifecycle.begin_run(Clock.monotonic()) { @launch(id) }
+    @start_if_due(id, Clock.monotonic())
   }
 }
 
@@ -109,6 +116,20 @@ pub fn Programs.finish_recording(edit self) -> Bool {
 
 pub fn Programs.pid(self, id: ProgramId) -> Int? { Exec.pid(try @processes.child(id)) }
 
+fn Programs.start_if_due(edit self, id: ProgramId, now: MonotonicTime) {
+  require id < @all.size
+
+  spec program = old @all[id]
+  spec is_due = program.lifecycle.state is :waiting(until)
+    and until <= now
+    and program.lifecycle.starts == program.lifecycle.recorded_exits
+  claim before process.start(config) { is_due and config == program.config }
+  claim process.start.calls.size == if is_due { 1 } else { 0 }
+  claim @all[id].lifecycle.starts == program.lifecycle.starts + if is_due { 1 } else { 0 }
+
+  if @all[id].lifecycle.begin_run(now) { @launch(id) }
+}
+
 fn Programs.launch(edit self, id: ProgramId) {
   started = process.start(@all[id].config)
   match started {
@@ -123,6 +144,15 @@ fn Programs.launch(edit self, id: ProgramId) {
 }
 
 fn Programs.end_run(edit self, id: ProgramId, status: Status) {
+  require id < @all.size
+
+  claim ExitFile.record called
+  claim before ExitFile.record(_, exit) {
+    exit.program == old @all[id].config.name
+      and exit.run == old @all[id].lifecycle.starts
+      and exit.status == status
+  }
+
   edit program = @all[id]
   now = Clock.monotonic()
   run = program.lifecycle.starts
