@@ -84,10 +84,16 @@ pub fn Control.answer_waiting(edit self, programs: Programs) {
 }
 
 pub fn Control.publish(edit self, id: ProgramId, lines: Lines) {
+  claim lines.bytes.is_empty() or viewers.publish(program: id, lines: lines) called
+
   if lines.count > 0 { viewers.publish(edit @viewers, id, lines) }
 }
 
-pub fn Control.wants_output(self, id: ProgramId) -> Bool { viewers.wants_output(@viewers, id) }
+pub fn Control.wants_output(self, id: ProgramId) -> Bool {
+  claim result == viewers.wants_output(@viewers, id)
+
+  viewers.wants_output(@viewers, id)
+}
 
 pub fn Control.serve_viewers(edit self, now: MonotonicTime) {
   claim every _, viewer in @viewers { viewer.is_served(@max_lag, now) }

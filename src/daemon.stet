@@ -13,6 +13,18 @@ pub fn Daemon.new(take programs: Programs, take control: Control) -> Daemon {
 // Supervises until a signal has come and every program has stopped. Returns false if that leaves an
 // exit unrecorded.
 pub fn Daemon.run(edit self, signals: SignalQueue) -> Bool {
+  // No pipe is read on a decision from before the latest start, output or change of viewers.
+  claim before Programs.wait(_) {
+    (after Programs.do_due_work returned _ { Daemon.pass_on_output returned _ })
+      and (after Programs.handle_events returned _ { Daemon.pass_on_output returned _ })
+      and (after Control.handle_events returned _ { Daemon.pass_on_output returned _ })
+  }
+
+  // The last lines, such as how each program ended, are queued before the viewers are let go.
+  claim before Control.close(_) {
+    after Programs.handle_events returned _ { Daemon.pass_on_output returned _ }
+  }
+
   loop {
     @programs.do_due_work()
     @control.answer_waiting(@programs)
@@ -32,6 +44,18 @@ pub fn Daemon.run(edit self, signals: SignalQueue) -> Bool {
 // Gives the new lines to the viewers, and pauses the programs whose viewers are then all full. It
 // comes just before each wait, which is the only place that reads a running program's output.
 fn Daemon.pass_on_output(edit self) {
+  claim before Control.publish(_, id, lines) {
+    last Programs.take_fresh_lines(_, id) returned lines
+  }
+
+  claim Control.publish.calls.size == Programs.take_fresh_lines.calls.size
+  claim every id in 0..@programs.all.size {
+    Control.publish(id: id) called
+      and Programs.set_reading(id: id, is_reading: @control.wants_output(id)) called
+  }
+
+  claim Programs.set_reading.calls.size == @programs.all.size
+
   for id in 0..@programs.all.size { @control.publish(id, @programs.take_fresh_lines(id)) }
   @control.serve_viewers(Clock.monotonic())
   for id in 0..@programs.all.size { @programs.set_reading(id, @control.wants_output(id)) }

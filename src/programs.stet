@@ -70,6 +70,10 @@ pub fn Programs.take_fresh_lines(edit self, id: ProgramId) -> Lines { @all[id].o
 
 // A program that isn't read blocks once its pipe is full.
 pub fn Programs.set_reading(edit self, id: ProgramId, is_reading: Bool) {
+  claim Children<ProgramId>.pause(key: id, stream: :output, on: not is_reading) called
+  claim Children<ProgramId>.pause(key: id, stream: :error, on: not is_reading) called
+  claim Children<ProgramId>.pause.calls.size == 2
+
   @processes.pause(id, :output, not is_reading)
   @processes.pause(id, :error, not is_reading)
 }
