@@ -110,6 +110,10 @@ pub fn Control.serve_viewers(edit self, now: MonotonicTime) {
 
 // Returns when `serve_viewers` next has to look for a viewer that's far behind.
 pub fn Control.next_deadline(self) -> MonotonicTime? {
+  claim every _, viewer in @viewers {
+    if viewer.deadline(@max_lag) is some(due) { result is some(time) and time <= due }
+  }
+
   @viewers.filter_map((_, viewer) => viewer.deadline(@max_lag)).min()
 }
 

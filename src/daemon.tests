@@ -181,6 +181,32 @@ test "a lone stuck viewer holds up a program for a minute at most" {
   })
 }
 
+test "stuck viewers are each cut off on time, while another program waits to restart" {
+  slow_restart = `["dbd"], "restart": {"base_delay_ms": 100000, "max_delay_ms": 100000}`
+  with_config(config.replace(`["dbd"]`, slow_restart).replace("200000", "2000000"), () => {
+    Exec.register_once("dbd", Script { code: 3 })
+    supervisor = start_flood()
+    _first = send_raw("attach web\n")
+    wait(20s)
+    _second = send_raw("attach web\n")
+
+    for (pause, cut_off) in [(40s, 0), (5s, 1), (14s, 1), (5s, 2)] {
+      wait(pause)
+      expect logged(supervisor, "cut off a viewer", "missed_lines").size == cut_off
+    }
+  })
+}
+
+test "a program restarts on time while a stuck viewer waits to be cut off" {
+  with_config(config, () => {
+    Exec.register_once("dbd", Script { steps: [:sleep(5s)], code: 3 })
+    supervisor = start_flood()
+    _stuck = send_raw("attach web\n")
+    wait(6500ms)
+    expect logged(supervisor, "started", "run") == [1, 1, 2]
+  })
+}
+
 test "a program carries on as soon as its full viewer leaves" {
   with_config(config, () => {
     _ = start_flood()

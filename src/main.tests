@@ -24,6 +24,30 @@ test "a crashing program waits longer each time, until the supervisor gives up" 
   })
 }
 
+const two_programs = `
+  {"programs": [
+    {"name": "web", "command": ["httpd"], "stop_grace_ms": 3000},
+    {"name": "db", "command": ["dbd"], "restart": {"base_delay_ms": 2500}}
+  ]}
+  `
+
+test "two crashing programs each keep to their own waits" {
+  with_config(two_programs, () => {
+    Exec.register("httpd", Script { code: 3 })
+    Exec.register("dbd", Script { code: 4 })
+    supervisor = start_supervisor()
+    wait(400ms)
+
+    // web starts after 0, 1, 3 and 7 s, and db after 0 and 5 s.
+    for starts in [3, 3, 4, 4, 5, 5, 6] {
+      wait(1s)
+      expect Exec.calls.size == starts
+    }
+
+    expect logged(supervisor, "exited", "code")[2..] == [3, 3, 4, 3]
+  })
+}
+
 test "a program that can't be started fails like any other" {
   with_config(web_config, () => {
     supervisor = start_supervisor()

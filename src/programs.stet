@@ -80,6 +80,12 @@ pub fn Programs.set_reading(edit self, id: ProgramId, is_reading: Bool) {
 
 // Returns when `do_due_work` next has something to do.
 pub fn Programs.next_deadline(self) -> MonotonicTime? {
+  claim every program in @all {
+    if (program.record_retry else program.lifecycle.next_start()) is some(due) {
+      result is some(time) and time <= due
+    }
+  }
+
   @all.filter_map(program => program.record_retry else program.lifecycle.next_start()).min()
 }
 
