@@ -67,6 +67,16 @@ test "another user is refused" {
   })
 }
 
+test "root and the supervisor's own user may connect, though it isn't root" {
+  with_config(web_config, () => {
+    _ = start_supervisor()
+    (user, exit_code) = each((0, 0), (1000, 0), (1001, 1))
+    Process.user.answer_next(1000)
+    Sockets.peer_credentials.answer_next(:known(sockets.Credentials { process: 7, user, group: 0 }))
+    expect ask("list").exit_code == exit_code
+  })
+}
+
 test "a second supervisor starts nothing, but one can follow a killed one" {
   with_config(web_config, () => {
     Exec.register("httpd", long_run)
@@ -96,6 +106,7 @@ test "a stopped program stays stopped until it's started" {
     expect recorded_exits() == [`"web","run":1,"signal":15`]
 
     wait(1h)
+    expect ask("list").stdout.contains("web   stopped")
     expect ask("stop web") == CommandResult {} and Exec.calls.size == 1
     expect ask("start web") == CommandResult {} and Exec.calls.size == 2
   })
@@ -149,6 +160,25 @@ test "a stop overrules a restart that's under way" {
     expect ask("stop web") == CommandResult {}
     expect read_to_end(restarter) == ".error it was told to stop meanwhile\n"
     expect Exec.calls.size == 1
+  })
+}
+
+test "a start overrules a stop that's under way, and both are answered" {
+  with_config(web_config, () => {
+    Exec.register("httpd", stubborn)
+    _ = start_supervisor()
+    stopper = send_raw("stop web\n")
+    wait(5s)
+    expect ask("list").stdout.contains("web   stopping")
+    starter = send_raw("start web\n")
+    wait(4s)
+    expect ask("list").stdout.contains("web   restarting") and Exec.calls.size == 1
+
+    wait(2s)  // The second request hasn't put off the SIGKILL.
+    expect Exec.calls.size == 2 and recorded_exits() == [`"web","run":1,"signal":9`]
+    for operator in [stopper, starter] {
+      expect tasks.limit_waits(1s, () => read_to_end(operator)) == ".ok\n"
+    }
   })
 }
 

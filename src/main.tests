@@ -57,6 +57,16 @@ test "a program that can't be started fails like any other" {
   })
 }
 
+test "a file that isn't a program fails like any other" {
+  with_config(web_config, () => {
+    Exec.register("httpd", Script { runnable: false })
+    supervisor = start_supervisor()
+    wait(1m)
+    expect logged(supervisor, "gave up", "quick_failures") == [4]
+    expect recorded_exits()[3] == `"web","run":4,"not_started":"it isn't a program"`
+  })
+}
+
 test "a program waits for a full disk to take its exit" {
   with_config(web_config, () => {
     Exec.register("httpd", long_run)
@@ -93,6 +103,34 @@ test "a shutdown fails if it leaves an exit unrecorded" {
     supervisor.signal(:term)
     expect supervisor.wait_for_exit(5s) == 1
     expect logged(supervisor, "exited", "signal") == [15]
+  })
+}
+
+test "a shutdown keeps to the set grace, and starts no program that was waiting" {
+  with_config(two_programs, () => {
+    Exec.register("httpd", Script { ..long_run, ignores_signals: true })
+    Exec.register("dbd", Script { code: 4 })
+    supervisor = start_supervisor()
+    wait(3s)
+    supervisor.signal(:term)
+    expect supervisor.wait_for_exit(2900ms) is none and supervisor.wait_for_exit(200ms) == 0
+    expect Exec.calls.size == 2
+    expect recorded_exits() == [`"db","run":1,"code":4`, `"web","run":1,"signal":9`]
+  })
+}
+
+test "a shutdown tries once more to record an exit, and fails if even one is left" {
+  with_config(two_programs, () => {
+    Exec.register("httpd", Script { steps: [:sleep(1s)], code: 3 })
+    Exec.register("dbd", Script {})
+    supervisor = start_supervisor()
+    set_disk_fault(:full)
+    wait(1200ms)
+    has_room = each(true, false)
+    if has_room { set_disk_fault(:ok) }
+    supervisor.signal(:term)
+    expect supervisor.wait_for_exit(500ms) == if has_room { 0 } else { 1 }
+    expect recorded_exits().has(`"web","run":1,"code":3`) == has_room
   })
 }
 
