@@ -64,6 +64,21 @@ test "two programs' unfinished lines aren't mixed" {
   })
 }
 
+test "a quiet viewer stays attached, whatever it types" {
+  with_config(config.replace(`"recent_lines"`, `"max_line_bytes": 4, "recent_lines"`), () => {
+    Exec.register("httpd", long_run)
+    Exec.register("dbd", Script { steps: [:sleep(20h), :stderr("abc\nabcd\n"), :sleep(24h)] })
+    _ = start_supervisor()
+    viewer = send_raw("attach db\n")
+    wait(1s)
+    viewer.add("stop db\n")
+    wait(21h)
+    Net.shutdown(viewer)
+    expect read_to_end(viewer).lines()[2..]
+      == ["db err: abc", "db note: left out a line of over 4 bytes", ".ok"]
+  })
+}
+
 test "a viewer has to name programs that exist" {
   with_config(config, () => {
     _ = start_supervisor()
@@ -97,9 +112,13 @@ test "a program can't end a viewer's reply, and a pipe gets its bytes as they ar
 fn flood_lines() -> List<Text> { List.filled_by(2000, number => number.zero_pad(499)) }
 
 // Starts a supervisor whose `web` prints the flood after a second, and exits with 0 after `linger`.
-fn start_flood(linger: Duration = 0s) -> HostProcess {
+fn start_flood(linger: Duration = 0s, is_error: Bool = false) -> HostProcess {
   var steps: List<ScriptStep> = [:sleep(1s)]
-  for part in flood_lines().chunks(40) { steps += [:stdout("{part.join("\n")}\n"), :sleep(10ms)] }
+  for part in flood_lines().chunks(40) {
+    text = "{part.join("\n")}\n"
+    steps += [if is_error { :stderr(text) } else { :stdout(text) }, :sleep(10ms)]
+  }
+
   Exec.register("httpd", Script { steps: steps + [:sleep(linger)] })
   Exec.register("dbd", long_run)
   start_supervisor()
@@ -145,6 +164,19 @@ test "a program waits while all of its viewers are full, and they lose nothing" 
   })
 }
 
+test "neither pipe is read much further than a stuck viewer's buffers hold" {
+  with_config(config, () => {
+    _ = start_flood(is_error: each(false, true))
+    _stuck = send_raw("attach web\n")
+    wait(50s)
+
+    // A new viewer's first line shows how far the flood has been read.
+    latest = start_command("-s control attach web")
+    wait(1s)
+    expect latest.stdout().lines()[0][9..].to_int() is some(number) and 100 < number < 400
+  })
+}
+
 test "a stuck viewer doesn't hold up a quick one, and is told how much it missed" {
   with_config(config, () => {
     supervisor = start_flood()
@@ -153,7 +185,7 @@ test "a stuck viewer doesn't hold up a quick one, and is told how much it missed
     wait(5s)
     expect printed_by("web", quick.stdout()) == flood_lines()
 
-    wait(1h)  // The note waits for as long as it has to.
+    wait(20h)  // The note waits for as long as it has to.
     expect check_cut_off(read_to_end(stuck), supervisor) < 2000
     expect logged(supervisor, "cut off a viewer", "missed_bytes")[0] > 200_000
   })
@@ -269,5 +301,18 @@ test "a viewer prints no part of a line when the supervisor dies" {
 
     expect viewer.wait_for_exit(5s) == 1 and viewer.stdout() == "web out: whole\n"
     expect viewer.stderr() == "supervisor: the connection ended before the reply did\n"
+  })
+}
+
+test "a viewer that's cut off prints its lines, says what it missed, and fails" {
+  with_config(config, () => {
+    listener = net.listen_at("control")
+    viewer = start_command("-s control attach web")
+    :ok(connection) = Net.accept(listener) else panic("the viewer didn't connect")
+    note = "cut off for falling too far behind, and missed 1 line (11 bytes)"
+    connection.add("web out: a\n.error {note}\n")
+
+    expect viewer.wait_for_exit(5s) == 1 and viewer.stdout() == "web out: a\n"
+    expect viewer.stderr() == "supervisor: {note}\n"
   })
 }
