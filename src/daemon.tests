@@ -316,3 +316,85 @@ test "a viewer that's cut off prints its lines, says what it missed, and fails" 
     expect viewer.stderr() == "supervisor: {note}\n"
   })
 }
+
+table Watched | names: Str {
+  web         | "web"
+  db          | "db"
+  both        | "db web"
+}
+
+type Move = read_a_little | pause | freeze | leave
+type Moves = List<Move> where it.size <= 5
+data Habit { watched: Watched, moves: Moves }
+
+const numbered_count = 300
+
+fn numbered(label: Str, number: Int) -> Text { "{label}: {number.zero_pad(490)}" }
+
+// Prints numbered lines on both streams, in chunks that end inside lines.
+fn numbered_script() -> Script {
+  all = List.filled_by(numbered_count, number => "{number.zero_pad(490)}\n").join("")
+  var steps: List<ScriptStep> = [:sleep(1s)]
+  for at in 0..all.size by 16_000 {
+    chunk = all[at..min(at + 16_000, all.size)]
+    steps += [:stdout(chunk), :stderr(chunk), :sleep(100ms)]
+  }
+
+  Script { steps: steps + [:sleep(24h)] }
+}
+
+// Makes its moves, and then returns the whole reply.
+fn Habit.watch(self) -> Text {
+  connection = send_raw("attach {@watched.names}\n")
+  var start = List<u8>()
+  for move in @moves {
+    match move {
+      :read_a_little => start.append(connection.next() else [])
+      :pause => _ = tasks.sleep(1500ms)
+      :freeze => _ = tasks.sleep(70s)
+      :leave => Net.shutdown(connection)
+    }
+  }
+
+  start.utf8_lossy() + read_to_end(connection)
+}
+
+fn Habit.check_reply(self, reply: Str) {
+  lines = reply.lines()
+  ending = lines.last() else panic("the reply is empty")
+  expect reply.ends_with("\n") and (ending == ".ok" or ending.starts_with(".error cut off"))
+  if @moves.all(move => move is :read_a_little | :leave) { expect ending == ".ok" }
+
+  var unchecked = lines.size - 1
+  for name in @watched.names.words() {
+    unchecked -= lines.count(line => line.starts_with("{name} note: "))
+    for label in ["{name} out", "{name} err"] {
+      got = lines.filter(line => line.starts_with(label))
+      expect got.map(line => copy line) == List.filled_by(got.size, at => numbered(label, at))
+      if ending == ".ok" and not @moves.has(:leave) { expect got.size == numbered_count }
+      unchecked -= got.size
+    }
+  }
+
+  expect unchecked == 0
+}
+
+test "however viewers read, each gets whole lines with no gap, and then an ending" (
+  habits: [Habit; 3],
+) {
+  set_time_limit(120s)
+  with_config(config, () => {
+    Exec.register("httpd", numbered_script())
+    Exec.register("dbd", numbered_script())
+    supervisor = start_supervisor()
+    (replies, _) = tasks.all(
+      () => tasks.map(habits, habit => habit.watch()),
+      () => {
+        wait(10m)
+        supervisor.signal(:term)
+      },
+    )
+
+    for at, habit in habits { habit.check_reply(replies[at]) }
+  })
+}
