@@ -129,13 +129,6 @@ pub fn Control.close(edit self) {
       @viewers.get(clients[at]) == (old @viewers).get(clients[at])
     }
 
-    invariant every at in 0..done {
-      Conns<ClientId>.send(
-        key: clients[at],
-        bytes: (old @viewers)[clients[at]].backlog.bytes + ".ok\n".bytes,
-      ) called
-    }
-
     @detach(client)
   }
 

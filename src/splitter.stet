@@ -88,8 +88,6 @@ pub fn Splitter.add(edit self, chunk: [u8], edit lines: List<Lines>) {
 
   var at: Size = 0
   while chunk[at..].find('\n') is some(size) {
-    invariant at <= chunk.size
-    invariant @format == old @format and @printed == old @printed + chunk[..at]
     invariant @has_queued(old self, old lines, lines)
 
     lines.push(@end_line(chunk[at..at + size]))

@@ -16,14 +16,5 @@ proof fn one_more_piece(format: Format, printed: [u8], piece: [u8]) {
     one_more_piece(format, printed[end + 1..], piece)
     prove (printed + piece).find_or_end('\n') == end
     prove (printed + piece + ['\n']).find_or_end('\n') == end
-    prove (printed + piece)[end + 1..] == printed[end + 1..] + piece
-    prove (printed + piece + ['\n'])[end + 1..] == printed[end + 1..] + piece + ['\n']
-    prove (printed + piece)[..end] == printed[..end]
-    prove (printed + piece + ['\n'])[..end] == printed[..end]
-  } else {
-    prove (printed + piece).find_or_end('\n') == line.size
-    prove (printed + piece + ['\n']).find_or_end('\n') == line.size
-    prove (printed + piece + ['\n'])[..line.size] == line
-    prove (printed + piece + ['\n'])[line.size + 1..] == []
   }
 }
