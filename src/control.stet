@@ -36,7 +36,7 @@ pub type Control {
   waiting: Map<ClientId, (ProgramId, Goal)> = Map(),
   viewers: Map<ClientId, Viewer> = Map(),
 }
-  // A viewer is nothing else, so no other reply can end its connection.
+  // A client has one role at a time, so no other request's reply can end a viewer's connection.
   claim every client, _ in @viewers { not @requesting.has(client) and not @waiting.has(client) }
   claim every client, _ in @requesting { not @waiting.has(client) }
   claim every client: ClientId {
@@ -224,6 +224,7 @@ fn Control.serve_viewer(edit self, client: ClientId, now: MonotonicTime) {
 
   spec owed = old @viewers[client].backlog
   claim if owed.count > 0 { Conns<ClientId>.send(key: client, bytes: owed.bytes) called }
+  claim if @viewers.has(client) { Conns<ClientId>.send.calls.size <= 1 }
 
   // Its backlog is only forgotten once it has been sent, and it's full just if that was refused.
   claim if @viewers.get(client) is some(viewer) {

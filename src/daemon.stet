@@ -56,6 +56,11 @@ fn Daemon.pass_on_output(edit self) {
 
   claim Programs.set_reading.calls.size == @programs.all.size
 
+  // Only an offer of the new lines shows which viewers are full.
+  claim before Programs.set_reading(_, _, _) {
+    after Control.publish returned _ { Control.serve_viewers returned _ }
+  }
+
   for id in 0..@programs.all.size { @control.publish(id, @programs.take_fresh_lines(id)) }
   @control.serve_viewers(Clock.monotonic())
   for id in 0..@programs.all.size { @programs.set_reading(id, @control.wants_output(id)) }
