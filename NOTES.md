@@ -11,7 +11,12 @@
 - **Is a program's pipe read after it has died, if every viewer is full?** Yes, and that's the one
   exception to rule 3. Otherwise a slow viewer could delay the record of the exit.
 - **What becomes of a line that never ends?** It can't be split, nor held without limit. So a line
-  over `max_line_bytes` is left out whole, and a note takes its place.
+  over `max_line_bytes` is left out whole, and a note takes its place once it ends.
+- **How long should a shutdown wait for a stuck viewer?** Viewers get 2 s to read what's left. A
+  stuck one's stream may then end inside a line, with no ending and no count of what it missed.
+  That's the one exception to rules 4 and 5. The `attach` command prints no such piece, and fails.
+- **What if a process outlasts SIGKILL, as when it's stuck on a disk?** After 10 s its exit is
+  recorded as `unknown`, and the program may start again. That's the one exception to rule 6.
 
 ## Rules that must always hold
 1. The wait before a restart is never over the cap, and never shrinks as the failures add up.
@@ -38,8 +43,8 @@
   recorded.
 - SIGTERM, SIGINT and SIGHUP stop every program, and then the supervisor. It exits with 1 if an exit
   is still unrecorded.
-- At a shutdown, viewers get 2 s to read what's left. A stuck one's stream may then end inside a
-  line, with no ending. The `attach` command prints no such piece.
+- A viewer that's cut off or detached keeps its place among the 256 until it reads the rest of its
+  reply, or closes the connection.
 - Lines keep their order within standard output and within standard error, but not between the two.
   A last line with no newline is sent when the program ends.
 - The supervisor's notes count as lines, both among the recent ones and in what a viewer missed.
