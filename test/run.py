@@ -132,6 +132,19 @@ def no_program_outlives_a_killed_supervisor():
         wait_until(lambda: not is_running(helper))
 
 
+def a_crash_is_noticed_while_another_process_holds_the_pipe():
+    for stream, label in [(1, "out"), (2, "err")]:
+        script = f"[ -e pid ] && exec sleep 100; echo $$ > pid; {AWAIT_GO}; printf bye >&{stream}; exit 3"
+        with supervising([shell("a", script, restart={"base_delay_ms": 1})]):
+            viewer = attach("a")
+            # An ssh master or a tmux server does this, when its client hands it the pipe.
+            with open(f"/proc/{read_pid('pid')}/fd/{stream}", "w"):
+                Path("go").touch()
+                wait_until(lambda: [exit["code"] for exit in records("exits")] == [3])
+                assert read_until_exits(viewer, 1)[0] == f"a {label}: bye\n"
+                wait_until(lambda: [r["msg"] for r in records("log")].count("started") == 2)
+
+
 def a_dozen_programs_wait_for_their_one_viewer():
     names = [f"p{number}" for number in range(12)]
     script = f"{AWAIT_GO}; seq 100000 >&2 & seq 100000; wait"
@@ -219,6 +232,7 @@ for test in [
     a_program_starts_as_it_would_from_a_shell,
     a_stop_ends_all_that_a_program_started,
     no_program_outlives_a_killed_supervisor,
+    a_crash_is_noticed_while_another_process_holds_the_pipe,
     a_dozen_programs_wait_for_their_one_viewer,
     a_stuck_viewer_is_cut_off_between_lines,
     a_shutdown_says_ok_only_to_a_viewer_that_got_every_line,
