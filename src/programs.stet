@@ -12,6 +12,10 @@ import ./process
 
 const record_retry_delay = 1s
 
+// How long an exit is put off if some other process still has the program's pipes open. What the
+// program itself left in them is read, however long that takes.
+const held_pipe_wait = 200ms
+
 // A program's position in the config.
 pub type ProgramId = Size
 
@@ -148,7 +152,8 @@ fn Programs.launch(edit self, id: ProgramId) {
     :failed(cause) => return @end_run(id, :not_started("{cause}"))
   }
 
-  if not @processes.add(id, started, stop: exec.StopOptions { grace: @all[id].config.stop_grace }) {
+  stop = exec.StopOptions { grace: @all[id].config.stop_grace, read_after: held_pipe_wait }
+  if not @processes.add(id, started, stop: stop) {
     panic("a Lifecycle never begins a run before the last one has ended")
   }
 }

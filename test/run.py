@@ -4,8 +4,10 @@ import contextlib
 import json
 import os
 import re
+import signal
 import socket
 import subprocess
+import sys
 import tempfile
 import time
 from concurrent.futures import ThreadPoolExecutor
@@ -145,6 +147,24 @@ def a_crash_is_noticed_while_another_process_holds_the_pipe():
                 wait_until(lambda: [r["msg"] for r in records("log")].count("started") == 2)
 
 
+def a_dead_programs_pipe_is_emptied_however_late_that_is():
+    grow_pipe = "import fcntl; fcntl.fcntl(1, fcntl.F_SETPIPE_SZ, 1 << 20)"
+    flood = f"{sys.executable} -c '{grow_pipe}'; seq 150000"
+    with supervising([shell("a", f"echo $$ > pid; {AWAIT_GO}; {flood}")]) as supervisor:
+        viewer, pid = attach("a"), read_pid("pid")
+        with open(f"/proc/{pid}/fd/1", "w"):
+            supervisor.send_signal(signal.SIGSTOP)
+            Path("go").touch()
+            wait_until(lambda: not is_running(pid))
+            for _ in range(4):
+                supervisor.send_signal(signal.SIGCONT)
+                time.sleep(0.001)
+                supervisor.send_signal(signal.SIGSTOP)
+                time.sleep(0.3)
+            supervisor.send_signal(signal.SIGCONT)
+            assert read_until_exits(viewer, 1)[:-1] == [f"a out: {n}\n" for n in range(1, 150001)]
+
+
 def a_dozen_programs_wait_for_their_one_viewer():
     names = [f"p{number}" for number in range(12)]
     script = f"{AWAIT_GO}; seq 100000 >&2 & seq 100000; wait"
@@ -233,6 +253,7 @@ for test in [
     a_stop_ends_all_that_a_program_started,
     no_program_outlives_a_killed_supervisor,
     a_crash_is_noticed_while_another_process_holds_the_pipe,
+    a_dead_programs_pipe_is_emptied_however_late_that_is,
     a_dozen_programs_wait_for_their_one_viewer,
     a_stuck_viewer_is_cut_off_between_lines,
     a_shutdown_says_ok_only_to_a_viewer_that_got_every_line,
