@@ -106,6 +106,16 @@ def a_stalled_or_closed_log_loses_no_exit():
         wait_until(lambda: len(records("exits")) == 600)
 
 
+def no_other_user_can_open_the_exits_file_to_lock_it():
+    os.umask(0o022)
+    with supervising([shell("a", "touch own; exec sleep 100")]):
+        os.rename("exits", "rotated")
+        wait_until(Path("own").exists)
+        assert ask("stop", "a").returncode == 0
+        modes = [os.stat(file).st_mode & 0o777 for file in ["rotated", "exits", "own"]]
+        assert modes == [0o600, 0o600, 0o644], modes
+
+
 def a_program_starts_as_it_would_from_a_shell():
     os.environ["GREETING"] = "hello"
     script = "echo $GREETING $(grep -E 'NoNewPrivs|SigBlk' /proc/self/status)"
@@ -249,6 +259,7 @@ TOP = os.getcwd()
 for test in [
     each_run_finds_the_earlier_exits_recorded,
     a_stalled_or_closed_log_loses_no_exit,
+    no_other_user_can_open_the_exits_file_to_lock_it,
     a_program_starts_as_it_would_from_a_shell,
     a_stop_ends_all_that_a_program_started,
     no_program_outlives_a_killed_supervisor,
