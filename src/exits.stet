@@ -3,6 +3,7 @@
 // The log isn't enough for that, since it drops lines if its reader stalls.
 import io
 import json
+import system
 import time
 
 pub type Status =
@@ -42,6 +43,8 @@ pub type ExitFile { path: Path }
 
 // Makes sure that the file can be written, so that a wrong path is noticed before the first crash.
 pub fn ExitFile.open(path: Path) -> ExitFile {
+  // Whoever can read the file can lock it, and so keep every crashed program down.
+  system.private_file_modes()
   io.append_lines(path, "", wait: 5s)
   ExitFile { path }
 }
