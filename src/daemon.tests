@@ -164,6 +164,42 @@ test "a program waits while all of its viewers are full, and they lose nothing" 
   })
 }
 
+// Reads the whole reply at 64 KB a second, as over a slow link.
+fn read_slowly(connection: net.Conn) -> Text {
+  var all = List<u8>()
+  while connection.next() is some(bytes) {
+    _ = tasks.sleep(1s * bytes.size / 64_000)
+    all.append(bytes)
+  }
+
+  all.utf8_lossy()
+}
+
+test "viewers on equally slow links keep up with a flood, though they're out of step" {
+  // With so long a label, one read of the pipe makes several times what a connection holds.
+  name = "web".repeat(500)
+  lines = flood_lines()[..1500]
+  with_config(config.replace(`"web"`, "\"{name}\"").replace("200000", "400000"), () => {
+    Exec.register("httpd", Script { steps: [:sleep(1s), :stdout("{lines.join("\n")}\n")] })
+    Exec.register("dbd", long_run)
+    supervisor = start_supervisor()
+    (replies, _) = tasks.all(
+      () => tasks.map_index(4, number => {
+        connection = send_raw("attach {name}\n")
+        _ = tasks.sleep(1s + 1100ms * number)
+        read_slowly(connection)
+      }),
+      () => {
+        wait(2m)
+        supervisor.signal(:term)
+      },
+    )
+
+    expect logged(supervisor, "cut off a viewer", "missed_lines") == []
+    expect replies.all(reply => printed_by(name, reply) == lines)
+  })
+}
+
 test "neither pipe is read much further than a stuck viewer's buffers hold" {
   with_config(config, () => {
     _ = start_flood(is_error: each(false, true))
