@@ -237,6 +237,11 @@ fn Control.serve_viewer(edit self, client: ClientId, now: MonotonicTime) {
     }
   }
 
+  // A connection that's empty takes any amount. That doesn't show that its viewer has room.
+  claim if @viewers.get(client) is some(viewer) and viewer.stall is none {
+    owed.bytes.size <= max_unsent_bytes or owed.count == 1
+  }
+
   // It's only dropped if its connection has closed, or it's told what it missed.
   claim @viewers.has(client)
     or Conns<ClientId>.send returned :closed
