@@ -7,7 +7,7 @@
   so that program stays down while the write is tried again each second. An owner who prefers
   uptime can pass `--exits /dev/null`, and rely on the log.
 - **May a lone stuck viewer hold up a program forever?** Its pipe is paused, so the viewer never
-  gets further behind in bytes. So "far behind" also means that it has been full for a minute.
+  gets further behind in bytes. So "far behind" also means that it has taken nothing for a minute.
 - **Is a program's pipe read after it has died, if every viewer is full?** Yes, and that's the one
   exception to rule 3. Otherwise a slow viewer could delay the record of the exit.
 - **What becomes of a line that never ends?** It can't be split, nor held without limit. So a line

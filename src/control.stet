@@ -215,25 +215,58 @@ fn Control.attach(edit self, client: ClientId, names: [Text], programs: Programs
   @viewers[client] = Viewer.new(ids, context)
 }
 
-// Offers a viewer's backlog to its connection, which takes all of it or none, and cuts the viewer
-// off if it's far behind.
+// Hands a viewer's lines to its connection, until there are none left or it's full.
 fn Control.serve_viewer(edit self, client: ClientId, now: MonotonicTime) {
+  require @viewers.has(client)
+
+  claim @keeps_other_viewers(old self, client)
+  claim if @viewers.get(client) is some(viewer) { viewer.is_served(@max_lag, now) }
+  claim last Control.offer_lines returned false
+
+  while @offer_lines(client, now) {
+    invariant @keeps_other_viewers(old self, client)
+  }
+}
+
+// Returns how much of a backlog to offer at once. An empty connection takes any amount, so a large
+// backlog goes in pieces, and its viewer is full until the last. Halves keep the copying linear.
+fn offer_size(backlog: Lines) -> Size {
+  require backlog.count > 0
+
+  claim backlog.has_break_at(result)
+  claim (result == backlog.bytes.size)
+    == (backlog.bytes.size <= max_unsent_bytes or backlog.count == 1)
+
+  backlog.size_of_first(max(max_unsent_bytes, backlog.bytes.size / 2))
+}
+
+// Offers the start of a viewer's backlog to its connection, which takes all of that or none, and
+// cuts the viewer off if it's far behind. Returns true if it was taken, and there's more to offer.
+fn Control.offer_lines(edit self, client: ClientId, now: MonotonicTime) -> Bool {
   require @viewers.has(client)
 
   claim @keeps_other_viewers(old self, client)
 
   spec owed = old @viewers[client].backlog
-  claim if owed.count > 0 { Conns<ClientId>.send(key: client, bytes: owed.bytes) called }
-  claim if @viewers.has(client) { Conns<ClientId>.send.calls.size <= 1 }
+  spec size = if owed.count > 0 { offer_size(owed) } else { 0 }
+  claim if owed.count > 0 {
+    Conns<ClientId>.send(key: client, bytes: owed.bytes[..size]) called
+  }
 
-  // Its backlog is only forgotten once it has been sent, and it's full just if that was refused.
+  claim if @viewers.has(client) { Conns<ClientId>.send.calls.size <= 1 }
+  claim if result { @viewers.has(client) }
+
+  // Lines are only forgotten once they've been sent, and the offers go on until one is refused.
   claim if @viewers.get(client) is some(viewer) {
     if Conns<ClientId>.send returned :full {
-      viewer.backlog == owed
+      not result
+        and viewer.backlog == owed
         and viewer.stall is not none
         and not viewer.is_far_behind(@max_lag, now)
     } else {
-      viewer.backlog.bytes.is_empty() and viewer.stall is none
+      viewer.backlog.bytes == owed.bytes[size..]
+        and result == (size < owed.bytes.size)
+        and result == (viewer.stall is not none)
     }
   }
 
@@ -251,15 +284,25 @@ fn Control.serve_viewer(edit self, client: ClientId, now: MonotonicTime) {
   }
 
   edit viewer = @viewers[client]
-  if viewer.backlog.count == 0 { return }
-  match @connections.send(client, viewer.backlog.bytes) {
-    :queued => viewer.mark_sent()
+  if viewer.backlog.count == 0 { return false }
+
+  // Once it's full, it has to empty its connection. Otherwise a stuck viewer could take a few more
+  // lines just as its time ran out, and be given as long again.
+  @connections.set_max_unsent(client, if viewer.stall is none { max_unsent_bytes } else { 0 })
+  offered = offer_size(viewer.backlog)
+  match @connections.send(client, viewer.backlog.bytes[..offered]) {
+    :queued => {
+      viewer.mark_sent(offered, now)
+      return viewer.backlog.count > 0
+    }
     :full => {
       viewer.mark_full(now)
       if viewer.is_far_behind(@max_lag, now) { @cut_off(client) }
     }
     :closed => @forget(client)
   }
+
+  false
 }
 
 // If the client is a viewer, ends its reply after all that it's owed.

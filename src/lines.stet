@@ -44,4 +44,30 @@ pub fn Lines.add(edit self, more: Lines) {
   @count += more.count
 }
 
+// Whether the first `size` bytes are one or more whole lines.
+pub spec fn Lines.has_break_at(self, size: Int) -> Bool {
+  0 < size <= @bytes.size and @bytes[size - 1] == '\n'
+}
+
+// Returns the size of as many of the first lines as fit in `max_bytes`, or else of the very first.
+pub fn Lines.size_of_first(self, max_bytes: Size) -> Size {
+  require @count > 0
+
+  claim @has_break_at(result)
+  claim result <= max_bytes or not @bytes[..result - 1].has('\n')
+  claim if @bytes.size <= max_bytes { result == @bytes.size }
+
+  end = @bytes.first_items(max_bytes).find_last('\n') else @bytes.find_or_end('\n')
+  end + 1
+}
+
+pub fn Lines.remove_first(edit self, size: Size) {
+  proved require @has_break_at(size)
+
+  claim @bytes == (old @bytes)[size..]
+
+  @count -= @bytes[..size].count(byte => byte == '\n')
+  @bytes.remove_range(0, size)
+}
+
 pub spec fn joined(all: [Lines]) -> [u8] { all.flat_map(lines => lines.bytes) }

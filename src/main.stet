@@ -16,7 +16,7 @@ import ./viewers
 
 // These functions' claims hold for the whole program, since there's no way around them.
 claim never uses exec.start except [Programs.start_if_due]
-claim never uses viewers.Viewer.mark_sent except [Control.serve_viewer]
+claim never uses viewers.Viewer.mark_sent except [Control.offer_lines]
 
 // Keeps programs running, and lets operators control them and watch their output.
 data Options {

@@ -4,13 +4,14 @@ import json { Json }
 import ./lines { Lines }
 import ./policy { Period }
 
-// A viewer is cut off once it has been full for this long, or while this much more has come.
+// A full viewer is cut off once it has taken nothing for this long, or its backlog has grown by
+// more than this much.
 pub data MaxLag { time: Period = 1m, bytes: Size = 4 << 20 }
 
 pub MaxLag is Json { time as "ms" }
 
 // The lines that made a viewer full don't count against it. Otherwise one large read could cut off
-// a viewer that the program is waiting for.
+// a viewer that the program is waiting for. `since` moves on whenever it takes some lines.
 pub data Stall { since: MonotonicTime, first_bytes: Size }
 
 pub type Viewer {
@@ -21,7 +22,7 @@ pub type Viewer {
   pub readonly stall: Stall? = none,
 }
   // A full viewer is still owed the lines that didn't fit, so they'll be offered to it again.
-  claim if @stall is some(stall) { 0 < stall.first_bytes <= @backlog.bytes.size }
+  claim if @stall is some(stall) { stall.first_bytes > 0 and @backlog.bytes.size > 0 }
   claim every method { @programs == old @programs }
 
 pub fn Viewer.new(programs: [Size], take context: Lines) -> Viewer {
@@ -30,11 +31,24 @@ pub fn Viewer.new(programs: [Size], take context: Lines) -> Viewer {
   Viewer { programs: copy programs, backlog: context }
 }
 
-pub fn Viewer.mark_sent(edit self) {
-  claim @backlog.bytes.is_empty() and @stall is none
+// Takes note that its connection has taken the first `size` bytes. It's full if that leaves any.
+pub fn Viewer.mark_sent(edit self, size: Size, now: MonotonicTime) {
+  proved require @backlog.has_break_at(size)
 
-  @backlog = Lines.empty()
-  @stall = none
+  claim @backlog.bytes == (old @backlog.bytes)[size..]
+  claim (@stall is none) == @backlog.bytes.is_empty()
+  claim if @stall is some(stall) {
+    stall.since == now and stall.first_bytes == old (@stall?.first_bytes else @backlog.bytes.size)
+  }
+
+  first_bytes = @stall?.first_bytes else @backlog.bytes.size
+  if size == @backlog.bytes.size {
+    @backlog = Lines.empty()
+    @stall = none
+  } else {
+    @backlog.remove_first(size)
+    @stall = Stall { since: now, first_bytes }
+  }
 }
 
 pub fn Viewer.mark_full(edit self, now: MonotonicTime) {
@@ -48,7 +62,7 @@ pub fn Viewer.mark_full(edit self, now: MonotonicTime) {
   }
 }
 
-// Returns when it will have been full for too long.
+// Returns when it will have taken nothing for too long.
 pub fn Viewer.deadline(self, max_lag: MaxLag) -> MonotonicTime? {
   claim (result is none) == (@stall is none)
   claim if result is some(time) { @is_far_behind(max_lag, time) }

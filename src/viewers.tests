@@ -24,7 +24,7 @@ test "a program is paused only while all of its own viewers are full" {
   viewers[1].mark_full(Clock.monotonic())
   expect not wants_output(viewers, web) and wants_output(viewers, 2)
 
-  viewers[2].mark_sent()
+  viewers[2].mark_sent(viewers[2].backlog.bytes.size, Clock.monotonic())
   expect wants_output(viewers, web) and wants_output(viewers, db)
 }
 
@@ -49,4 +49,15 @@ test "only the bytes that come after it's full count against a viewer" {
   expect not viewers[1].is_far_behind(max_lag, now)
   publish(edit viewers, web, Lines.one("web", :out, "c"))
   expect viewers[1].is_far_behind(max_lag, now) and not viewers[2].is_far_behind(max_lag, now)
+}
+
+test "a viewer that takes some of its lines is still full, but gets more time" {
+  var viewers = two_viewers()
+  start = Clock.monotonic()
+  for text in ["a", "b"] { publish(edit viewers, web, Lines.one("web", :out, text)) }
+  edit viewer = viewers[1]
+  viewer.mark_full(start)
+  viewer.mark_sent(viewer.backlog.size_of_first(each(0, 11, 21)), start + 30s)
+  expect viewer.backlog == Lines.one("web", :out, "b")
+  expect viewer.deadline(MaxLag {}) == start + 90s
 }
