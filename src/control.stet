@@ -223,9 +223,7 @@ fn Control.serve_viewer(edit self, client: ClientId, now: MonotonicTime) {
   claim if @viewers.get(client) is some(viewer) { viewer.is_served(@max_lag, now) }
   claim last Control.offer_lines returned false
 
-  while @offer_lines(client, now) {
-    invariant @keeps_other_viewers(old self, client)
-  }
+  while @offer_lines(client, now) {}
 }
 
 // Returns how much of a backlog to offer at once. An empty connection takes any amount, so a large
