@@ -12,11 +12,23 @@
   exception to rule 3. Otherwise a slow viewer could delay the record of the exit.
 - **What becomes of a line that never ends?** It can't be split, nor held without limit. So a line
   over `max_line_bytes` is left out whole, and a note takes its place once it ends.
-- **How long should a shutdown wait for a stuck viewer?** Viewers get 2 s to read what's left. A
-  stuck one's stream may then end inside a line, with no ending and no count of what it missed.
+- **How long should a shutdown wait for a slow viewer?** Viewers get 2 s to read what's left. A slow
+  or stuck one's stream may then end inside a line, with no ending and no count of what it missed.
   That's the one exception to rules 4 and 5. The `attach` command prints no such piece, and fails.
-- **What if a process outlasts SIGKILL, as when it's stuck on a disk?** After 10 s its exit is
-  recorded as `unknown`, and the program may start again. That's the one exception to rule 6.
+- **Should a program be read while it's being stopped?** Rule 3 makes no such exception. So if its
+  viewers are all stuck, one that prints as it cleans up blocks, and gets SIGKILL after its grace.
+- **Should some connections be kept for operators?** None are. 256 viewers keep every request
+  waiting, even once they've been cut off, until one reads its reply or closes.
+- **What if a process outlasts SIGKILL, as when it's stuck on a disk?** Within about 10 s it's
+  recorded as killed, or as `unknown`, and the program may start again. That's an exception to
+  rule 6. The alternative is to keep the program down.
+- **What if someone removes the socket, or sends SIGKILL to a `stet-exec` helper?** Those are the
+  other exceptions to rule 6. Without the socket, a second supervisor starts its own copies, which
+  a lock file would prevent. Without its helper, a program dies and is restarted, but what it had
+  started runs on.
+- **Should a wrapper script's daemon get a grace of over 60 s?** Once the command's own process has
+  ended, the rest are killed 60 s after the SIGTERM at the latest. A longer wait would take a second
+  SIGTERM, which interrupts a cleanup, or would put off the restart after a crash.
 
 ## Rules that must always hold
 1. The wait before a restart is never over the cap, and never shrinks as the failures add up.
@@ -41,6 +53,8 @@
 - A program gets the supervisor's variables and working folder, and no input. When it ends, whatever
   it started is killed. If the supervisor is killed, so are the programs, and those exits aren't
   recorded.
+- A run ends with its process, even if another one still has its pipes. Those are closed 200 ms later.
+- A program that reads from the supervisor's terminal is sent SIGTERM. Its exit counts like any other.
 - SIGTERM, SIGINT and SIGHUP stop every program, and then the supervisor. It exits with 1 if an exit
   is still unrecorded.
 - A viewer that's cut off or detached keeps its place among the 256 until it reads the rest of its
@@ -51,4 +65,6 @@
 - On a terminal, `attach` replaces control characters other than tabs. In a pipe it changes nothing.
 - The exits file is only ever added to, and may be moved away to rotate it. Run numbers begin at 1
   each time that the supervisor starts.
+- A new exits file is private to the supervisor's user, since exits can't be recorded while anyone
+  has it locked. One that's already there keeps its mode.
 - If the log's reader stalls, log lines are dropped. The exits file isn't affected.
