@@ -86,6 +86,12 @@ def is_running(pid):
         return False
 
 
+def cut_off_counts(note):
+    missed = re.fullmatch(rb"\.error cut off .* missed (\d+) lines? \((\d+) bytes\)\n", note)
+    assert missed, note[-100:]
+    return int(missed[1]), int(missed[2])
+
+
 AWAIT_GO = "while [ ! -e go ]; do sleep 0.05; done"
 
 
@@ -255,6 +261,41 @@ def viewers_that_leave_free_their_places():
         assert all(read_until_exits(viewer, 1)[0] == "a out: hello\n" for viewer in viewers)
 
 
+CHATTY = "trap 'echo bye; touch cleaned; exit 0' TERM; while :; do echo hello; done"
+
+
+def a_stuck_viewer_costs_no_program_its_clean_stop():
+    for action in ["stop", "restart", "shutdown"]:
+        with supervising([shell("a", CHATTY, stop_grace_ms=5000)]) as supervisor:
+            stuck = attach("a")
+            time.sleep(1.5)
+            began = time.monotonic()
+            if action == "shutdown":
+                supervisor.terminate()
+                wait_until(lambda: records("exits"))
+            else:
+                assert ask(action, "a").returncode == 0
+            assert time.monotonic() - began < 2
+            assert Path("cleaned").exists() and records("exits")[0]["code"] == 0
+
+            *got, note = stuck.readlines()
+            assert set(got) == {b"a out: hello\n"} and cut_off_counts(note)[0] > 0
+            stuck.close()
+
+
+def a_viewer_that_keeps_up_sees_a_stop_and_stays():
+    with supervising([shell("a", CHATTY, stop_grace_ms=5000)]) as supervisor:
+        viewer = attach("a")
+        with ThreadPoolExecutor(1) as pool:
+            lines = pool.submit(read_until_exits, viewer, 1)
+            time.sleep(0.5)
+            assert ask("stop", "a").returncode == 0
+        assert lines.result()[-2:] == ["a out: bye\n", "a note: exited with code 0\n"]
+        time.sleep(1.2)
+        supervisor.terminate()
+        assert viewer.read() == b".ok\n" and supervisor.wait(30) == 0
+
+
 TOP = os.getcwd()
 for test in [
     each_run_finds_the_earlier_exits_recorded,
@@ -271,6 +312,8 @@ for test in [
     the_longest_line_is_whole_and_a_longer_one_is_left_out,
     operators_are_served_during_a_flood,
     viewers_that_leave_free_their_places,
+    a_stuck_viewer_costs_no_program_its_clean_stop,
+    a_viewer_that_keeps_up_sees_a_stop_and_stays,
 ]:
     began = time.monotonic()
     test()
