@@ -1,5 +1,6 @@
 import exec { Script, ScriptStep }
 import net
+import sim
 import tasks
 import server/scenarios { CommandResult, HostProcess, start_command, wait }
 import ./scenes {
@@ -432,5 +433,57 @@ test "however viewers read, each gets whole lines with no gap, and then an endin
     )
 
     for at, habit in habits { habit.check_reply(replies[at]) }
+  })
+}
+
+// A config in which `web` has this grace, and a viewer can't fall far behind in bytes.
+fn config_with_grace(grace_ms: Int) -> Text {
+  config
+    .replace(`["httpd"]`, "[\"httpd\"], \"stop_grace_ms\": {grace_ms}")
+    .replace("200000", "9000000")
+}
+
+fn flood_step() -> ScriptStep { :stdout("{flood_lines().join("\n")}\n") }
+
+// Reads the whole reply, with this gap after each read.
+fn read_with_gaps(connection: net.Conn, gap: Duration) -> Text {
+  var all = List<u8>()
+  while connection.next() is some(bytes) {
+    all.append(bytes)
+    _ = tasks.sleep(gap)
+  }
+
+  all.utf8_lossy()
+}
+
+type GraceMs = Int where 200 <= it <= 20_000
+type GapMs = Int where 0 <= it <= 3000
+type Gaps = List<GapMs> where 1 <= it.size <= 3
+type StopKind = stop | restart | shutdown
+
+test "however viewers read, they put off a cleanup by a second at most, or half the grace" (
+  gaps: Gaps,
+  grace_ms: GraceMs,
+  kind: StopKind,
+) {
+  set_time_limit(120s)
+  sim.set_max_delay(0ms)  // Otherwise the supervisor's own calls would count as a delay.
+  with_config(config_with_grace(grace_ms), () => {
+    // The flood stands for a cleanup, which takes no time unless it's held up.
+    Exec.register_once("httpd", Script { steps: [:sleep(1s), flood_step()], ignores_signals: true })
+    Exec.register("httpd", long_run)
+    Exec.register("dbd", long_run)
+    supervisor = start_supervisor()
+    _ = tasks.all(
+      () => tasks.map(gaps, gap => read_with_gaps(send_raw("attach web db\n"), 1ms * gap)),
+      () => {
+        wait(890ms)
+        if kind is :shutdown { supervisor.signal(:term) } else { _ = send_raw("{kind} web\n") }
+        wait(min(1s, 1ms * grace_ms / 2) + 50ms)
+        expect recorded_exits().has(`"web","run":1,"code":0`)
+
+        if kind is not :shutdown { supervisor.signal(:term) }
+      },
+    )
   })
 }
