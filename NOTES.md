@@ -15,8 +15,6 @@
 - **How long should a shutdown wait for a slow viewer?** Viewers get 2 s to read what's left. A slow
   or stuck one's stream may then end inside a line, with no ending and no count of what it missed.
   That's the one exception to rules 4 and 5. The `attach` command prints no such piece, and fails.
-- **Should a program be read while it's being stopped?** Rule 3 makes no such exception. So if its
-  viewers are all stuck, one that prints as it cleans up blocks, and gets SIGKILL after its grace.
 - **Should some connections be kept for operators?** None are. 256 viewers keep every request
   waiting, even once they've been cut off, until one reads its reply or closes.
 - **What if a process outlasts SIGKILL, as when it's stuck on a disk?** Within about 10 s it's
@@ -38,6 +36,7 @@
 5. As a viewer I get every line in order, or else I'm cut off and told how much I missed.
 6. A program never runs twice at once, and one that I stopped stays stopped.
 7. A crashed program comes back, until it has failed quickly the set number of times in a row.
+8. No viewer can use up a program's grace.
 
 ## Other rules
 - Only root and the supervisor's own user may connect. Beyond 256 connections, a new one waits. A
@@ -49,6 +48,7 @@
   starts or stops the program. A start or a restart skips any wait.
 - `start`, `stop` and `restart` answer once they're done. The latest request wins, so a restart that
   a stop overtakes gets an error. Starting a running program or stopping a stopped one does nothing.
+- A request that overtakes a stop gives the program no new grace, and its viewers no new second.
 - `list` shows a program as `held` while its exit can't be recorded.
 - A program gets the supervisor's variables and working folder, and no input. When it ends, whatever
   it started is killed. If the supervisor is killed, so are the programs, and those exits aren't

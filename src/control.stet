@@ -108,6 +108,30 @@ pub fn Control.serve_viewers(edit self, now: MonotonicTime) {
   }
 }
 
+// If a program's viewers are all full, cuts them off, so that its output can be read.
+pub fn Control.cut_off_if_all_full(edit self, id: ProgramId) {
+  claim @wants_output(id)
+  claim every other: ProgramId {
+    if (old self).wants_output(other) { @wants_output(other) }
+  }
+
+  claim every client, viewer in old @viewers {
+    @viewers.has(client) == ((old self).wants_output(id) or not viewer.programs.has(id))
+  }
+
+  if @wants_output(id) { return }
+  clients = @viewers.keys()
+  for done, client in clients {
+    invariant every other: ClientId {
+      before = (old @viewers).get(other)
+      is_cut_off = before is some(viewer) and viewer.programs.has(id) and clients[..done].has(other)
+      @viewers.get(other) == if is_cut_off { none } else { before }
+    }
+
+    if @viewers[client].programs.has(id) { @cut_off(client) }
+  }
+}
+
 // Returns when `serve_viewers` next has to look for a viewer that's far behind.
 pub fn Control.next_deadline(self) -> MonotonicTime? {
   claim every _, viewer in @viewers {

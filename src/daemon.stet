@@ -2,7 +2,7 @@
 import sockets { SignalQueue }
 import tasks
 import ./control { Control }
-import ./programs { Programs }
+import ./programs { Program, Programs }
 
 pub type Daemon { programs: Programs, control: Control }
 
@@ -41,8 +41,9 @@ pub fn Daemon.run(edit self, signals: SignalQueue) -> Bool {
   @programs.finish_recording()
 }
 
-// Gives the new lines to the viewers, and pauses the programs whose viewers are then all full. It
-// comes just before each wait, which is the only place that reads a running program's output.
+// Gives the new lines to the viewers, and pauses the programs whose viewers are then all full. If
+// they've held up a stop for long enough, they're cut off instead. It comes just before each wait,
+// which is the only place that reads a running program's output.
 fn Daemon.pass_on_output(edit self) {
   claim before Control.publish(_, id, lines) {
     last Programs.take_fresh_lines(_, id) returned lines
@@ -57,13 +58,30 @@ fn Daemon.pass_on_output(edit self) {
   claim Programs.set_reading.calls.size == @programs.all.size
 
   // Only an offer of the new lines shows which viewers are full.
-  claim before Programs.set_reading(_, _, _) {
+  claim before Programs.set_reading(_, _, _, _) {
     after Control.publish returned _ { Control.serve_viewers returned _ }
   }
 
+  claim before Control.cut_off_if_all_full(_, _) { last Program.may_pause returned false }
+
   for id in 0..@programs.all.size { @control.publish(id, @programs.take_fresh_lines(id)) }
-  @control.serve_viewers(Clock.monotonic())
-  for id in 0..@programs.all.size { @programs.set_reading(id, @control.wants_output(id)) }
+  now = Clock.monotonic()
+  @control.serve_viewers(now)
+  for id in 0..@programs.all.size {
+    invariant every done in 0..id {
+      @programs.all[done].may_pause(now) or @control.wants_output(done)
+    }
+
+    if not @programs.all[id].may_pause(now) { @control.cut_off_if_all_full(id) }
+  }
+
+  for id in 0..@programs.all.size {
+    invariant every later in id..@programs.all.size {
+      @programs.all[later].may_pause(now) or @control.wants_output(later)
+    }
+
+    @programs.set_reading(id, @control.wants_output(id), now)
+  }
 }
 
 // Waits for the next event or deadline, and returns whether a signal came.

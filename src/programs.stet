@@ -8,6 +8,7 @@ import ./exits { Exit, ExitFile, Status }
 import ./lifecycle { Action, Lifecycle }
 import ./lines { Lines }
 import ./output { Output }
+import ./pause_budget { PauseBudget }
 import ./process
 
 const record_retry_delay = 1s
@@ -25,6 +26,12 @@ pub type Program {
   pub readonly output: Output,
   // When to try again to record its exit. It's none unless the last try failed.
   record_retry: MonotonicTime? = none,
+  pause_budget: PauseBudget? = none,  // It has one while it's being stopped.
+}
+
+// Whether viewers that are all full may hold it up.
+pub fn Program.may_pause(self, now: MonotonicTime) -> Bool {
+  not (@pause_budget is some(budget) and budget.is_spent(now))
 }
 
 pub type Programs {
@@ -73,16 +80,23 @@ pub fn Programs.handle_events(edit self) {
 pub fn Programs.take_fresh_lines(edit self, id: ProgramId) -> Lines { @all[id].output.take_fresh() }
 
 // A program that isn't read blocks once its pipe is full.
-pub fn Programs.set_reading(edit self, id: ProgramId, is_reading: Bool) {
+pub fn Programs.set_reading(edit self, id: ProgramId, is_reading: Bool, now: MonotonicTime) {
+  require id < @all.size
+  proved require is_reading or @all[id].may_pause(now)
+
   claim Children<ProgramId>.pause(key: id, stream: :output, on: not is_reading) called
   claim Children<ProgramId>.pause(key: id, stream: :error, on: not is_reading) called
   claim Children<ProgramId>.pause.calls.size == 2
+  claim @all.size == old @all.size and every other in 0..@all.size {
+    other == id or @all[other].pause_budget == (old @all)[other].pause_budget
+  }
 
   @processes.pause(id, :output, not is_reading)
   @processes.pause(id, :error, not is_reading)
+  if edit @all[id].pause_budget is some(budget) { budget.set_paused(not is_reading, now) }
 }
 
-// Returns when `do_due_work` next has something to do.
+// Returns when `do_due_work` next has something to do, or a pause has to end.
 pub fn Programs.next_deadline(self) -> MonotonicTime? {
   claim every program in @all {
     if (program.record_retry else program.lifecycle.next_start()) is some(due) {
@@ -90,7 +104,13 @@ pub fn Programs.next_deadline(self) -> MonotonicTime? {
     }
   }
 
-  @all.filter_map(program => program.record_retry else program.lifecycle.next_start()).min()
+  claim every program in @all {
+    if program.pause_budget?.deadline() is some(due) { result is some(time) and time <= due }
+  }
+
+  work = @all.filter_map(program => program.record_retry else program.lifecycle.next_start())
+  pauses = @all.filter_map(program => program.pause_budget?.deadline())
+  (work + pauses).min()
 }
 
 pub fn Programs.do_due_work(edit self) {
@@ -109,7 +129,10 @@ pub fn Programs.apply(edit self, id: ProgramId, action: Action) {
 
   had_to_stop = @all[id].lifecycle.state is :stopping | :restarting
   @all[id].lifecycle.apply(action, Clock.monotonic())
-  if not had_to_stop and @all[id].lifecycle.state is :stopping | :restarting { @processes.stop(id) }
+  if not had_to_stop and @all[id].lifecycle.state is :stopping | :restarting {
+    @processes.stop(id)
+    @all[id].pause_budget = PauseBudget.new(@all[id].config.stop_grace)
+  }
 }
 
 pub fn Programs.begin_shutdown(edit self) {
@@ -175,6 +198,7 @@ fn Programs.end_run(edit self, id: ProgramId, status: Status) {
     Exit { program: program.config.name, run, time: Clock.now(), status },
     now,
   )
+  program.pause_budget = none
   program.output.end_run()
   program.report_exit(status)
   program.report_backoff(now)
