@@ -54,12 +54,34 @@ def records(file):
     return [json.loads(line) for line in Path(file).read_text().split("\n")[:-1]]
 
 
+def send(request):
+    connection = socket.socket(socket.AF_UNIX)
+    connection.connect("control")
+    connection.settimeout(60)
+    connection.sendall(f"{request}\n".encode())
+    return connection
+
+
+def await_reply(connection):
+    """Waits for the start of the reply, but reads none of it."""
+    connection.recv(1, socket.MSG_PEEK)
+    return connection
+
+
+def read_to_end(connection, bytes_per_second=None, while_running=None):
+    """Returns the rest of the reply. It's only read slowly for as long as that process runs."""
+    chunks = []
+    while chunk := connection.recv(4096):
+        chunks.append(chunk)
+        if bytes_per_second and while_running.poll() is None:
+            time.sleep(len(chunk) / bytes_per_second)
+    connection.close()
+    return b"".join(chunks)
+
+
 def attach(*names):
     """Returns a viewer's stream, once it has been read as far as the last `attached` note."""
-    with socket.socket(socket.AF_UNIX) as connection:
-        connection.connect("control")
-        connection.settimeout(60)
-        connection.sendall(f"attach {' '.join(names)}\n".encode())
+    with send(f"attach {' '.join(names)}") as connection:
         stream = connection.makefile("rb")
     assert any(line.startswith(f"{names[-1]} note: attached".encode()) for line in stream)
     return stream
@@ -90,6 +112,19 @@ def cut_off_counts(note):
     missed = re.fullmatch(rb"\.error cut off .* missed (\d+) lines? \((\d+) bytes\)\n", note)
     assert missed, note[-100:]
     return int(missed[1]), int(missed[2])
+
+
+def check_reply(reply, owed):
+    """Checks for whole lines, and an ending that accounts for the rest. Returns how many that is."""
+    *lines, ending = reply.splitlines(keepends=True)
+    got = b"".join(lines)
+    assert owed.startswith(got)
+    missed = owed[len(got) :]
+    if missed:
+        assert cut_off_counts(ending) == (missed.count(b"\n"), len(missed))
+    else:
+        assert ending == b".ok\n", ending[-100:]
+    return missed.count(b"\n")
 
 
 AWAIT_GO = "while [ ! -e go ]; do sleep 0.05; done"
@@ -221,8 +256,7 @@ def a_shutdown_says_ok_only_to_a_viewer_that_got_every_line():
         assert late.read() == everything + b".ok\n"
 
         assert supervisor.wait(30) == 0
-        got = stuck.read()
-        assert 0 < len(got) < len(everything) and everything.startswith(got)
+        assert check_reply(stuck.read(), everything) > 0
 
 
 def the_longest_line_is_whole_and_a_longer_one_is_left_out():
@@ -296,6 +330,32 @@ def a_viewer_that_keeps_up_sees_a_stop_and_stays():
         assert viewer.read() == b".ok\n" and supervisor.wait(30) == 0
 
 
+def a_slow_viewer_gets_whole_lines_and_an_ending_at_a_shutdown():
+    for speed in [100_000, 10_000]:
+        with supervising([{"name": "a", "command": ["yes", "hello"]}]) as supervisor:
+            with ThreadPoolExecutor(1) as pool:
+                reply = pool.submit(read_to_end, send("attach a"), speed, supervisor)
+                time.sleep(1)
+                supervisor.terminate()
+                assert supervisor.wait(3) == 0
+            *got, ending = reply.result().splitlines(keepends=True)
+            assert all(line == b"a out: hello\n" or line.startswith(b"a note: ") for line in got)
+            assert ending == b".ok\n" or cut_off_counts(ending)[0] > 0
+
+
+def a_viewer_that_only_reads_after_a_shutdown_is_told_what_it_missed():
+    script = "yes $(head -c 50000 /dev/zero | tr '\\0' x) | head -n 100; echo $$ > pid; exec sleep 100"
+    with supervising([shell("a", script)]) as supervisor:
+        read_pid("pid")
+        time.sleep(0.2)
+        late = await_reply(send("attach a"))
+        supervisor.terminate()
+        assert supervisor.wait(3) == 0
+        *got, ending = read_to_end(late).splitlines(keepends=True)
+        assert set(got) == {b"a out: " + b"x" * 50000 + b"\n"}
+        assert len(got) + cut_off_counts(ending)[0] == 102
+
+
 TOP = os.getcwd()
 for test in [
     each_run_finds_the_earlier_exits_recorded,
@@ -314,6 +374,8 @@ for test in [
     viewers_that_leave_free_their_places,
     a_stuck_viewer_costs_no_program_its_clean_stop,
     a_viewer_that_keeps_up_sees_a_stop_and_stays,
+    a_slow_viewer_gets_whole_lines_and_an_ending_at_a_shutdown,
+    a_viewer_that_only_reads_after_a_shutdown_is_told_what_it_missed,
 ]:
     began = time.monotonic()
     test()
