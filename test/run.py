@@ -3,6 +3,7 @@
 import contextlib
 import json
 import os
+import random
 import re
 import signal
 import socket
@@ -356,6 +357,41 @@ def a_viewer_that_only_reads_after_a_shutdown_is_told_what_it_missed():
         assert len(got) + cut_off_counts(ending)[0] == 102
 
 
+def whatever_a_viewer_has_done_a_shutdown_accounts_for_every_line():
+    def watch(viewer, draw, supervisor):
+        start = viewer.recv(draw.choice([1, 5000, 100_000]))
+        if draw.random() < 0.3:
+            viewer.shutdown(socket.SHUT_WR)
+        speed = draw.choice([None, 10_000, 100_000, 300_000, 10_000_000])
+        if speed is None:
+            supervisor.wait()
+        return start + read_to_end(viewer, speed, supervisor)
+
+    # The smaller totals end near where a socket and its connection's buffer fill up.
+    rounds = [(10, 230_000), (70_000, 400_000), (300, 1_000_000), (70_000, 3_000_000)]
+    for seed, (longest, total) in enumerate(rounds):
+        draw, lines = random.Random(seed), []
+        while total > 0:
+            lines.append("x" * min(draw.randrange(longest), 65535) + "\n")
+            total -= len("a out: " + lines[-1])
+        Path(TOP, "lines").write_text("".join(lines))
+
+        programs = [{"name": "a", "command": ["cat", f"{TOP}/lines"]}]
+        max_lag = {"ms": [60000, 100][seed % 2]}
+        with supervising(programs, recent_lines=len(lines) + 1, max_lag=max_lag) as supervisor:
+            wait_until(lambda: "finished" in ask("list").stdout)
+            notes = "a note: exited with code 0\na note: attached (finished)\n"
+            owed = ("".join(f"a out: {line}" for line in lines) + notes).encode()
+            viewers = [await_reply(send("attach a")) for _ in range(40)]
+            with ThreadPoolExecutor(len(viewers)) as pool:
+                replies = [pool.submit(watch, v, random.Random(draw.random()), supervisor) for v in viewers]
+                time.sleep(0.3)
+                supervisor.terminate()
+                assert supervisor.wait(3) == 0
+            for reply in replies:
+                check_reply(reply.result(), owed)
+
+
 TOP = os.getcwd()
 for test in [
     each_run_finds_the_earlier_exits_recorded,
@@ -376,6 +412,7 @@ for test in [
     a_viewer_that_keeps_up_sees_a_stop_and_stays,
     a_slow_viewer_gets_whole_lines_and_an_ending_at_a_shutdown,
     a_viewer_that_only_reads_after_a_shutdown_is_told_what_it_missed,
+    whatever_a_viewer_has_done_a_shutdown_accounts_for_every_line,
 ]:
     began = time.monotonic()
     test()
