@@ -12,9 +12,6 @@
   exception to rule 3. Otherwise a slow viewer could delay the record of the exit.
 - **What becomes of a line that never ends?** It can't be split, nor held without limit. So a line
   over `max_line_bytes` is left out whole, and a note takes its place once it ends.
-- **How long should a shutdown wait for a slow viewer?** Viewers get 2 s to read what's left. A slow
-  or stuck one's stream may then end inside a line, with no ending and no count of what it missed.
-  That's the one exception to rules 4 and 5. The `attach` command prints no such piece, and fails.
 - **Should some connections be kept for operators?** None are. 256 viewers keep every request
   waiting, even once they've been cut off, until one reads its reply or closes.
 - **What if a process outlasts SIGKILL, as when it's stuck on a disk?** Within about 10 s it's
@@ -33,7 +30,8 @@
 2. Every exit is recorded with its status before that program starts again.
 3. A program's output is read only while it has no viewers, or one of them has room.
 4. A line that I'm sent is never split, or mixed with another program's.
-5. As a viewer I get every line in order, or else I'm cut off and told how much I missed.
+5. As a viewer I get every line in order, or else I'm cut off and told exactly how much I missed.
+   That goes for a shutdown too.
 6. A program never runs twice at once, and one that I stopped stays stopped.
 7. A crashed program comes back, until it has failed quickly the set number of times in a row.
 8. No viewer can use up a program's grace.
@@ -57,6 +55,8 @@
 - A program that reads from the supervisor's terminal is sent SIGTERM. Its exit counts like any other.
 - SIGTERM, SIGINT and SIGHUP stop every program, and then the supervisor. It exits with 1 if an exit
   is still unrecorded.
+- At a shutdown, a viewer that was already cut off may be told that it missed more than the log said,
+  since the note then also counts the lines that were still on their way.
 - A viewer that's cut off or detached keeps its place among the 256 until it reads the rest of its
   reply, or closes the connection.
 - Lines keep their order within standard output and within standard error, but not between the two.

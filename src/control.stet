@@ -10,6 +10,7 @@ import ./goals { Goal }
 import ./lifecycle { Action }
 import ./lines { Lines }
 import ./listing
+import ./outbox { Missed, Outbox }
 import ./programs { ProgramId, Programs }
 import ./protocol { Ending, Request }
 import ./viewers { MaxLag, Viewer }
@@ -23,6 +24,9 @@ const max_unsent_bytes = 64 << 10
 // How long a shutdown waits for clients to take their last lines.
 const farewell_time = 2s
 
+// The system gives a socket as much of this as it allows.
+const largest_send_buffer = 1 << 30
+
 type ClientId = Int
 
 pub type Control {
@@ -30,15 +34,20 @@ pub type Control {
   connections: Conns<ClientId>,
   max_lag: MaxLag,
   last_id: ClientId = 0,
+  // Each client's socket, until its connection has closed.
+  sockets: Map<ClientId, net.ConnId> = Map(),
   // The clients whose requests haven't fully arrived.
   requesting: Map<ClientId, LineReader> = Map(),
   // The clients that are waiting for a program to start or stop.
   waiting: Map<ClientId, (ProgramId, Goal)> = Map(),
   viewers: Map<ClientId, Viewer> = Map(),
+  // A viewer keeps its outbox until its connection has closed, even if it's cut off or detached.
+  outboxes: Map<ClientId, Outbox> = Map(),
 }
   // A client has one role at a time, so no other request's reply can end a viewer's connection.
   claim every client, _ in @viewers { not @requesting.has(client) and not @waiting.has(client) }
   claim every client, _ in @requesting { not @waiting.has(client) }
+  claim every client, _ in @viewers { @outboxes.has(client) }
   claim every client: ClientId {
     if @requesting.has(client) or @waiting.has(client) or @viewers.has(client) {
       client <= @last_id
@@ -71,7 +80,7 @@ pub fn Control.handle_events(edit self, edit programs: Programs) {
         @detach(client)
       }
       :writable(_) => {}  // This has ended the wait, so `serve_viewers` will try again.
-      :closed(client, _) => @forget(client)
+      :closed(client, _) => @release(client)
     }
   }
 }
@@ -79,6 +88,8 @@ pub fn Control.handle_events(edit self, edit programs: Programs) {
 // Answers each start, stop and restart that's now complete.
 pub fn Control.answer_waiting(edit self, programs: Programs) {
   for client, (id, goal) in copy @waiting {
+    invariant every other, _ in old @waiting { not @viewers.has(other) }
+
     if goal.outcome(programs.all[id].lifecycle) is some(ending) { @finish(client, ending) }
   }
 }
@@ -161,9 +172,26 @@ pub fn Control.close(edit self) {
   tasks.limit_waits(farewell_time, () => {
     while not @connections.is_empty() and not tasks.is_canceled() {
       @connections.wait()
-      while @connections.next() is not none {}
+      while @connections.next() is some(event) {
+        if event is :closed(client, _) { @release(client) }
+      }
     }
   })
+
+  // The connections mustn't write any more after this.
+  for client, outbox in @outboxes {
+    write_past_limit(@sockets[client], outbox.cut_short(@connections.unsent_bytes(client)))
+  }
+}
+
+// Enlarges a full socket's buffer, and leaves `bytes` there. They can be read after we've gone.
+fn write_past_limit(socket: net.ConnId, bytes: [u8]) {
+  // The first is capped by net.core.wmem_max, and the second is refused without CAP_NET_ADMIN.
+  _ = Sockets.set_option(socket, :send_buffer, :number(largest_send_buffer))
+  _ = Sockets.set_option(socket, :send_buffer_forced, :number(largest_send_buffer))
+
+  var rest = bytes
+  while Net.write_some(socket, rest) is :sent(size) and size > 0 { rest = rest[size..] }
 }
 
 fn Control.admit(edit self, take connection: net.Conn) {
@@ -171,6 +199,7 @@ fn Control.admit(edit self, take connection: net.Conn) {
     and (peer.user == 0 or peer.user == Process.user())
   @last_id += 1
   client = @last_id
+  @sockets[client] = connection.id()
   if not @connections.add(client, connection) { panic("a client is only accepted if there's room") }
 
   if is_operator {
@@ -237,6 +266,7 @@ fn Control.attach(edit self, client: ClientId, names: [Text], programs: Programs
   }
 
   @viewers[client] = Viewer.new(ids, context)
+  @outboxes[client] = Outbox.new()
 }
 
 // Hands a viewer's lines to its connection, until there are none left or it's full.
@@ -276,6 +306,10 @@ fn Control.offer_lines(edit self, client: ClientId, now: MonotonicTime) -> Bool 
   }
 
   claim if @viewers.has(client) { Conns<ClientId>.send.calls.size <= 1 }
+  claim if @viewers.has(client) and Conns<ClientId>.send returned :queued {
+    @outboxes[client].lines.ends_with(owed.bytes[..size])
+  }
+
   claim if result { @viewers.has(client) }
 
   // Lines are only forgotten once they've been sent, and the offers go on until one is refused.
@@ -300,7 +334,7 @@ fn Control.offer_lines(edit self, client: ClientId, now: MonotonicTime) -> Bool 
   // It's only dropped if its connection has closed, or it's told what it missed.
   claim @viewers.has(client)
     or Conns<ClientId>.send returned :closed
-    or Conns<ClientId>.send(key: client, bytes: cut_off_note(owed).line().bytes) called
+    or Conns<ClientId>.send(key: client, bytes: Missed.of(owed).ending().line().bytes) called
   claim before Control.cut_off(control, _) {
     control.viewers[client].is_far_behind(control.max_lag, now)
   }
@@ -312,8 +346,10 @@ fn Control.offer_lines(edit self, client: ClientId, now: MonotonicTime) -> Bool 
   // lines just as its time ran out, and be given as long again.
   @connections.set_max_unsent(client, if viewer.stall is none { max_unsent_bytes } else { 0 })
   offered = offer_size(viewer.backlog)
+  unsent = @connections.unsent_bytes(client)
   match @connections.send(client, viewer.backlog.bytes[..offered]) {
     :queued => {
+      @outboxes[client].add(unsent, viewer.backlog.bytes[..offered])
       viewer.mark_sent(offered, now)
       return viewer.backlog.count > 0
     }
@@ -332,40 +368,32 @@ fn Control.detach(edit self, client: ClientId) {
   claim @keeps_other_viewers(old self, client)
   claim if (old @viewers).get(client) is some(viewer) {
     Conns<ClientId>.send(key: client, bytes: viewer.backlog.bytes + ".ok\n".bytes) called
+      and @outboxes[client].lines.ends_with(viewer.backlog.bytes)
   }
 
-  if @viewers.swap_remove(client) is some(viewer) { @finish(client, :ok, viewer.backlog.bytes) }
+  viewer = @viewers.swap_remove(client) else return
+  @outboxes[client].add(@connections.unsent_bytes(client), viewer.backlog.bytes)
+  @finish(client, :ok, viewer.backlog.bytes)
 }
 
 fn Control.cut_off(edit self, client: ClientId) {
-  lines = @viewers[client].backlog.count
-  bytes = @viewers[client].backlog.bytes.size
+  claim @outboxes[client].missed == Missed.of(old @viewers[client].backlog)
+
+  missed = Missed.of(@viewers[client].backlog)
   logging.log(:warn, "cut off a viewer", numbers: [
-    ("missed_lines", lines),
-    ("missed_bytes", bytes),
+    ("missed_lines", missed.lines),
+    ("missed_bytes", missed.bytes),
   ])
 
-  @finish(client, cut_off_note(@viewers[client].backlog))
-}
-
-fn cut_off_note(missed: Lines) -> Ending {
-  claim result is :error(message)
-    and message.bytes
-      == "cut off for falling too far behind, and missed ".bytes
-        + signed_decimal(missed.count)
-        + (if missed.count == 1 { " line (" } else { " lines (" }).bytes
-        + signed_decimal(missed.bytes.size)
-        + " bytes)".bytes
-
-  lines = "{missed.count} {if missed.count == 1 { "line" } else { "lines" }}"
-  :error("cut off for falling too far behind, and missed {lines} ({missed.bytes.size} bytes)")
+  @outboxes[client].set_missed(missed)
+  @finish(client, missed.ending())
 }
 
 // Sends the rest of the reply, however much is already waiting, and then closes the connection.
 fn Control.finish(edit self, client: ClientId, ending: Ending, last_lines: [u8] = []) {
   // Unless `detach` has taken its backlog, a viewer has to be told how much that was.
   proved require if @viewers.get(client) is some(viewer) {
-    last_lines.is_empty() and ending == cut_off_note(viewer.backlog)
+    last_lines.is_empty() and ending == Missed.of(viewer.backlog).ending()
   }
 
   claim @keeps_other_viewers(old self, client) and not @viewers.has(client)
@@ -382,4 +410,11 @@ fn Control.forget(edit self, client: ClientId) {
   _ = @requesting.swap_remove(client)
   _ = @waiting.swap_remove(client)
   _ = @viewers.swap_remove(client)
+}
+
+// Frees a client's place, now that its connection has closed.
+fn Control.release(edit self, client: ClientId) {
+  @forget(client)
+  _ = @sockets.swap_remove(client)
+  _ = @outboxes.swap_remove(client)
 }
