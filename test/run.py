@@ -392,6 +392,40 @@ def whatever_a_viewer_has_done_a_shutdown_accounts_for_every_line():
                 check_reply(reply.result(), owed)
 
 
+def is_answered_within_a_second(*words):
+    began = time.monotonic()
+    with send(" ".join(words)) as connection:
+        connection.settimeout(1)
+        return read_to_end(connection).endswith(b".ok\n") and time.monotonic() - began < 1
+
+
+def viewers_that_were_cut_off_keep_no_operator_out():
+    script = f"{AWAIT_GO}; exec yes {'x' * 100}"
+    with supervising([shell("a", script)], max_lag={"ms": 300}):
+        viewers = [attach("a") for _ in range(256)]
+        Path("go").touch()
+        wait_until(lambda: Path("log").read_text().count("cut off a viewer") == len(viewers))
+        assert is_answered_within_a_second("list") and is_answered_within_a_second("stop", "a")
+
+
+def one_viewer_too_many_is_refused_until_another_leaves():
+    with supervising([shell("a", "exec sleep 100")]):
+        viewers = [attach("a") for _ in range(256)]
+        assert is_answered_within_a_second("list")
+        refused = ask("attach", "a")
+        assert (refused.returncode, refused.stdout) == (1, "")
+        assert refused.stderr == "supervisor: too many viewers\n"
+
+        # These don't close their connections, and mustn't hold the operators' places either.
+        surplus = [send("attach a") for _ in range(100)]
+        assert is_answered_within_a_second("list")
+        assert all(read_to_end(viewer) == b".error too many viewers\n" for viewer in surplus)
+
+        for _ in range(300):
+            viewers.pop(0).close()
+            viewers.append(attach("a"))
+
+
 TOP = os.getcwd()
 for test in [
     each_run_finds_the_earlier_exits_recorded,
@@ -413,6 +447,8 @@ for test in [
     a_slow_viewer_gets_whole_lines_and_an_ending_at_a_shutdown,
     a_viewer_that_only_reads_after_a_shutdown_is_told_what_it_missed,
     whatever_a_viewer_has_done_a_shutdown_accounts_for_every_line,
+    viewers_that_were_cut_off_keep_no_operator_out,
+    one_viewer_too_many_is_refused_until_another_leaves,
 ]:
     began = time.monotonic()
     test()
