@@ -18,6 +18,9 @@ import ./viewers { MaxLag, Viewer }
 // Further operators wait for a place. That keeps file descriptors free for starting programs.
 const max_connections = 256
 
+// Viewers can't take these places.
+const operator_places = 16
+
 // A viewer is full if its new lines would take its connection past this.
 const max_unsent_bytes = 64 << 10
 
@@ -47,7 +50,9 @@ pub type Control {
   // A client has one role at a time, so no other request's reply can end a viewer's connection.
   claim every client, _ in @viewers { not @requesting.has(client) and not @waiting.has(client) }
   claim every client, _ in @requesting { not @waiting.has(client) }
+  // Whatever has become of the viewers, they leave room for operators.
   claim every client, _ in @viewers { @outboxes.has(client) }
+  claim @outboxes.size + operator_places <= max_connections
   claim every client: ClientId {
     if @requesting.has(client) or @waiting.has(client) or @viewers.has(client) {
       client <= @last_id
