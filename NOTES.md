@@ -12,8 +12,6 @@
   exception to rule 3. Otherwise a slow viewer could delay the record of the exit.
 - **What becomes of a line that never ends?** It can't be split, nor held without limit. So a line
   over `max_line_bytes` is left out whole, and a note takes its place once it ends.
-- **Should some connections be kept for operators?** None are. 256 viewers keep every request
-  waiting, even once they've been cut off, until one reads its reply or closes.
 - **What if a process outlasts SIGKILL, as when it's stuck on a disk?** Within about 10 s it's
   recorded as killed, or as `unknown`, and the program may start again. That's an exception to
   rule 6. The alternative is to keep the program down.
@@ -34,11 +32,12 @@
    That goes for a shutdown too.
 6. A program never runs twice at once, and one that I stopped stays stopped.
 7. A crashed program comes back, until it has failed quickly the set number of times in a row.
-8. No viewer can use up a program's grace.
+8. No viewer can use up a program's grace, or keep an operator out.
 
 ## Other rules
-- Only root and the supervisor's own user may connect. Beyond 256 connections, a new one waits. A
-  request may have 64 KiB.
+- Only root and the supervisor's own user may connect. A request may have 64 KiB.
+- Beyond 272 connections, a new one waits. One that hasn't sent its request isn't a viewer, so it
+  can hold one of the operators' places for as long as it likes.
 - A second supervisor on the same socket exits with 1, and starts nothing. A wrong config or command
   line exits with 2, and a request that fails or a viewer that's cut off exits with 1.
 - A program that can't be started counts as a quick failure, and is recorded like an exit.
@@ -57,8 +56,8 @@
   is still unrecorded.
 - At a shutdown, a viewer that was already cut off may be told that it missed more than the log said,
   since the note then also counts the lines that were still on their way.
-- A viewer that's cut off or detached keeps its place among the 256 until it reads the rest of its
-  reply, or closes the connection.
+- A viewer that's cut off or detached keeps its place among the 256 until the rest of its reply
+  fits in its socket, or it closes the connection.
 - Lines keep their order within standard output and within standard error, but not between the two.
   A last line with no newline is sent when the program ends.
 - The supervisor's notes count as lines, both among the recent ones and in what a viewer missed.

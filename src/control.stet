@@ -15,11 +15,11 @@ import ./programs { ProgramId, Programs }
 import ./protocol { Ending, Request }
 import ./viewers { MaxLag, Viewer }
 
-// Further operators wait for a place. That keeps file descriptors free for starting programs.
-const max_connections = 256
+const max_viewers = 256
+const operator_places = 16  // Viewers can't take these.
 
-// Viewers can't take these places.
-const operator_places = 16
+// Further clients wait for a place. That keeps file descriptors free for starting programs.
+const max_connections = max_viewers + operator_places
 
 // A viewer is full if its new lines would take its connection past this.
 const max_unsent_bytes = 64 << 10
@@ -259,6 +259,11 @@ fn Control.act(edit self, client: ClientId, action: Action, name: Str, edit prog
 fn Control.attach(edit self, client: ClientId, names: [Text], programs: Programs) {
   proved require @is_between_roles(client)
 
+  claim before Control.turn_away(control, _, _) { control.outboxes.size == max_viewers }
+
+  if @outboxes.size >= max_viewers { @release_former_viewers() }
+  if @outboxes.size >= max_viewers { return @turn_away(client, :error("too many viewers")) }
+
   var ids = List<ProgramId>(), context = Lines.empty()
   for name in names {
     id = programs.find(name) else return @finish(client, :error("no program is named {name}"))
@@ -411,10 +416,28 @@ fn Control.finish(edit self, client: ClientId, ending: Ending, last_lines: [u8] 
   @forget(client)
 }
 
+// Answers a new client, and frees its place at once. After `finish` it could hold that for 2 s, so
+// a stream of such clients would keep operators waiting.
+fn Control.turn_away(edit self, client: ClientId, ending: Ending) {
+  _ = Net.write_some(@sockets[client], ending.line())  // Its socket is empty, or else it has gone.
+  @connections.abort(client)
+}
+
 fn Control.forget(edit self, client: ClientId) {
   _ = @requesting.swap_remove(client)
   _ = @waiting.swap_remove(client)
   _ = @viewers.swap_remove(client)
+}
+
+// Frees the places of former viewers that have nothing left to be written. Their connections would
+// report that a little later, by when an attach that followed a close could have been refused.
+fn Control.release_former_viewers(edit self) {
+  for client in @outboxes.keys() {
+    if not @viewers.has(client) and @connections.unsent_bytes(client) == 0 {
+      @connections.abort(client)  // What's in a Unix socket can still be read.
+      @release(client)
+    }
+  }
 }
 
 // Frees a client's place, now that its connection has closed.

@@ -407,6 +407,12 @@ def viewers_that_were_cut_off_keep_no_operator_out():
         wait_until(lambda: Path("log").read_text().count("cut off a viewer") == len(viewers))
         assert is_answered_within_a_second("list") and is_answered_within_a_second("stop", "a")
 
+        assert read_to_end(send("attach a")) == b".error too many viewers\n"
+        viewers.pop().close()
+        attach("a").close()
+        assert cut_off_counts(viewers.pop().readlines()[-1])[0] > 0
+        viewers.clear()
+
 
 def one_viewer_too_many_is_refused_until_another_leaves():
     with supervising([shell("a", "exec sleep 100")]):
