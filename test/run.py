@@ -16,6 +16,7 @@ from pathlib import Path
 
 PROGRAM = os.environ["PROGRAM"]
 COMMAND = [PROGRAM, "--socket", "control"]
+SERVE = ["serve", "--config", "config.json", "--exits", "exits"]
 
 
 def wait_until(condition):
@@ -37,9 +38,14 @@ def shell(name, script, **settings):
 def supervising(programs, stderr=None, **settings):
     os.chdir(tempfile.mkdtemp(dir=TOP))
     Path("config.json").write_text(json.dumps({"programs": programs, **settings}))
-    arguments = ["serve", "--config", "config.json", "--exits", "exits"]
+    with serving(stderr) as supervisor:
+        yield supervisor
+
+
+@contextlib.contextmanager
+def serving(stderr=None):
     with open("log", "w") as log:
-        supervisor = subprocess.Popen(COMMAND + arguments, stderr=stderr or log)
+        supervisor = subprocess.Popen(COMMAND + SERVE, stderr=stderr or log)
     try:
         wait_until(lambda: ask("list").returncode == 0)
         yield supervisor
@@ -432,6 +438,27 @@ def one_viewer_too_many_is_refused_until_another_leaves():
             viewers.append(attach("a"))
 
 
+def a_second_supervisor_starts_nothing_even_without_the_socket():
+    os.umask(0o022)
+    with supervising([shell("a", "echo $$ >> pid; exec sleep 100")]) as first:
+        pid = read_pid("pid")
+        os.remove("control")
+        os.symlink(".", "here")
+        for path in ["control", os.path.abspath("control"), "here/control"]:
+            second = subprocess.run([PROGRAM, "-s", path] + SERVE, capture_output=True, timeout=5)
+            assert second.returncode == 1 and b"already running" in second.stderr
+        assert read_pid("pid") == pid and is_running(pid)
+
+        # Anyone who could open the lock could take it, and keep the next supervisor from starting.
+        assert os.stat("control.lock").st_mode & 0o777 == 0o600
+
+        first.kill()
+        first.wait()
+        wait_until(lambda: not is_running(pid))
+        with serving():
+            assert "running" in ask("list").stdout
+
+
 TOP = os.getcwd()
 for test in [
     each_run_finds_the_earlier_exits_recorded,
@@ -455,6 +482,7 @@ for test in [
     whatever_a_viewer_has_done_a_shutdown_accounts_for_every_line,
     viewers_that_were_cut_off_keep_no_operator_out,
     one_viewer_too_many_is_refused_until_another_leaves,
+    a_second_supervisor_starts_nothing_even_without_the_socket,
 ]:
     began = time.monotonic()
     test()
