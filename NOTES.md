@@ -15,10 +15,8 @@
 - **What if a process outlasts SIGKILL, as when it's stuck on a disk?** Within about 10 s it's
   recorded as killed, or as `unknown`, and the program may start again. That's an exception to
   rule 6. The alternative is to keep the program down.
-- **What if someone removes the socket, or sends SIGKILL to a `stet-exec` helper?** Those are the
-  other exceptions to rule 6. Without the socket, a second supervisor starts its own copies, which
-  a lock file would prevent. Without its helper, a program dies and is restarted, but what it had
-  started runs on.
+- **What if someone sends SIGKILL to a `stet-exec` helper?** That's the other exception to rule 6.
+  The program dies and is restarted, but what it had started runs on.
 - **Should a wrapper script's daemon get a grace of over 60 s?** Once the command's own process has
   ended, the rest are killed 60 s after the SIGTERM at the latest. A longer wait would take a second
   SIGTERM, which interrupts a cleanup, or would put off the restart after a crash.
@@ -38,8 +36,9 @@
 - Only root and the supervisor's own user may connect. A request may have 64 KiB.
 - Beyond 272 connections, a new one waits. One that hasn't sent its request isn't a viewer, so it
   can hold one of the operators' places for as long as it likes.
-- A second supervisor on the same socket exits with 1, and starts nothing. A wrong config or command
-  line exits with 2, and a request that fails or a viewer that's cut off exits with 1.
+- A wrong config or command line exits with 2, and a request that fails or a viewer that's cut off
+  exits with 1.
+- The lock file is private to the user who first ran the supervisor, and stays after it ends.
 - A program that can't be started counts as a quick failure, and is recorded like an exit.
 - A crash after a healthy run sets the count of quick failures to 0, and so does any request that
   starts or stops the program. A start or a restart skips any wait.

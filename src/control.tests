@@ -81,7 +81,8 @@ test "a second supervisor starts nothing, but one can follow a killed one" {
   with_config(web_config, () => {
     Exec.register("httpd", long_run)
     first = start_supervisor()
-    expect run_command(serve_command).exit_code == 1 and Exec.calls.size == 1
+    expect run_command(serve_command) == failure("another one is already running for this socket")
+    expect Exec.calls.size == 1
 
     first.signal(:kill)
     wait(1s)

@@ -17,6 +17,7 @@ import ./viewers
 // These functions' claims hold for the whole program, since there's no way around them.
 claim never uses exec.start except [Programs.start_if_due]
 claim never uses viewers.Viewer.mark_sent except [Control.offer_lines]
+claim never uses files except [files.read, io.lock, io.append_lines, exec.start]
 
 // Keeps programs running, and lets operators control them and watch their output.
 data Options {
@@ -48,6 +49,8 @@ Serve is cli.Cli {
 }
 
 fn serve(socket: Path, options: Serve) -> u8 {
+  claim before Programs.new(_, _) { io.lock returned _ }
+
   config = settings.json_file<Config>(options.config.path()) catch e {
     return io.report(2, "supervisor: {e}")
   }
@@ -55,7 +58,13 @@ fn serve(socket: Path, options: Serve) -> u8 {
   // Without this, a log reader that stalls would stall the supervisor and all of its programs.
   _serving = serving.begin()
 
-  // This fails if another supervisor has the socket, so no program is started twice.
+  // The socket can't keep a second supervisor out, since someone may remove it. The lock ends with
+  // this process, and its file is private, so no other user can take it first.
+  _lock = io.lock("{socket}.lock", wait: 0s) catch e {
+    if e.reason is not :busy { return io.report(1, "supervisor: {e}") }
+    return io.report(1, "supervisor: another one is already running for this socket")
+  }
+
   control = Control.listen(socket, config.max_lag) catch e {
     return io.report(1, "supervisor: {e}")
   }
