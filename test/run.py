@@ -459,6 +459,18 @@ def a_second_supervisor_starts_nothing_even_without_the_socket():
             assert "running" in ask("list").stdout
 
 
+def a_killed_helper_leaves_no_second_copy():
+    script = "echo $PPID > helper; sh -c 'echo $$ > pid; exec sleep 100'; echo done"
+    with supervising([shell("a", script, restart={"base_delay_ms": 1})]):
+        first = read_pid("pid")
+        os.remove("pid")
+        os.kill(read_pid("helper"), signal.SIGKILL)
+        second = read_pid("pid")
+        assert not is_running(first) and is_running(second)
+        assert [exit["signal"] for exit in records("exits")] == [9]
+        assert ask("stop", "a").returncode == 0 and not is_running(second)
+
+
 TOP = os.getcwd()
 for test in [
     each_run_finds_the_earlier_exits_recorded,
@@ -483,6 +495,7 @@ for test in [
     viewers_that_were_cut_off_keep_no_operator_out,
     one_viewer_too_many_is_refused_until_another_leaves,
     a_second_supervisor_starts_nothing_even_without_the_socket,
+    a_killed_helper_leaves_no_second_copy,
 ]:
     began = time.monotonic()
     test()
