@@ -1,6 +1,8 @@
 #!/usr/bin/env python3
 """Runs the built supervisor with real processes, pipes, sockets and signals."""
 import contextlib
+import fcntl
+import itertools
 import json
 import os
 import random
@@ -471,6 +473,76 @@ def a_killed_helper_leaves_no_second_copy():
         assert ask("stop", "a").returncode == 0 and not is_running(second)
 
 
+# Each run's processes share a lock, which is only free once they've all gone.
+DAEMON = """
+import fcntl, os, signal, sys, time
+lock = open("lock", "w")
+try:
+    fcntl.flock(lock, fcntl.LOCK_EX | fcntl.LOCK_NB)
+except OSError:
+    open("twice", "w")
+if os.path.exists("ready"):
+    open("again", "w")
+    time.sleep(30)
+signal.signal(signal.SIGTERM, signal.SIG_IGN)
+signal.signal(signal.SIGHUP, signal.SIG_IGN)
+kind = sys.argv[1]
+if kind != "plain" and kind != "flooding":
+    os.closerange(1, 3)
+if kind == "slow_to_die":
+    memory = b"x" * (300 << 20)
+open("ready", "w")
+end = time.monotonic() + 30
+while time.monotonic() < end:
+    if kind == "forking" and os.fork():
+        os._exit(0)
+    if kind == "flooding":
+        try:
+            os.write(1, b"line\\n" * 1000)
+        except OSError:
+            kind = "plain"
+    time.sleep(0.001)
+"""
+
+
+def is_locked(file):
+    with open(file) as lock:
+        try:
+            fcntl.flock(lock, fcntl.LOCK_SH | fcntl.LOCK_NB)
+        except BlockingIOError:
+            return True
+    return False
+
+
+def however_a_run_ends_without_its_helper_nothing_of_it_is_left():
+    Path(TOP, "daemon.py").write_text(DAEMON)
+    kinds = ["plain", "flooding", "forking", "slow_to_die"]
+    for kind, action in itertools.product(kinds, ["crash", "stop", "restart", "shutdown"]):
+        script = f"echo $PPID > helper; {sys.executable} {TOP}/daemon.py {kind}; sleep 30"
+        program = shell("a", script, stop_grace_ms=400, restart={"base_delay_ms": 1})
+        with supervising([program]) as supervisor:
+            wait_until(Path("ready").exists)
+            helper = read_pid("helper")
+            if action == "shutdown":
+                supervisor.terminate()
+            elif action != "crash":
+                operator = send(f"{action} a")
+            with contextlib.suppress(ProcessLookupError):  # On a slow machine, the grace may be over.
+                time.sleep(0.05)
+                os.kill(helper, signal.SIGKILL)
+
+            if action == "shutdown":
+                assert supervisor.wait(30) == 0
+            elif action != "crash":
+                assert read_to_end(operator) == b".ok\n"
+            if action in ["crash", "restart"]:
+                wait_until(Path("again").exists)
+                assert not Path("twice").exists(), (kind, action)
+            else:
+                assert not is_locked("lock"), (kind, action)
+            assert len(records("exits")) == 1
+
+
 TOP = os.getcwd()
 for test in [
     each_run_finds_the_earlier_exits_recorded,
@@ -496,6 +568,7 @@ for test in [
     one_viewer_too_many_is_refused_until_another_leaves,
     a_second_supervisor_starts_nothing_even_without_the_socket,
     a_killed_helper_leaves_no_second_copy,
+    however_a_run_ends_without_its_helper_nothing_of_it_is_left,
 ]:
     began = time.monotonic()
     test()
