@@ -12,11 +12,9 @@
   exception to rule 3. Otherwise a slow viewer could delay the record of the exit.
 - **What becomes of a line that never ends?** It can't be split, nor held without limit. So a line
   over `max_line_bytes` is left out whole, and a note takes its place once it ends.
-- **What if a process outlasts SIGKILL, as when it's stuck on a disk?** Within about 10 s it's
+- **What if a process outlasts SIGKILL, as when it's stuck on a disk?** Within about 15 s it's
   recorded as killed, or as `unknown`, and the program may start again. That's an exception to
   rule 6. The alternative is to keep the program down.
-- **What if someone sends SIGKILL to a `stet-exec` helper?** That's the other exception to rule 6.
-  The program dies and is restarted, but what it had started runs on.
 - **Should a wrapper script's daemon get a grace of over 60 s?** Once the command's own process has
   ended, the rest are killed 60 s after the SIGTERM at the latest. A longer wait would take a second
   SIGTERM, which interrupts a cleanup, or would put off the restart after a crash.
@@ -49,6 +47,8 @@
 - A program gets the supervisor's variables and working folder, and no input. When it ends, whatever
   it started is killed. If the supervisor is killed, so are the programs, and those exits aren't
   recorded.
+- If a run's helper is killed, the run counts as killed by that signal. During a stop, what's left of
+  it may first get the rest of its grace.
 - A run ends with its process, even if another one still has its pipes. Those are closed 200 ms later.
 - A program that reads from the supervisor's terminal is sent SIGTERM. Its exit counts like any other.
 - SIGTERM, SIGINT and SIGHUP stop every program, and then the supervisor. It exits with 1 if an exit

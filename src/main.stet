@@ -16,6 +16,7 @@ import ./viewers
 
 // These functions' claims hold for the whole program, since there's no way around them.
 claim never uses exec.start except [Programs.start_if_due]
+claim never uses Programs.end_run except [Programs.end_run_once_dead, Programs.launch]
 claim never uses viewers.Viewer.mark_sent except [Control.offer_lines]
 claim never uses files except [files.read, io.lock, io.append_lines, exec.start]
 

@@ -5,6 +5,7 @@ import exec
 import logging
 import ./config { Config, ProgramConfig }
 import ./exits { Exit, ExitFile, Status }
+import ./group { Group }
 import ./lifecycle { Action, Lifecycle }
 import ./lines { Lines }
 import ./output { Output }
@@ -17,6 +18,13 @@ const record_retry_delay = 1s
 // program itself left in them is read, however long that takes.
 const held_pipe_wait = 200ms
 
+// How long an exit is put off for what's left of its run to die, and how often that's looked at.
+const leftover_wait = 5s
+const leftover_retry_delay = 20ms
+
+// A run whose process has exited, while others in its group have yet to die of their SIGKILL.
+data Leftovers { status: Status, give_up_at: MonotonicTime, retry: MonotonicTime }
+
 // A program's position in the config.
 pub type ProgramId = Size
 
@@ -27,6 +35,8 @@ pub type Program {
   // When to try again to record its exit. It's none unless the last try failed.
   record_retry: MonotonicTime? = none,
   pause_budget: PauseBudget? = none,  // It has one while it's being stopped.
+  group: Group? = none,               // It has one from its start until its run ends.
+  leftovers: Leftovers? = none,
 }
 
 // Whether viewers that are all full may hold it up.
@@ -61,7 +71,7 @@ pub fn Programs.wait(edit self) { @processes.wait() }
 
 pub fn Programs.handle_events(edit self) {
   // A run only ends when its own process does, and with that status.
-  claim before Programs.end_run(_, id, status) {
+  claim before Programs.end_run_once_dead(_, id, status, _) {
     last Children<ProgramId>.next returned some(:exited(ended, how))
       and ended == id
       and status == process.status_of(how)
@@ -71,7 +81,9 @@ pub fn Programs.handle_events(edit self) {
     match take event {
       :output(id, chunk) => @all[id].output.add_output(chunk)
       :error(id, chunk) => @all[id].output.add_error(chunk)
-      :exited(id, result) => @end_run(id, process.status_of(result))
+      :exited(id, result) => {
+        @end_run_once_dead(id, process.status_of(result), Clock.monotonic() + leftover_wait)
+      }
       :writable(_) => {}
     }
   }
@@ -108,13 +120,22 @@ pub fn Programs.next_deadline(self) -> MonotonicTime? {
     if program.pause_budget?.deadline() is some(due) { result is some(time) and time <= due }
   }
 
+  claim every program in @all {
+    if program.leftovers is some(left) { result is some(time) and time <= left.retry }
+  }
+
   work = @all.filter_map(program => program.record_retry else program.lifecycle.next_start())
   pauses = @all.filter_map(program => program.pause_budget?.deadline())
-  (work + pauses).min()
+  kills = @all.filter_map(program => program.leftovers?.retry)
+  (work + pauses + kills).min()
 }
 
 pub fn Programs.do_due_work(edit self) {
   for id in 0..@all.size {
+    if @all[id].leftovers is some(left) and left.retry <= Clock.monotonic() {
+      @end_run_once_dead(id, left.status, left.give_up_at)
+    }
+
     if @all[id].record_retry is some(due) and due <= Clock.monotonic() { @record_exit(id) }
     @start_if_due(id, Clock.monotonic())
   }
@@ -170,7 +191,11 @@ fn Programs.start_if_due(edit self, id: ProgramId, now: MonotonicTime) {
 fn Programs.launch(edit self, id: ProgramId) {
   started = process.start(@all[id].config)
   match started {
-    :started(child) => @all[id].report_start(Exec.pid(child))
+    :started(child) => {
+      pid = Exec.pid(child)
+      @all[id].group = Group.led_by(pid)
+      @all[id].report_start(pid)
+    }
     :not_runnable => return @end_run(id, :not_started("it isn't a program"))
     :failed(cause) => return @end_run(id, :not_started("{cause}"))
   }
@@ -179,6 +204,39 @@ fn Programs.launch(edit self, id: ProgramId) {
   if not @processes.add(id, started, stop: stop) {
     panic("a Lifecycle never begins a run before the last one has ended")
   }
+}
+
+// Kills whatever is left in the group of a process that has exited. If that has yet to die, the run
+// goes on until `do_due_work` has tried again.
+fn Programs.end_run_once_dead(edit self, id: ProgramId, status: Status, give_up_at: MonotonicTime) {
+  require id < @all.size
+
+  claim before Programs.end_run(_, ended, how) {
+    ended == id
+      and how == status
+      and (last Group.kill returned true
+        or (last Group.kill returned false
+          and last Clock.monotonic returned now
+          and now >= give_up_at))
+  }
+
+  claim Programs.end_run called or @all[id].leftovers?.status == status
+
+  edit program = @all[id]
+  group = program.group else panic("only a process can exit")
+  if not group.kill() {
+    now = Clock.monotonic()
+    if now < give_up_at {
+      program.leftovers = Leftovers { status, give_up_at, retry: now + leftover_retry_delay }
+      return
+    }
+
+    program.log(:error, "gave up on a process that outlasted SIGKILL")
+  }
+
+  program.group = none
+  program.leftovers = none
+  @end_run(id, status)
 }
 
 fn Programs.end_run(edit self, id: ProgramId, status: Status) {

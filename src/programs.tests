@@ -1,11 +1,15 @@
-import exec { FakeExec, FakeStreams, Script, Scripts }
+import exec { FakeChildren, FakeExec, FakeStreams, Script, Scripts }
 import system { FakeDisk, FakeLog }
 import tasks
+import unix { FakeMachine, FakeProcess }
 import ./config { ProgramConfig }
 
 with Fs, Disk, FileInfo, FileControl = FakeDisk.new(),
   Exec, Scripts = FakeExec.new(),
   Net = FakeStreams.new(),
+  unix.Children = FakeChildren.new(),
+  Process, ProcessControl = FakeProcess.new(),
+  Machine = FakeMachine.new(),
   Log = FakeLog.new()
 
 fn one_program() -> Programs {
@@ -56,4 +60,29 @@ fn is_on_disk(run: Int) -> Bool {
   Disk.sync_yielding.calls.any(
     sync => sync.start_index > write.start_index and sync.result is some(:done)
   )
+}
+
+test "a run lasts until what's left of it has died, or for 5 s more" {
+  Exec.register("httpd", Script { steps: [:sleep(1s)], code: 3 })
+  var programs = one_program()
+  programs.run_for(500ms)
+  pid = programs.pid(0) else panic("it's running")
+  ProcessControl.live_pids.push(pid)
+  Fs.files["/proc/77/stat"] = copy "77 (httpd) D 1 {pid}".bytes
+
+  programs.run_for(1s)
+  action = each(Action.stop, Action.restart)
+  programs.apply(0, action)
+  dies = each(true, false)
+  programs.run_for(if dies { 1s } else { 4400ms })
+  expect programs.has_process() and Exec.calls.size == 1
+
+  if dies {
+    Fs.files["/proc/77/stat"] = copy "77 (httpd) Z 1 {pid}".bytes
+  }
+
+  programs.run_for(200ms)
+  expect programs.all[0].lifecycle.recorded_exits == 1
+  expect programs.all[0].lifecycle.last_status == :code(3)
+  expect Exec.calls.size == if action is :stop { 1 } else { 2 }
 }
