@@ -163,6 +163,7 @@ pub fn Control.close(edit self) {
     Conns<ClientId>.send(key: client, bytes: viewer.backlog.bytes + ".ok\n".bytes) called
   }
 
+  deadline = Clock.monotonic() + farewell_time
   clients = @viewers.keys()
   for done, client in clients {
     invariant every at in done..clients.size {
@@ -174,7 +175,7 @@ pub fn Control.close(edit self) {
 
   for client in @requesting.keys() { @finish(client, :error("it's shutting down")) }
 
-  tasks.limit_waits(farewell_time, () => {
+  tasks.limit_waits(deadline - Clock.monotonic(), () => {
     while not @connections.is_empty() and not tasks.is_canceled() {
       @connections.wait()
       while @connections.next() is some(event) {
