@@ -1,23 +1,8 @@
 # Notes
 
 ## Open questions
-- **Should a program that exits with 0 be restarted?** The spec only restarts after a crash, so it
-  isn't. It's listed as `finished` until an operator starts it.
-- **What if an exit can't be recorded, as on a full disk?** The spec says that it's recorded first,
-  so that program stays down while the write is tried again each second. An owner who prefers
-  uptime can pass `--exits /dev/null`, and rely on the log.
-- **May a lone stuck viewer hold up a program forever?** Its pipe is paused, so the viewer never
-  gets further behind in bytes. So "far behind" also means that it has taken nothing for a minute.
-- **Is a program's pipe read after it has died, if every viewer is full?** Yes, and that's the one
-  exception to rule 3. Otherwise a slow viewer could delay the record of the exit.
-- **What becomes of a line that never ends?** It can't be split, nor held without limit. So a line
-  over `max_line_bytes` is left out whole, and a note takes its place once it ends.
-- **What if a process outlasts SIGKILL, as when it's stuck on a disk?** Within about 15 s it's
-  recorded as killed, or as `unknown`, and the program may start again. That's an exception to
-  rule 6. The alternative is to keep the program down.
-- **Should a wrapper script's daemon get a grace of over 60 s?** Once the command's own process has
-  ended, the rest are killed 60 s after the SIGTERM at the latest. A longer wait would take a second
-  SIGTERM, which interrupts a cleanup, or would put off the restart after a crash.
+- **Should a connection that sends no request be closed after a while?** It isn't, since an operator
+  may be typing. Nor is it a viewer yet, so 16 of them beside 256 viewers keep every request waiting.
 
 ## Rules that must always hold
 1. The wait before a restart is never over the cap, and never shrinks as the failures add up.
@@ -30,10 +15,25 @@
 7. A crashed program comes back, until it has failed quickly the set number of times in a row.
 8. No viewer can use up a program's grace, or keep an operator out.
 
+Their limits:
+- Rule 3: a dead program's pipe is drained even if every viewer is full, so that no viewer can delay
+  the record of its exit.
+- Rules 4 and 5: at a shutdown, the rest of a line has to fit in the socket. README.md has the size.
+- Rule 6: a process that outlasts SIGKILL, as when it's stuck on a disk, is given up on within about
+  15 s. The exit is recorded, as `unknown` if it wasn't seen, and the program may start again.
+- Rule 6: if a run's helper is killed, a process that has left the run's group runs on. So does the
+  rest of the group, if the supervisor is killed too.
+- Rule 6: a supervisor that follows a killed one doesn't wait for the old programs to finish dying.
+
 ## Other rules
-- Only root and the supervisor's own user may connect. A request may have 64 KiB.
-- Beyond 272 connections, a new one waits. One that hasn't sent its request isn't a viewer, so it
-  can hold one of the operators' places for as long as it likes.
+- A program that exits with 0 stays down. It's listed as `finished` until an operator starts it.
+- A program whose exit can't be recorded, as on a full disk, stays down and is listed as `held`. The
+  write is tried again each second. To put uptime first, pass `--exits /dev/null`.
+- A stuck viewer is cut off after `max_lag.ms`, even if it's the only one.
+- A line over `max_line_bytes` is left out whole, and a note takes its place once it ends.
+- A daemon under a wrapper script without `exec` gets 60 s of grace at most.
+- Only root and the supervisor's own user may connect. Beyond 272 connections, a new one waits. A
+  request may have 64 KiB.
 - A wrong config or command line exits with 2, and a request that fails or a viewer that's cut off
   exits with 1.
 - The lock file is private to the user who first ran the supervisor, and stays after it ends.
@@ -43,7 +43,6 @@
 - `start`, `stop` and `restart` answer once they're done. The latest request wins, so a restart that
   a stop overtakes gets an error. Starting a running program or stopping a stopped one does nothing.
 - A request that overtakes a stop gives the program no new grace, and its viewers no new second.
-- `list` shows a program as `held` while its exit can't be recorded.
 - A program gets the supervisor's variables and working folder, and no input. When it ends, whatever
   it started is killed. If the supervisor is killed, so are the programs, and those exits aren't
   recorded.
