@@ -433,6 +433,11 @@ fn Control.forget(edit self, client: ClientId) {
 // Frees the places of former viewers that have nothing left to be written. Their connections would
 // report that a little later, by when an attach that followed a close could have been refused.
 fn Control.release_former_viewers(edit self) {
+  claim @viewers == old @viewers
+  claim every client: ClientId {
+    if (old self).is_between_roles(client) { @is_between_roles(client) }
+  }
+
   for client in @outboxes.keys() {
     if not @viewers.has(client) and @connections.unsent_bytes(client) == 0 {
       @connections.abort(client)  // What's in a Unix socket can still be read.
