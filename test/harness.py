@@ -1,0 +1,138 @@
+"""Helpers for running the built supervisor with real processes, pipes, sockets and signals."""
+import contextlib
+import json
+import os
+import re
+import socket
+import subprocess
+import tempfile
+import time
+from pathlib import Path
+
+PROGRAM = os.environ["PROGRAM"]
+COMMAND = [PROGRAM, "--socket", "control"]
+SERVE = ["serve", "--config", "config.json", "--exits", "exits"]
+TOP = os.getcwd()
+AWAIT_GO = "while [ ! -e go ]; do sleep 0.05; done"
+
+
+def wait_until(condition):
+    deadline = time.monotonic() + 30
+    while not condition():
+        assert time.monotonic() < deadline, "timed out"
+        time.sleep(0.02)
+
+
+def ask(*words):
+    return subprocess.run(COMMAND + list(words), capture_output=True, text=True, timeout=60)
+
+
+def shell(name, script, **settings):
+    return {"name": name, "command": ["sh", "-c", script], **settings}
+
+
+@contextlib.contextmanager
+def supervising(programs, stderr=None, **settings):
+    os.chdir(tempfile.mkdtemp(dir=TOP))
+    Path("config.json").write_text(json.dumps({"programs": programs, **settings}))
+    with serving(stderr) as supervisor:
+        yield supervisor
+
+
+@contextlib.contextmanager
+def serving(stderr=None):
+    with open("log", "w") as log:
+        supervisor = subprocess.Popen(COMMAND + SERVE, stderr=stderr or log)
+    try:
+        wait_until(lambda: ask("list").returncode == 0)
+        yield supervisor
+        if supervisor.poll() is None:
+            supervisor.terminate()
+            assert supervisor.wait(30) == 0
+    finally:
+        supervisor.kill()
+        supervisor.wait()
+
+
+def records(file):
+    return [json.loads(line) for line in Path(file).read_text().split("\n")[:-1]]
+
+
+def send(request):
+    connection = socket.socket(socket.AF_UNIX)
+    connection.connect("control")
+    connection.settimeout(60)
+    connection.sendall(f"{request}\n".encode())
+    return connection
+
+
+def await_reply(connection):
+    """Waits for the start of the reply, but reads none of it."""
+    connection.recv(1, socket.MSG_PEEK)
+    return connection
+
+
+def read_to_end(connection, bytes_per_second=None, while_running=None):
+    """Returns the rest of the reply. It's only read slowly for as long as that process runs."""
+    chunks = []
+    while chunk := connection.recv(4096):
+        chunks.append(chunk)
+        if bytes_per_second and while_running.poll() is None:
+            time.sleep(len(chunk) / bytes_per_second)
+    connection.close()
+    return b"".join(chunks)
+
+
+def attach(*names):
+    """Returns a viewer's stream, once it has been read as far as the last `attached` note."""
+    with send(f"attach {' '.join(names)}") as connection:
+        stream = connection.makefile("rb")
+    assert any(line.startswith(f"{names[-1]} note: attached".encode()) for line in stream)
+    return stream
+
+
+def read_until_exits(stream, count):
+    lines = []
+    while count:
+        lines.append(stream.readline().decode())
+        assert lines[-1].endswith("\n") and not lines[-1].startswith("."), lines[-1]
+        count -= " note: exited" in lines[-1]
+    return lines
+
+
+def read_pid(file):
+    wait_until(lambda: Path(file).exists() and Path(file).read_text().endswith("\n"))
+    return int(Path(file).read_text())
+
+
+def is_running(pid):
+    try:
+        return ") Z " not in Path(f"/proc/{pid}/stat").read_text()
+    except (FileNotFoundError, ProcessLookupError):
+        return False
+
+
+def cut_off_counts(note):
+    missed = re.fullmatch(rb"\.error cut off .* missed (\d+) lines? \((\d+) bytes\)\n", note)
+    assert missed, note[-100:]
+    return int(missed[1]), int(missed[2])
+
+
+def check_reply(reply, owed):
+    """Checks for whole lines, and an ending that accounts for the rest. Returns how many that is."""
+    *lines, ending = reply.splitlines(keepends=True)
+    got = b"".join(lines)
+    assert owed.startswith(got)
+    missed = owed[len(got) :]
+    if missed:
+        assert cut_off_counts(ending) == (missed.count(b"\n"), len(missed))
+    else:
+        assert ending == b".ok\n", ending[-100:]
+    return missed.count(b"\n")
+
+
+def run_all(tests):
+    for test in tests:
+        began = time.monotonic()
+        test()
+        print(f"{test.__name__}: {time.monotonic() - began:.1f}s", flush=True)
