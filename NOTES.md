@@ -1,8 +1,7 @@
 # Notes
 
 ## Open questions
-- **Should a connection that sends no request be closed after a while?** It isn't, since an operator
-  may be typing. Nor is it a viewer yet, so 16 of them beside 256 viewers keep every request waiting.
+None.
 
 ## Rules that must always hold
 1. The wait before a restart is never over the cap, and never shrinks as the failures add up.
@@ -14,15 +13,20 @@
 6. A program never runs twice at once, and one that I stopped stays stopped.
 7. A crashed program comes back, until it has failed quickly the set number of times in a row.
 8. No viewer can use up a program's grace, or keep an operator out.
+9. A reload never stops or starts a program whose entry is unchanged. One that's refused, or a dry
+   run, changes nothing at all.
+10. Nothing that a reload starts runs beside anything that it stops.
+11. Through any reloads, each exit is recorded once under its own name, and my requests and viewers
+    reach only the programs that I named.
 
 Their limits:
 - Rule 3: a dead program's pipe is drained even if every viewer is full, so that no viewer can delay
   the record of its exit.
 - Rules 4 and 5: at a shutdown, the rest of a line has to fit in the socket. README.md has the size.
-- Rule 6: a process that outlasts SIGKILL, as when it's stuck on a disk, is given up on within about
-  15 s. The exit is recorded, as `unknown` if it wasn't seen, and the program may start again.
-- Rule 6: if a run's helper is killed, a process that has left the run's group runs on. So does the
-  rest of the group, if the supervisor is killed too.
+- Rules 6 and 10: a process that outlasts SIGKILL, as when it's stuck on a disk, is given up on within
+  about 15 s. The exit is recorded, as `unknown` if it wasn't seen, and the program may start again.
+- Rules 6 and 10: if a run's helper is killed, a process that has left the run's group runs on. So
+  does the rest of the group, if the supervisor is killed too.
 - Rule 6: a supervisor that follows a killed one doesn't wait for the old programs to finish dying.
 
 ## Other rules
@@ -34,6 +38,8 @@ Their limits:
 - A daemon under a wrapper script without `exec` gets 60 s of grace at most.
 - Only root and the supervisor's own user may connect. Beyond 272 connections, a new one waits. A
   request may have 64 KiB.
+- A connection that has sent no whole request 60 s after it got its place gets `.error no request`,
+  and is closed.
 - A wrong config or command line exits with 2, and a request that fails or a viewer that's cut off
   exits with 1.
 - The lock file is private to the user who first ran the supervisor, and stays after it ends.
@@ -50,8 +56,8 @@ Their limits:
   it may first get the rest of its grace.
 - A run ends with its process, even if another one still has its pipes. Those are closed 200 ms later.
 - A program that reads from the supervisor's terminal is sent SIGTERM. Its exit counts like any other.
-- SIGTERM, SIGINT and SIGHUP stop every program, and then the supervisor. It exits with 1 if an exit
-  is still unrecorded.
+- SIGTERM and SIGINT stop every program, and then the supervisor. It exits with 1 if an exit is still
+  unrecorded.
 - At a shutdown, a viewer that was already cut off may be told that it missed more than the log said,
   since the note then also counts the lines that were still on their way.
 - A viewer that's cut off or detached keeps its place among the 256 until the rest of its reply
@@ -65,3 +71,32 @@ Their limits:
 - A new exits file is private to the supervisor's user, since exits can't be recorded while anyone
   has it locked. One that's already there keeps its mode.
 - If the log's reader stalls, log lines are dropped. The exits file isn't affected.
+
+Reloads:
+- `reload` and SIGHUP read the config again, and log the outcome. If `serve` would refuse it, the
+  answer is `.error` with the reason, on one line.
+- Programs are matched by name, and compared with their defaults filled in. An unchanged one keeps its
+  process, state, wait, count and viewers. `list` follows the new config's order.
+- An *added* program starts. A name that was there earlier carries on its run numbers, but has no
+  recent lines.
+- A *removed* one is stopped as by `stop`, and new requests can't name it. Once it has ended, its
+  viewers get `NAME note: removed`, and nothing more under that name. One with no program left gets
+  all that it's owed, and `.ok`. The program stays in `list`, last, until its exit is recorded.
+- One whose command differs is *restarted* as by `restart`, unless an operator has stopped it. It
+  keeps its viewers and recent lines.
+- Any other that differs is *updated*. A change under `restart` sets its count of quick failures to 0,
+  and starts it if it's waiting or has given up. Otherwise it keeps its state.
+- `recent_lines` and `max_lag` apply at once. A run keeps the `stop_grace_ms` and `max_line_bytes`
+  that it began with.
+- Stops come first, all together. Until they've all ended, what the reload starts is listed as
+  `pending`, once it has no process. A `start` or `restart` of it waits too, even after a `stop`.
+- A program that's both pending and held counts as held, in `list` and for `start` and `restart`.
+- The answer comes once the stops and starts are done. It has a line for each program that differs, in
+  byte order, and then `set KEY` for `recent_lines`, `max_line_bytes` and `max_lag`, if they differ.
+- It ends with `.error not started: NAME...` if any couldn't be started or is held, unless an operator
+  has stopped that one meanwhile. The new config then stays. A client that leaves cancels nothing.
+- A dry run gives the same lines and `.ok`, or the same refusal, and isn't logged.
+- While a reload is under way, another gets `.error a reload is under way`, and so does a dry run. Any
+  SIGHUPs that come then cause one more reload afterwards.
+- At a shutdown, a reload starts nothing more, and gets only `.error it's shutting down`, as does any
+  later one.
