@@ -24,6 +24,9 @@ const max_connections = max_viewers + operator_places
 // A viewer is full if its new lines would take its connection past this.
 const max_unsent_bytes = 64 << 10
 
+// How long a client has to send its whole request.
+const request_time = 60s
+
 // How long a shutdown waits for clients to take their last lines.
 const farewell_time = 2s
 
@@ -31,6 +34,8 @@ const farewell_time = 2s
 const largest_send_buffer = 1 << 30
 
 type ClientId = Int
+
+data PartialRequest { reader: LineReader, deadline: MonotonicTime }
 
 pub type Control {
   listener: net.Conn,
@@ -40,7 +45,7 @@ pub type Control {
   // Each client's socket, until its connection has closed.
   sockets: Map<ClientId, net.ConnId> = Map(),
   // The clients whose requests haven't fully arrived.
-  requesting: Map<ClientId, LineReader> = Map(),
+  requesting: Map<ClientId, PartialRequest> = Map(),
   // The clients that are waiting for a program to start or stop.
   waiting: Map<ClientId, (ProgramId, Goal)> = Map(),
   viewers: Map<ClientId, Viewer> = Map(),
@@ -86,6 +91,14 @@ pub fn Control.handle_events(edit self, edit programs: Programs) {
       }
       :writable(_) => {}  // This has ended the wait, so `serve_viewers` will try again.
       :closed(client, _) => @release(client)
+    }
+  }
+
+  // This comes last, so that a request that has already arrived is read first.
+  now = Clock.monotonic()
+  for client in @requesting.keys() {
+    if @requesting.get(client) is some(request) and request.deadline <= now {
+      @finish(client, :error("no request"))
     }
   }
 }
@@ -148,13 +161,17 @@ pub fn Control.cut_off_if_all_full(edit self, id: ProgramId) {
   }
 }
 
-// Returns when `serve_viewers` next has to look for a viewer that's far behind.
+// Returns when a viewer may next be far behind, or a request overdue.
 pub fn Control.next_deadline(self) -> MonotonicTime? {
   claim every _, viewer in @viewers {
     if viewer.deadline(@max_lag) is some(due) { result is some(time) and time <= due }
   }
 
-  @viewers.filter_map((_, viewer) => viewer.deadline(@max_lag)).min()
+  claim every _, request in @requesting { result is some(time) and time <= request.deadline }
+
+  lags = @viewers.filter_map((_, viewer) => viewer.deadline(@max_lag))
+  requests = @requesting.map((_, request) => request.deadline)
+  (lags + requests).min()
 }
 
 // Ends every connection, once its client has had a moment to read what's left.
@@ -209,7 +226,10 @@ fn Control.admit(edit self, take connection: net.Conn) {
   if not @connections.add(client, connection) { panic("a client is only accepted if there's room") }
 
   if is_operator {
-    @requesting[client] = LineReader.new_fail_fast(protocol.max_request_bytes)
+    @requesting[client] = PartialRequest {
+      reader: LineReader.new_fail_fast(protocol.max_request_bytes),
+      deadline: Clock.monotonic() + request_time,
+    }
   } else {
     logging.warn("refused another user")
     @finish(client, :error("only root and the supervisor's own user may connect"))
@@ -217,7 +237,8 @@ fn Control.admit(edit self, take connection: net.Conn) {
 }
 
 fn Control.receive(edit self, client: ClientId, take bytes: List<u8>, edit programs: Programs) {
-  edit reader = @requesting.get(client) else return  // Whatever follows a request is ignored.
+  edit partial = @requesting.get(client) else return  // Whatever follows a request is ignored.
+  edit reader = partial.reader
   has_line = reader.next_from_buffer(edit bytes, false) catch _ {
     return @finish(client, :error("that request is too long"))
   }

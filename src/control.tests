@@ -1,6 +1,6 @@
 import exec { Script }
 import tasks
-import server/scenarios { CommandResult, run_command, set_disk_fault, wait }
+import server/scenarios { CommandResult, run_command, set_disk_fault, start_command, wait }
 import ./scenes {
   recorded_exits, ask, long_run, read_to_end, send_raw, serve_command, start_supervisor, web_config,
   with_config,
@@ -40,6 +40,31 @@ test "a request may come in pieces, and a silent client holds nobody up" {
     expect ask("list").exit_code == 0
     slow.add("st\r\n")
     expect read_to_end(slow).ends_with("\n.ok\n")
+  })
+}
+
+test "a connection with no whole request after 60 s is closed, but a quiet viewer isn't" {
+  with_config(web_config, () => {
+    Exec.register("httpd", long_run)
+    _ = start_supervisor()
+    silent = send_raw(each("", "li"))
+    viewer = start_command("-s control attach web")
+    slow = send_raw("li")
+    wait(59s)
+    if each(false, true) { silent.add("s") }  // This gains it no time.
+    slow.add("st\n")
+    expect read_to_end(slow).ends_with("\n.ok\n")
+
+    expect tasks.limit_waits(1100ms, () => read_to_end(silent)) == ".error no request\n"
+    expect viewer.wait_for_exit(1h) is none
+  })
+}
+
+test "a request that takes over 60 s to carry out is still answered" {
+  with_config(web_config.replace(`"restart"`, `"stop_grace_ms": 90000, "restart"`), () => {
+    Exec.register("httpd", stubborn)
+    _ = start_supervisor()
+    expect read_to_end(send_raw("stop web\n")) == ".ok\n"
   })
 }
 
