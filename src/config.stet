@@ -1,5 +1,6 @@
 // The operator's config file.
 import json { Json }
+import settings
 import ./policy { Period, Policy }
 import ./viewers { MaxLag }
 
@@ -41,3 +42,9 @@ pub data Config {
 pub type LineLimit = Size where it >= 1
 
 pub Config is Json
+
+pub fn Config.read(file: Path) -> Config { settings.json_file<Config>(file) }
+
+pub fn Config.entry(self, name: Str) -> ProgramConfig? {
+  @programs.first_where(program => program.name == name)
+}

@@ -13,6 +13,7 @@ import ./listing
 import ./outbox { Missed, Outbox }
 import ./programs { ProgramId, Programs }
 import ./protocol { Ending, Request }
+import ./reloader { Reloader }
 import ./viewers { MaxLag, Viewer }
 
 const max_viewers = 256
@@ -79,11 +80,11 @@ pub fn Control.listen(socket: Path, max_lag: MaxLag) -> Control {
 // Sends and receives until there's something for `handle_events`, or until it's canceled.
 pub fn Control.wait(edit self) { @connections.wait_and_accept([@listener.id()]) }
 
-pub fn Control.handle_events(edit self, edit programs: Programs) {
+pub fn Control.handle_events(edit self, edit programs: Programs, reloader: Reloader) {
   while @connections.next() is some(event) {
     match take event {
       :accepted(connection, _) => @admit(connection)
-      :data(client, bytes) => @receive(client, bytes, edit programs)
+      :data(client, bytes) => @receive(client, bytes, edit programs, reloader)
       :read_closed(client) => if @requesting.has(client) {
         @finish(client, :error("a request has to end with a newline"))
       } else {
@@ -236,7 +237,13 @@ fn Control.admit(edit self, take connection: net.Conn) {
   }
 }
 
-fn Control.receive(edit self, client: ClientId, take bytes: List<u8>, edit programs: Programs) {
+fn Control.receive(
+  edit self,
+  client: ClientId,
+  take bytes: List<u8>,
+  edit programs: Programs,
+  reloader: Reloader,
+) {
   edit partial = @requesting.get(client) else return  // Whatever follows a request is ignored.
   edit reader = partial.reader
   has_line = reader.next_from_buffer(edit bytes, false) catch _ {
@@ -250,6 +257,10 @@ fn Control.receive(edit self, client: ClientId, take bytes: List<u8>, edit progr
     :list => @finish(client, :ok, listing.of_programs(programs, Clock.monotonic()))
     :act(action, name) => @act(client, action, name, edit programs)
     :attach(names) => @attach(client, names, programs)
+    :dry_run => {
+      answer = reloader.dry_run(programs)
+      @finish(client, answer.ending, answer.body())
+    }
   }
 }
 

@@ -3,11 +3,16 @@ import sockets { SignalQueue }
 import tasks
 import ./control { Control }
 import ./programs { Program, Programs }
+import ./reloader { Reloader }
 
-pub type Daemon { programs: Programs, control: Control }
+pub type Daemon { programs: Programs, control: Control, reloader: Reloader }
 
-pub fn Daemon.new(take programs: Programs, take control: Control) -> Daemon {
-  Daemon { programs, control }
+pub fn Daemon.new(
+  take programs: Programs,
+  take control: Control,
+  take reloader: Reloader,
+) -> Daemon {
+  Daemon { programs, control, reloader }
 }
 
 // Supervises until a signal has come and every program has stopped. Returns false if that leaves an
@@ -33,7 +38,7 @@ pub fn Daemon.run(edit self, signals: SignalQueue) -> Bool {
 
     has_signal = @wait(signals)
     @programs.handle_events()
-    @control.handle_events(edit @programs)
+    @control.handle_events(edit @programs, @reloader)
     if has_signal and not @programs.is_shutting_down { @programs.begin_shutdown() }
   }
 

@@ -3,7 +3,6 @@ import exec
 import io
 import logging
 import serving
-import settings
 import sockets
 import ./client
 import ./config { Config, Name }
@@ -12,6 +11,7 @@ import ./daemon { Daemon }
 import ./exits { ExitFile }
 import ./programs { Programs }
 import ./protocol { Names }
+import ./reloader { Reloader }
 import ./viewers
 
 // These functions' claims hold for the whole program, since there's no way around them.
@@ -52,9 +52,7 @@ Serve is cli.Cli {
 fn serve(socket: Path, options: Serve) -> u8 {
   claim before Programs.new(_, _) { io.lock returned _ }
 
-  config = settings.json_file<Config>(options.config.path()) catch e {
-    return io.report(2, "supervisor: {e}")
-  }
+  config = Config.read(options.config.path()) catch e { return io.report(2, "supervisor: {e}") }
 
   // Without this, a log reader that stalls would stall the supervisor and all of its programs.
   _serving = serving.begin()
@@ -73,7 +71,8 @@ fn serve(socket: Path, options: Serve) -> u8 {
   exit_file = ExitFile.open(options.exits.path()) catch e { return io.report(1, "supervisor: {e}") }
 
   with Log = logging.JsonLogger.new() {
-    var daemon = Daemon.new(Programs.new(config, exit_file), control)
+    reloader = Reloader.new(options.config.path())
+    var daemon = Daemon.new(Programs.new(config, exit_file), control, reloader)
     if sockets.receive_signals([:term, :int, :hup], signals => daemon.run(signals)) { return 0 }
     logging.error("some exits are only in this log, since they couldn't be recorded")
     1

@@ -3,7 +3,8 @@
 import children { Children }
 import exec
 import logging
-import ./config { Config, ProgramConfig }
+import ./changes { Change }
+import ./config { Config, Name, ProgramConfig }
 import ./exits { Exit, ExitFile, Status }
 import ./group { Group }
 import ./lifecycle { Action, Lifecycle }
@@ -44,7 +45,12 @@ pub fn Program.may_pause(self, now: MonotonicTime) -> Bool {
   not (@pause_budget is some(budget) and budget.is_spent(now))
 }
 
+fn Program.change_for(self, config: Config) -> Change? {
+  Change.of(@config, config.entry(@config.name), @lifecycle.state)
+}
+
 pub type Programs {
+  pub readonly config: Config,
   pub readonly all: List<Program>,
   processes: Children<ProgramId>,
   exit_file: ExitFile,
@@ -54,6 +60,7 @@ pub type Programs {
 pub fn Programs.new(config: Config, exit_file: ExitFile) -> Programs {
   now = Clock.monotonic()
   Programs {
+    config,
     all: config.programs.map(program => {
       Program {
         config: program,
@@ -154,6 +161,16 @@ pub fn Programs.apply(edit self, id: ProgramId, action: Action) {
     @processes.stop(id)
     @all[id].pause_budget = PauseBudget.new(@all[id].config.stop_grace)
   }
+}
+
+// Returns what a reload of this config would do, for each program that differs.
+pub fn Programs.changes_for(self, config: Config) -> List<(Name, Change)> {
+  known = @all.filter_map(program => (program.config.name, try program.change_for(config)))
+  known + @new_entries(config).map(entry => (entry.name, Change.added))
+}
+
+fn Programs.new_entries(self, config: Config) -> List<ProgramConfig> {
+  config.programs.filter(entry => not @all.any(program => program.config.name == entry.name))
 }
 
 pub fn Programs.begin_shutdown(edit self) {

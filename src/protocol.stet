@@ -8,13 +8,14 @@ import ./lifecycle { Action }
 
 pub const max_request_bytes = 64 << 10
 
-pub type Request = list | act(Action, Name) | attach(Names)
+pub type Request = list | act(Action, Name) | attach(Names) | dry_run
 pub type Names = List<Name> where not it.is_empty(), "name a program"
 
 pub fn Request.parse(line: [u8]) -> Request? {
   words = (try line.utf8()).words().list()
   match words {
     ["list"] => :list
+    ["reload", "dry-run"] => :dry_run
     ["attach", _, ..] => {
       var names = List<Name>()
       for word in words[1..] { names.push(try Name.of(word)) }
@@ -30,6 +31,7 @@ pub fn Request.line(self) -> Text {
     :list => "list\n"
     :act(action, name) => "{action.name} {name}\n"
     :attach(names) => "attach {names.join(" ")}\n"
+    :dry_run => "reload dry-run\n"
   }
 }
 

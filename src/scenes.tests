@@ -56,3 +56,17 @@ pub fn read_to_end(connection: net.Conn) -> Text {
   while connection.next() is some(bytes) { all.append(bytes) }
   all.utf8_lossy()
 }
+
+// Returns a program's entry in a config. `more` is its other fields.
+pub fn entry(name: Str, command: Str = "sleep 100", more: Str = "") -> Text {
+  words = command.words().map(word => "\"{word}\"").join(", ")
+  "\{\"name\": \"{name}\", \"command\": [{words}]{after_comma(more)}}"
+}
+
+pub fn config_of(entries: [Text], more: Str = "") -> Text {
+  "\{\"programs\": [{entries.join(", ")}]{after_comma(more)}}"
+}
+
+fn after_comma(fields: Str) -> Text {
+  if fields.is_empty() { "" } else { ", {fields}" }
+}
