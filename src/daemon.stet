@@ -34,6 +34,7 @@ pub fn Daemon.run(edit self, signals: SignalQueue) -> Bool {
     @programs.do_due_work()
     @control.answer_waiting(@programs)
     @pass_on_output()
+    @programs.unlist_removed()
     if @programs.is_shutting_down and not @programs.has_process() { break }
 
     has_signal = @wait(signals)
@@ -55,12 +56,12 @@ fn Daemon.pass_on_output(edit self) {
   }
 
   claim Control.publish.calls.size == Programs.take_fresh_lines.calls.size
-  claim every id in 0..@programs.all.size {
+  claim every id in @programs.listed {
     Control.publish(id: id) called
       and Programs.set_reading(id: id, is_reading: @control.wants_output(id)) called
   }
 
-  claim Programs.set_reading.calls.size == @programs.all.size
+  claim Programs.set_reading.calls.size == @programs.listed.size
 
   // Only an offer of the new lines shows which viewers are full.
   claim before Programs.set_reading(_, _, _, _) {
@@ -69,19 +70,20 @@ fn Daemon.pass_on_output(edit self) {
 
   claim before Control.cut_off_if_all_full(_, _) { last Program.may_pause returned false }
 
-  for id in 0..@programs.all.size { @control.publish(id, @programs.take_fresh_lines(id)) }
+  ids = @programs.listed.keys()
+  for id in ids { @control.publish(id, @programs.take_fresh_lines(id)) }
   now = Clock.monotonic()
   @control.serve_viewers(now)
-  for id in 0..@programs.all.size {
-    invariant every done in 0..id {
+  for at, id in ids {
+    invariant every done in ids[..at] {
       @programs.all[done].may_pause(now) or @control.wants_output(done)
     }
 
     if not @programs.all[id].may_pause(now) { @control.cut_off_if_all_full(id) }
   }
 
-  for id in 0..@programs.all.size {
-    invariant every later in id..@programs.all.size {
+  for at, id in ids {
+    invariant every later in ids[at..] {
       @programs.all[later].may_pause(now) or @control.wants_output(later)
     }
 

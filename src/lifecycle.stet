@@ -22,6 +22,9 @@ pub type Lifecycle {
   pub readonly recorded_exits: Size = 0,
   pub readonly last_status: Status? = none,
   pub readonly unrecorded: Exit? = none,
+  // A reload is to start it. Whatever an operator asks, no run begins until that one's stops are
+  // over.
+  pub readonly is_pending: Bool = false,
 }
   // Every run but the latest has a recorded exit, so two never overlap.
   claim @starts
@@ -29,26 +32,29 @@ pub type Lifecycle {
   claim not (@state.has_process() and @unrecorded is not none)
   claim (@state is :gave_up) == (@quick_failures == @policy.max_quick_failures)
   claim @quick_failures <= @policy.max_quick_failures
-  claim every method { @policy == old @policy }
 
 pub fn Lifecycle.new(policy: Policy, now: MonotonicTime) -> Lifecycle {
   claim result.policy == policy and result.state == :waiting(now)
-  claim result.starts == 0 and result.quick_failures == 0
+  claim result.starts == 0 and result.quick_failures == 0 and not result.is_pending
 
   Lifecycle { policy, state: :waiting(now) }
 }
 
 // Returns when the next run may begin, or none if something else has to happen first.
 pub fn Lifecycle.next_start(self) -> MonotonicTime? {
-  claim result
-    == if @state is :waiting(until) and @starts == @recorded_exits { until } else { none }
+  spec is_free = @starts == @recorded_exits and not @is_pending
+  claim result == if @state is :waiting(until) and is_free { until } else { none }
 
-  if @state is :waiting(until) and @unrecorded is none { until } else { none }
+  if @state is :waiting(until) and @unrecorded is none and not @is_pending { until } else { none }
 }
 
 // Begins a run if one is due, and then returns true. The caller has to start the process.
 pub fn Lifecycle.begin_run(edit self, now: MonotonicTime) -> Bool {
-  claim result == old (@state is :waiting(until) and until <= now and @starts == @recorded_exits)
+  claim result
+    == old (@state is :waiting(until)
+      and until <= now
+      and @starts == @recorded_exits
+      and not @is_pending)
   claim if result {
     self == Lifecycle { ..old self, state: :running(now), starts: old @starts + 1 }
   } else {
@@ -68,6 +74,7 @@ pub fn Lifecycle.end_run(edit self, exit: Exit, now: MonotonicTime) {
 
   claim @unrecorded == exit and @last_status == exit.status
   claim @recorded_exits == old @recorded_exits
+  claim @policy == old @policy and @is_pending == old @is_pending
 
   // An exit that an operator asked for is no failure, whatever its status.
   claim if old @state is :stopping { @state is :stopped }
@@ -128,6 +135,7 @@ pub fn Lifecycle.apply(edit self, action: Action, now: MonotonicTime) {
   claim @state.has_process() == (old @state).has_process()
   claim @unrecorded == old @unrecorded and @starts == old @starts
   claim @last_status == old @last_status
+  claim @policy == old @policy and @is_pending == old @is_pending
   claim (action is :stop) == (@state is :stopping | :stopped)
 
   // A start leaves a running program alone. Any other request gives it all of its tries again.
@@ -145,4 +153,30 @@ pub fn Lifecycle.apply(edit self, action: Action, now: MonotonicTime) {
     :stop => if @state.has_process() { :stopping } else { :stopped }
     :start | :restart => if @state.has_process() { :restarting } else { :waiting(now) }
   }
+}
+
+// Takes on a reloaded policy. If it differs, the failures under the old one no longer count.
+pub fn Lifecycle.set_policy(edit self, policy: Policy, now: MonotonicTime) {
+  claim if policy == old @policy {
+    self == old self
+  } else if old @state is :waiting(_) | :gave_up {
+    self
+      == Lifecycle { ..old self, policy, quick_failures: 0, state: :waiting(now), is_pending: true }
+  } else {
+    self == Lifecycle { ..old self, policy, quick_failures: 0 }
+  }
+
+  if policy == @policy { return }
+  @policy = policy
+  @quick_failures = 0
+  if @state is :waiting(_) | :gave_up {
+    @state = :waiting(now)
+    @is_pending = true
+  }
+}
+
+pub fn Lifecycle.set_pending(edit self, is_pending: Bool) {
+  claim self == Lifecycle { ..old self, is_pending }
+
+  @is_pending = is_pending
 }

@@ -76,3 +76,14 @@ test "the last request decides what follows a stop" {
   lifecycle.record()
   expect lifecycle.begin_run(now) == (last is not :stop)
 }
+
+test "a new policy forgets the failures, and skips the wait once the reload's stops are over" {
+  var lifecycle = running()
+  for _ in 0..each(0, 2) { _ = lifecycle.crash_after(0s) }
+  now = lifecycle.end_after(0s)
+  lifecycle.record()
+  lifecycle.set_policy(Policy { max_quick_failures: 2, max_delay: 100ms }, now)
+  expect not lifecycle.begin_run(now + 1h)
+  lifecycle.set_pending(false)
+  expect lifecycle.begin_run(now) and lifecycle.crash_after(0s) == 100ms
+}

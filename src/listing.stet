@@ -5,7 +5,7 @@ import ./programs { ProgramId, Programs }
 
 pub fn of_programs(programs: Programs, now: MonotonicTime) -> Text {
   var rows: List<List<Text>> = [["NAME", "STATE", "PID", "RUNS", "FAILURES", "LAST RUN"]]
-  for id in 0..programs.all.size { rows.push(row(programs, id, now)) }
+  for id in programs.listed { rows.push(row(programs, id, now)) }
   unicode.format_table(rows, [])
 }
 
@@ -24,6 +24,7 @@ fn row(programs: Programs, id: ProgramId, now: MonotonicTime) -> List<Text> {
 pub fn describe_state(lifecycle: Lifecycle, now: MonotonicTime) -> Text {
   if lifecycle.unrecorded is not none { return "held" }
   match lifecycle.state {
+    :waiting(_) if lifecycle.is_pending => "pending"
     :waiting(until) => "waiting {max(until - now, 0s).round_up(1s).seconds()}s"
     :running(since) => "running {(now - since).seconds()}s"
     :stopping => "stopping"

@@ -26,13 +26,14 @@ const leftover_retry_delay = 20ms
 // A run whose process has exited, while others in its group have yet to die of their SIGKILL.
 data Leftovers { status: Status, give_up_at: MonotonicTime, retry: MonotonicTime }
 
-// A program's position in the config.
+// A program's position in `Programs.all`. It stands for the same name through any reloads.
 pub type ProgramId = Size
 
 pub type Program {
   pub readonly config: ProgramConfig,
   pub readonly lifecycle: Lifecycle,
   pub readonly output: Output,
+  pub readonly is_removed: Bool,  // It isn't in the config.
   // When to try again to record its exit. It's none unless the last try failed.
   record_retry: MonotonicTime? = none,
   pause_budget: PauseBudget? = none,  // It has one while it's being stopped.
@@ -40,37 +41,46 @@ pub type Program {
   leftovers: Leftovers? = none,
 }
 
+// Returns a program that's as good as removed, for a reload to add.
+fn Program.new(entry: ProgramConfig, config: Config, now: MonotonicTime) -> Program {
+  var lifecycle = Lifecycle.new(entry.restart, now)
+  lifecycle.apply(:stop, now)
+  output = Output.new(entry.name, config.max_line_bytes, config.recent_lines)
+  Program { config: entry, lifecycle, output, is_removed: true }
+}
+
+// Whether it has been removed, and its last run has ended.
+pub fn Program.is_gone(self) -> Bool { @is_removed and not @lifecycle.state.has_process() }
+
 // Whether viewers that are all full may hold it up.
 pub fn Program.may_pause(self, now: MonotonicTime) -> Bool {
   not (@pause_budget is some(budget) and budget.is_spent(now))
 }
 
 fn Program.change_for(self, config: Config) -> Change? {
-  Change.of(@config, config.entry(@config.name), @lifecycle.state)
+  Change.of(if @is_removed { none } else { @config }, config.entry(@config.name), @lifecycle.state)
 }
 
 pub type Programs {
   pub readonly config: Config,
-  pub readonly all: List<Program>,
+  // Every name that has been in a config, so that one that comes back carries on its run numbers.
+  pub readonly all: List<Program> = [],
+  // Those in the config, in its order, and then the removed ones that have an exit to record.
+  pub readonly listed: Set<ProgramId> = Set(),
   processes: Children<ProgramId>,
   exit_file: ExitFile,
   pub readonly is_shutting_down: Bool = false,
 }
 
 pub fn Programs.new(config: Config, exit_file: ExitFile) -> Programs {
-  now = Clock.monotonic()
-  Programs {
+  var programs = Programs {
     config,
-    all: config.programs.map(program => {
-      Program {
-        config: program,
-        lifecycle: Lifecycle.new(program.restart, now),
-        output: Output.new(program.name, config.max_line_bytes, config.recent_lines),
-      }
-    }),
     processes: Children<ProgramId>.new(max_queued_bytes: 0),  // They're sent no input.
     exit_file,
   }
+
+  programs.reconfigure(config)
+  programs
 }
 
 // Waits until there's something for `handle_events`, or until it's canceled.
@@ -117,39 +127,43 @@ pub fn Programs.set_reading(edit self, id: ProgramId, is_reading: Bool, now: Mon
 
 // Returns when `do_due_work` next has something to do, or a pause has to end.
 pub fn Programs.next_deadline(self) -> MonotonicTime? {
-  claim every program in @all {
-    if (program.record_retry else program.lifecycle.next_start()) is some(due) {
+  claim every id in @listed {
+    if (@all[id].record_retry else @all[id].lifecycle.next_start()) is some(due) {
       result is some(time) and time <= due
     }
   }
 
-  claim every program in @all {
-    if program.pause_budget?.deadline() is some(due) { result is some(time) and time <= due }
+  claim every id in @listed {
+    if @all[id].pause_budget?.deadline() is some(due) { result is some(time) and time <= due }
   }
 
-  claim every program in @all {
-    if program.leftovers is some(left) { result is some(time) and time <= left.retry }
+  claim every id in @listed {
+    if @all[id].leftovers is some(left) { result is some(time) and time <= left.retry }
   }
 
-  work = @all.filter_map(program => program.record_retry else program.lifecycle.next_start())
-  pauses = @all.filter_map(program => program.pause_budget?.deadline())
-  kills = @all.filter_map(program => program.leftovers?.retry)
+  work = @listed.filter_map(id => @all[id].record_retry else @all[id].lifecycle.next_start())
+  pauses = @listed.filter_map(id => @all[id].pause_budget?.deadline())
+  kills = @listed.filter_map(id => @all[id].leftovers?.retry)
   (work + pauses + kills).min()
 }
 
 pub fn Programs.do_due_work(edit self) {
-  for id in 0..@all.size {
+  ids = @listed.keys()
+  for id in ids {
     if @all[id].leftovers is some(left) and left.retry <= Clock.monotonic() {
       @end_run_once_dead(id, left.status, left.give_up_at)
     }
 
     if @all[id].record_retry is some(due) and due <= Clock.monotonic() { @record_exit(id) }
-    @start_if_due(id, Clock.monotonic())
   }
+
+  @release_pending()
+  for id in ids { @start_if_due(id, Clock.monotonic()) }
 }
 
+// Finds a program that's in the config.
 pub fn Programs.find(self, name: Str) -> ProgramId? {
-  @all.find_where(program => program.config.name == name)
+  @listed.keys().first_where(id => @all[id].config.name == name and not @all[id].is_removed)
 }
 
 pub fn Programs.apply(edit self, id: ProgramId, action: Action) {
@@ -165,22 +179,83 @@ pub fn Programs.apply(edit self, id: ProgramId, action: Action) {
 
 // Returns what a reload of this config would do, for each program that differs.
 pub fn Programs.changes_for(self, config: Config) -> List<(Name, Change)> {
-  known = @all.filter_map(program => (program.config.name, try program.change_for(config)))
-  known + @new_entries(config).map(entry => (entry.name, Change.added))
+  kept_or_removed = @listed.filter_map(id => {
+    if @all[id].is_removed { return none }
+    (@all[id].config.name, try @all[id].change_for(config))
+  })
+
+  added = config.programs.filter(entry => @find(entry.name) is none)
+  kept_or_removed + added.map(entry => (entry.name, Change.added))
 }
 
-fn Programs.new_entries(self, config: Config) -> List<ProgramConfig> {
-  config.programs.filter(entry => not @all.any(program => program.config.name == entry.name))
+// Takes on a new config, and begins its stops. `do_due_work` does its starts, once those have
+// ended.
+pub fn Programs.reconfigure(edit self, config: Config) {
+  require not @is_shutting_down
+
+  var listed = Set<ProgramId>()
+  for entry in config.programs { listed.add(@id_for(entry, config)) }
+  listed.add_all(@listed)
+  @listed = listed
+  @config = config
+  for id in @listed.keys() { @follow(id, config) }
+}
+
+// Returns the id for an entry's name, which is a new one if no config has had that name.
+fn Programs.id_for(edit self, entry: ProgramConfig, config: Config) -> ProgramId {
+  if @all.find_where(program => program.config.name == entry.name) is some(id) { return id }
+  @all.push(Program.new(entry, config, Clock.monotonic()))
+  @all.size - 1
+}
+
+// Brings one program into line with a new config.
+fn Programs.follow(edit self, id: ProgramId, config: Config) {
+  change = @all[id].change_for(config) else return
+  if config.entry(@all[id].config.name) is some(entry) {
+    @all[id].lifecycle.set_policy(entry.restart, Clock.monotonic())
+    @all[id].config = entry
+    @all[id].is_removed = false
+  }
+
+  match change {
+    :added | :restarted => {
+      @apply(id, :restart)
+      @all[id].lifecycle.set_pending(true)
+    }
+    :removed => {
+      @apply(id, :stop)
+      @all[id].is_removed = true
+    }
+    :updated => {}
+  }
+}
+
+// Whether any run that a reload has stopped is still going.
+pub fn Programs.is_stopping_for_reload(self) -> Bool {
+  @listed.any(id => {
+    (@all[id].is_removed or @all[id].lifecycle.is_pending)
+      and @all[id].lifecycle.state.has_process()
+  })
+}
+
+fn Programs.release_pending(edit self) {
+  if @is_stopping_for_reload() { return }
+  for id in @listed { @all[id].lifecycle.set_pending(false) }
+}
+
+// Stops listing the removed programs whose exits have been recorded.
+pub fn Programs.unlist_removed(edit self) {
+  @listed.retain(id => not (@all[id].is_gone() and @all[id].lifecycle.unrecorded is none))
 }
 
 pub fn Programs.begin_shutdown(edit self) {
   logging.info("shutting down")
   @is_shutting_down = true
-  for id in 0..@all.size { @apply(id, :stop) }
+  for id in @listed.keys() { @apply(id, :stop) }
 }
 
 pub fn Programs.has_process(self) -> Bool {
-  @all.any(program => program.lifecycle.state.has_process())
+  @listed.any(id => @all[id].lifecycle.state.has_process())
 }
 
 // Tries once more to record the exits that couldn't be, and returns whether none is left.
@@ -198,6 +273,7 @@ fn Programs.start_if_due(edit self, id: ProgramId, now: MonotonicTime) {
   spec is_due = program.lifecycle.state is :waiting(until)
     and until <= now
     and program.lifecycle.starts == program.lifecycle.recorded_exits
+    and not program.lifecycle.is_pending
   claim before process.start(config) { is_due and config == program.config }
   claim process.start.calls.size == if is_due { 1 } else { 0 }
   claim @all[id].lifecycle.starts == program.lifecycle.starts + if is_due { 1 } else { 0 }

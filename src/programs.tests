@@ -21,6 +21,7 @@ fn Programs.run_for(edit self, time: Duration) {
   end = Clock.monotonic() + time
   while Clock.monotonic() < end {
     @do_due_work()
+    @unlist_removed()
     tasks.limit_waits(min(@next_deadline() else end, end) - Clock.monotonic(), () => @wait())
     @handle_events()
   }
@@ -85,4 +86,46 @@ test "a run lasts until what's left of it has died, or for 5 s more" {
   expect programs.all[0].lifecycle.recorded_exits == 1
   expect programs.all[0].lifecycle.last_status == :code(3)
   expect Exec.calls.size == if action is :stop { 1 } else { 2 }
+}
+
+fn config_with(names: [Name]) -> Config {
+  Config { programs: names.map(name => ProgramConfig { name, command: ["httpd"] }) }
+}
+
+fn Programs.names(self) -> List<Name> { @listed.map(id => copy @all[id].config.name) }
+
+test "a renamed program waits for all that's left of the old one, whatever an operator asks" {
+  Exec.register("httpd", Script { steps: [:sleep(24h)] })
+  var programs = one_program()
+  programs.run_for(1s)
+  pid = programs.pid(0) else panic("it's running")
+  ProcessControl.live_pids.push(pid)
+  Fs.files["/proc/77/stat"] = copy "77 (httpd) D 1 {pid}".bytes
+
+  programs.reconfigure(config_with(["www"]))
+  for action in [each(Action.all), each(Action.start, Action.restart)] {
+    programs.apply(1, action)
+    programs.run_for(1s)
+  }
+
+  expect programs.names() == ["www", "web"] and programs.find("web") is none
+  expect Exec.calls.size == 1
+
+  Fs.files["/proc/77/stat"] = copy "77 (httpd) Z 1 {pid}".bytes
+  programs.run_for(50ms)
+  expect programs.names() == ["www"] and Exec.calls.size == 2
+}
+
+test "a name that comes back has its old id, and carries on its run numbers" {
+  Exec.register("httpd", Script { steps: [:sleep(24h)] })
+  var programs = one_program()
+  configs: List<List<Name>> = [["db"], [], ["cron", "web"]]
+  for names in configs {
+    programs.run_for(1s)
+    programs.reconfigure(config_with(names))
+  }
+
+  programs.run_for(1s)
+  expect programs.names() == ["cron", "web"] and programs.find("web") == 0
+  expect programs.all.map(program => program.lifecycle.starts) == [2, 1, 1]
 }
