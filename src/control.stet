@@ -13,7 +13,7 @@ import ./listing
 import ./outbox { Missed, Outbox }
 import ./programs { ProgramId, Programs }
 import ./protocol { Ending, Request }
-import ./reloader { Reloader }
+import ./reloader { Answer, Reloader }
 import ./viewers { MaxLag, Viewer }
 
 const max_viewers = 256
@@ -38,6 +38,8 @@ type ClientId = Int
 
 data PartialRequest { reader: LineReader, deadline: MonotonicTime }
 
+type Awaited = program(ProgramId, Goal) | reload
+
 pub type Control {
   listener: net.Conn,
   connections: Conns<ClientId>,
@@ -47,8 +49,8 @@ pub type Control {
   sockets: Map<ClientId, net.ConnId> = Map(),
   // The clients whose requests haven't fully arrived.
   requesting: Map<ClientId, PartialRequest> = Map(),
-  // The clients that are waiting for a program to start or stop.
-  waiting: Map<ClientId, (ProgramId, Goal)> = Map(),
+  // The clients that are waiting for a program to start or stop, or for the reload to end.
+  waiting: Map<ClientId, Awaited> = Map(),
   viewers: Map<ClientId, Viewer> = Map(),
   // A viewer keeps its outbox until its connection has closed, even if it's cut off or detached.
   outboxes: Map<ClientId, Outbox> = Map(),
@@ -80,11 +82,11 @@ pub fn Control.listen(socket: Path, max_lag: MaxLag) -> Control {
 // Sends and receives until there's something for `handle_events`, or until it's canceled.
 pub fn Control.wait(edit self) { @connections.wait_and_accept([@listener.id()]) }
 
-pub fn Control.handle_events(edit self, edit programs: Programs, reloader: Reloader) {
+pub fn Control.handle_events(edit self, edit programs: Programs, edit reloader: Reloader) {
   while @connections.next() is some(event) {
     match take event {
       :accepted(connection, _) => @admit(connection)
-      :data(client, bytes) => @receive(client, bytes, edit programs, reloader)
+      :data(client, bytes) => @receive(client, bytes, edit programs, edit reloader)
       :read_closed(client) => if @requesting.has(client) {
         @finish(client, :error("a request has to end with a newline"))
       } else {
@@ -104,12 +106,17 @@ pub fn Control.handle_events(edit self, edit programs: Programs, reloader: Reloa
   }
 }
 
-// Answers each start, stop and restart that's now complete.
-pub fn Control.answer_waiting(edit self, programs: Programs) {
-  for client, (id, goal) in copy @waiting {
+// Answers each start, stop and restart that's now complete, and the reload if that has just ended.
+pub fn Control.answer_waiting(edit self, programs: Programs, reloaded: Answer?) {
+  for client, awaited in copy @waiting {
     invariant every other, _ in old @waiting { not @viewers.has(other) }
 
-    if goal.outcome(programs.all[id].lifecycle) is some(ending) { @finish(client, ending) }
+    match awaited {
+      :program(id, goal) => if goal.outcome(programs.all[id].lifecycle) is some(ending) {
+        @finish(client, ending)
+      }
+      :reload => if reloaded is some(answer) { @answer(client, answer) }
+    }
   }
 }
 
@@ -242,7 +249,7 @@ fn Control.receive(
   client: ClientId,
   take bytes: List<u8>,
   edit programs: Programs,
-  reloader: Reloader,
+  edit reloader: Reloader,
 ) {
   edit partial = @requesting.get(client) else return  // Whatever follows a request is ignored.
   edit reader = partial.reader
@@ -257,10 +264,11 @@ fn Control.receive(
     :list => @finish(client, :ok, listing.of_programs(programs, Clock.monotonic()))
     :act(action, name) => @act(client, action, name, edit programs)
     :attach(names) => @attach(client, names, programs)
-    :dry_run => {
-      answer = reloader.dry_run(programs)
-      @finish(client, answer.ending, answer.body())
+    :reload => {
+      reloader.begin(edit programs) catch refusal { return @answer(client, refusal.answer()) }
+      @waiting[client] = :reload
     }
+    :dry_run => @answer(client, reloader.dry_run(programs))
   }
 }
 
@@ -286,7 +294,7 @@ fn Control.act(edit self, client: ClientId, action: Action, name: Str, edit prog
 
   logging.info("requested", [("action", "{action}"), ("program", "{name}")])
   programs.apply(id, action)
-  @waiting[client] = (id, Goal.of(action, programs.all[id].lifecycle))
+  @waiting[client] = :program(id, Goal.of(action, programs.all[id].lifecycle))
 }
 
 fn Control.attach(edit self, client: ClientId, names: [Text], programs: Programs) {
@@ -447,6 +455,10 @@ fn Control.finish(edit self, client: ClientId, ending: Ending, last_lines: [u8] 
   _ = @connections.send(client, concat([last_lines, ending.line()]))  // The client may have gone.
   @connections.close(client)
   @forget(client)
+}
+
+inline fn Control.answer(edit self, client: ClientId, answer: Answer) {
+  @finish(client, answer.ending, answer.body())
 }
 
 // Answers a new client, and frees its place at once. After `finish` it could hold that for 2 s, so

@@ -32,14 +32,14 @@ pub fn Daemon.run(edit self, signals: SignalQueue) -> Bool {
 
   loop {
     @programs.do_due_work()
-    @control.answer_waiting(@programs)
+    @control.answer_waiting(@programs, @reloader.finish(@programs))
     @pass_on_output()
     @programs.unlist_removed()
     if @programs.is_shutting_down and not @programs.has_process() { break }
 
     has_signal = @wait(signals)
     @programs.handle_events()
-    @control.handle_events(edit @programs, @reloader)
+    @control.handle_events(edit @programs, edit @reloader)
     if has_signal and not @programs.is_shutting_down { @programs.begin_shutdown() }
   }
 

@@ -33,10 +33,15 @@ type Subcommand =
   | stop(name: Name)      // stop a program, and keep it stopped
   | restart(name: Name)   // stop a program, and start it again
   | attach(names: Names)  // print programs' recent lines, and then each new one
+  | reload(Reload)        // read the config again, and change only the programs that differ
 
 data Serve {
   config: cli.File,  // the programs to run, in JSON
   exits: cli.File,   // the file to record each exit in
+}
+
+data Reload {
+  is_dry_run: Bool,  // only show what would change
 }
 
 Options is cli.Cli {
@@ -48,6 +53,8 @@ Serve is cli.Cli {
   config as "--config FILE"
   exits as "--exits FILE"
 }
+
+Reload is cli.Cli { is_dry_run as "--dry-run" }
 
 fn serve(socket: Path, options: Serve) -> u8 {
   claim before Programs.new(_, _) { io.lock returned _ }
@@ -89,5 +96,6 @@ fn main() -> u8 {
     :stop(name) => client.run(socket, :act(:stop, name))
     :restart(name) => client.run(socket, :act(:restart, name))
     :attach(names) => client.run(socket, :attach(names))
+    :reload(reload) => client.run(socket, if reload.is_dry_run { :dry_run } else { :reload })
   }
 }

@@ -8,13 +8,14 @@ import ./lifecycle { Action }
 
 pub const max_request_bytes = 64 << 10
 
-pub type Request = list | act(Action, Name) | attach(Names) | dry_run
+pub type Request = list | act(Action, Name) | attach(Names) | reload | dry_run
 pub type Names = List<Name> where not it.is_empty(), "name a program"
 
 pub fn Request.parse(line: [u8]) -> Request? {
   words = (try line.utf8()).words().list()
   match words {
     ["list"] => :list
+    ["reload"] => :reload
     ["reload", "dry-run"] => :dry_run
     ["attach", _, ..] => {
       var names = List<Name>()
@@ -31,6 +32,7 @@ pub fn Request.line(self) -> Text {
     :list => "list\n"
     :act(action, name) => "{action.name} {name}\n"
     :attach(names) => "attach {names.join(" ")}\n"
+    :reload => "reload\n"
     :dry_run => "reload dry-run\n"
   }
 }

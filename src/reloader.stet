@@ -1,24 +1,44 @@
 // Reads the config again, and answers for each reload.
+import logging
+import system
 import ./changes
 import ./config { Config }
-import ./programs { Programs }
+import ./programs { ProgramId, Programs }
 import ./protocol { Ending }
 
 pub data Answer { lines: List<Text> = [], ending: Ending }
 
 pub fn Answer.body(self) -> Text { @lines.map(line => "{line}\n").join("") }
 
-pub type Reloader { config_file: Path }
+fn Answer.log(self) {
+  changed: (LogLine, LogLine) = ("changes", system.unquoted_line(@lines.join(", ")))
+  match @ending {
+    :ok => logging.info("reloaded", [changed])
+    :error(reason) => {
+      logging.error("reload failed", [changed, ("error", system.unquoted_line(reason))])
+    }
+  }
+}
+
+// A reload that's waiting for its stops to end.
+data UnderWay { lines: List<Text>, to_start: List<ProgramId> }
+
+pub type Reloader { config_file: Path, under_way: UnderWay? = none }
 
 pub fn Reloader.new(config_file: Path) -> Reloader { Reloader { config_file } }
 
-type Refusal { reason: Text }
+pub type Refusal { reason: Text }
+
+pub fn Refusal.answer(self) -> Answer { Answer { ending: :error(@reason) } }
+
+const shutting_down = Refusal { reason: "it's shutting down" }
 
 // What a reload would apply, and the lines of its answer.
 data Plan { config: Config, lines: List<Text> }
 
 fn Reloader.plan(self, programs: Programs) -> Plan {
-  if programs.is_shutting_down { fail Refusal { reason: "it's shutting down" } }
+  if programs.is_shutting_down { fail shutting_down }
+  if @under_way is not none { fail Refusal { reason: "a reload is under way" } }
 
   config = Config.read(@config_file) catch e { fail Refusal { reason: "{e}" } }
   lines = changes.describe(programs.changes_for(config), programs.config, config)
@@ -26,6 +46,44 @@ fn Reloader.plan(self, programs: Programs) -> Plan {
 }
 
 pub fn Reloader.dry_run(self, programs: Programs) -> Answer {
-  plan = @plan(programs) catch e { return Answer { ending: :error(e.reason) } }
+  plan = @plan(programs) catch refusal { return refusal.answer() }
   Answer { lines: plan.lines, ending: :ok }
+}
+
+// Begins a reload, whose answer will come from `finish`.
+pub fn Reloader.begin(edit self, edit programs: Programs) {
+  claim if fails {
+    Programs.reconfigure never called and identical(self, old self)
+  }
+
+  claim before Programs.reconfigure(_, config) {
+    old @under_way is none and last Config.read returned config
+  }
+
+  plan = @plan(programs) catch refusal {
+    refusal.answer().log()
+    fail refusal
+  }
+
+  programs.reconfigure(plan.config)
+  to_start = programs.listed.keys().filter(id => programs.all[id].lifecycle.is_pending)
+  @under_way = UnderWay { lines: plan.lines, to_start }
+}
+
+// Ends the reload that's under way if it's done, and returns its answer. This has to follow
+// `Programs.do_due_work`, so that each start has just been tried.
+pub fn Reloader.finish(edit self, programs: Programs) -> Answer? {
+  if programs.is_stopping_for_reload() and not programs.is_shutting_down { return none }
+  reload = try @under_way.take()
+  answer = if programs.is_shutting_down { shutting_down.answer() } else { reload.answer(programs) }
+  answer.log()
+  answer
+}
+
+fn UnderWay.answer(self, programs: Programs) -> Answer {
+  // One that's :stopped is as an operator asked.
+  down = @to_start.filter(id => programs.all[id].lifecycle.state is not (:running(_) | :stopped))
+  names = down.map(id => copy programs.all[id].config.name).sorted()
+  ending: Ending = if names.is_empty() { :ok } else { :error("not started: {names.join(" ")}") }
+  Answer { lines: @lines, ending }
 }
