@@ -43,7 +43,6 @@ type Awaited = program(ProgramId, Goal) | reload
 pub type Control {
   listener: net.Conn,
   connections: Conns<ClientId>,
-  max_lag: MaxLag,
   last_id: ClientId = 0,
   // Each client's socket, until its connection has closed.
   sockets: Map<ClientId, net.ConnId> = Map(),
@@ -67,7 +66,7 @@ pub type Control {
     }
   }
 
-pub fn Control.listen(socket: Path, max_lag: MaxLag) -> Control {
+pub fn Control.listen(socket: Path) -> Control {
   // A timeout would reset the connection, and so could split a line.
   limits = conns.Limits {
     max_unsent_bytes,
@@ -76,7 +75,7 @@ pub fn Control.listen(socket: Path, max_lag: MaxLag) -> Control {
     write_timeout: forever,
   }
 
-  Control { listener: net.listen_at(socket), connections: Conns<ClientId>.new(limits), max_lag }
+  Control { listener: net.listen_at(socket), connections: Conns<ClientId>.new(limits) }
 }
 
 // Sends and receives until there's something for `handle_events`, or until it's canceled.
@@ -132,16 +131,16 @@ pub fn Control.wants_output(self, id: ProgramId) -> Bool {
   viewers.wants_output(@viewers, id)
 }
 
-pub fn Control.serve_viewers(edit self, now: MonotonicTime) {
-  claim every _, viewer in @viewers { viewer.is_served(@max_lag, now) }
+pub fn Control.serve_viewers(edit self, max_lag: MaxLag, now: MonotonicTime) {
+  claim every _, viewer in @viewers { viewer.is_served(max_lag, now) }
 
   clients = @viewers.keys()
   for done, client in clients {
     invariant every other, viewer in @viewers {
-      clients[done..].has(other) or viewer.is_served(@max_lag, now)
+      clients[done..].has(other) or viewer.is_served(max_lag, now)
     }
 
-    @serve_viewer(client, now)
+    @serve_viewer(client, max_lag, now)
   }
 }
 
@@ -170,14 +169,14 @@ pub fn Control.cut_off_if_all_full(edit self, id: ProgramId) {
 }
 
 // Returns when a viewer may next be far behind, or a request overdue.
-pub fn Control.next_deadline(self) -> MonotonicTime? {
+pub fn Control.next_deadline(self, max_lag: MaxLag) -> MonotonicTime? {
   claim every _, viewer in @viewers {
-    if viewer.deadline(@max_lag) is some(due) { result is some(time) and time <= due }
+    if viewer.deadline(max_lag) is some(due) { result is some(time) and time <= due }
   }
 
   claim every _, request in @requesting { result is some(time) and time <= request.deadline }
 
-  lags = @viewers.filter_map((_, viewer) => viewer.deadline(@max_lag))
+  lags = @viewers.filter_map((_, viewer) => viewer.deadline(max_lag))
   requests = @requesting.map((_, request) => request.deadline)
   (lags + requests).min()
 }
@@ -273,7 +272,7 @@ fn Control.receive(
 }
 
 spec fn Control.keeps_other_viewers(self, before: Control, client: ClientId) -> Bool {
-  @max_lag == before.max_lag and every other: ClientId {
+  every other: ClientId {
     other == client or @viewers.get(other) == before.viewers.get(other)
   }
 }
@@ -321,14 +320,14 @@ fn Control.attach(edit self, client: ClientId, names: [Text], programs: Programs
 }
 
 // Hands a viewer's lines to its connection, until there are none left or it's full.
-fn Control.serve_viewer(edit self, client: ClientId, now: MonotonicTime) {
+fn Control.serve_viewer(edit self, client: ClientId, max_lag: MaxLag, now: MonotonicTime) {
   require @viewers.has(client)
 
   claim @keeps_other_viewers(old self, client)
-  claim if @viewers.get(client) is some(viewer) { viewer.is_served(@max_lag, now) }
+  claim if @viewers.get(client) is some(viewer) { viewer.is_served(max_lag, now) }
   claim last Control.offer_lines returned false
 
-  while @offer_lines(client, now) {}
+  while @offer_lines(client, max_lag, now) {}
 }
 
 // Returns how much of a backlog to offer at once. An empty connection takes any amount, so a large
@@ -345,7 +344,7 @@ fn offer_size(backlog: Lines) -> Size {
 
 // Offers the start of a viewer's backlog to its connection, which takes all of that or none, and
 // cuts the viewer off if it's far behind. Returns true if it was taken, and there's more to offer.
-fn Control.offer_lines(edit self, client: ClientId, now: MonotonicTime) -> Bool {
+fn Control.offer_lines(edit self, client: ClientId, max_lag: MaxLag, now: MonotonicTime) -> Bool {
   require @viewers.has(client)
 
   claim @keeps_other_viewers(old self, client)
@@ -369,7 +368,7 @@ fn Control.offer_lines(edit self, client: ClientId, now: MonotonicTime) -> Bool 
       not result
         and viewer.backlog == owed
         and viewer.stall is not none
-        and not viewer.is_far_behind(@max_lag, now)
+        and not viewer.is_far_behind(max_lag, now)
     } else {
       viewer.backlog.bytes == owed.bytes[size..]
         and result == (size < owed.bytes.size)
@@ -386,9 +385,7 @@ fn Control.offer_lines(edit self, client: ClientId, now: MonotonicTime) -> Bool 
   claim @viewers.has(client)
     or Conns<ClientId>.send returned :closed
     or Conns<ClientId>.send(key: client, bytes: Missed.of(owed).ending().line().bytes) called
-  claim before Control.cut_off(control, _) {
-    control.viewers[client].is_far_behind(control.max_lag, now)
-  }
+  claim before Control.cut_off(control, _) { control.viewers[client].is_far_behind(max_lag, now) }
 
   edit viewer = @viewers[client]
   if viewer.backlog.count == 0 { return false }
@@ -406,7 +403,7 @@ fn Control.offer_lines(edit self, client: ClientId, now: MonotonicTime) -> Bool 
     }
     :full => {
       viewer.mark_full(now)
-      if viewer.is_far_behind(@max_lag, now) { @cut_off(client) }
+      if viewer.is_far_behind(max_lag, now) { @cut_off(client) }
     }
     :closed => @forget(client)
   }

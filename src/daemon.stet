@@ -73,7 +73,7 @@ fn Daemon.pass_on_output(edit self) {
   ids = @programs.listed.keys()
   for id in ids { @control.publish(id, @programs.take_fresh_lines(id)) }
   now = Clock.monotonic()
-  @control.serve_viewers(now)
+  @control.serve_viewers(@programs.config.max_lag, now)
   for at, id in ids {
     invariant every done in ids[..at] {
       @programs.all[done].may_pause(now) or @control.wants_output(done)
@@ -93,7 +93,8 @@ fn Daemon.pass_on_output(edit self) {
 
 // Waits for the next event or deadline, and returns whether a signal came.
 fn Daemon.wait(edit self, signals: SignalQueue) -> Bool {
-  deadline = [@programs.next_deadline(), @control.next_deadline()].filter_map(time => time).min()
+  deadlines = [@programs.next_deadline(), @control.next_deadline(@programs.config.max_lag)]
+  deadline = deadlines.filter_map(time => time).min()
   timeout = deadline.map(time => time - Clock.monotonic()) else forever
   (_, signal) = tasks.cancel_when_with(
     edit @programs,

@@ -2,7 +2,7 @@ import exec { Script, ScriptStep }
 import net
 import sim
 import tasks
-import server/scenarios { CommandResult, HostProcess, start_command, wait }
+import server/scenarios { CommandResult, HostProcess, start_command, wait, write_file }
 import ./scenes {
   ask, logged, long_run, read_to_end, recorded_exits, send_raw, start_supervisor, with_config,
 }
@@ -564,5 +564,88 @@ test "a stop cuts off no full viewer while another keeps up" {
     quick = start_command("-s control attach web")
     expect ask("stop web") == CommandResult {}
     expect printed_by("web", quick.stdout()) == flood_lines() and cut_off_count(supervisor) == 0
+  })
+}
+
+fn reload_with(text: Str) -> Text {
+  write_file("config.json", text)
+  ask("reload").stdout
+}
+
+test "a new recent_lines applies at once" {
+  with_config(config, () => {
+    Exec.register("httpd", Script {
+      steps: [:stdout("1\n2\n"), :sleep(2s), :stdout("3\n4\n5\n"), :sleep(24h)],
+    })
+
+    _ = start_supervisor()
+    count = each(1, 4)
+    expect reload_with(config.replace(`: 2,`, ": {count},")) == "set recent_lines\n"
+    early = start_command("-s control attach web")
+    wait(3s)
+    late = start_command("-s control attach web")
+    wait(1s)
+    expect printed_by("web", early.stdout()).join("") == if count == 1 { "2345" } else { "12345" }
+    expect printed_by("web", late.stdout()).join("") == if count == 1 { "5" } else { "2345" }
+  })
+}
+
+test "a new max_lag applies at once, even to a viewer that's already full" {
+  with_config(config, () => {
+    supervisor = start_flood()
+    _stuck = send_raw("attach web\n")
+    wait(10s)
+    (lag, cut_off_after) = each((5000, 0s), (20_000, 11s), (100_000, 91s))
+    expect reload_with(config.replace("60000", "{lag}")) == "set max_lag\n"
+    if cut_off_after > 0s {
+      wait(cut_off_after - 1s)
+      expect cut_off_count(supervisor) == 0
+      wait(2s)
+    }
+
+    expect cut_off_count(supervisor) == 1
+  })
+}
+
+test "a run keeps the max_line_bytes that it began with" {
+  with_config(config, () => {
+    steps: List<ScriptStep> = [
+      :stdout("abc"),
+      :sleep(1s),
+      :stdout("d\n"),
+      :stderr("efgh\n"),
+      :sleep(24h),
+    ]
+    Exec.register("httpd", Script { steps })
+    _ = start_supervisor()
+    viewer = start_command("-s control attach web")
+    shorter = config.replace(`"recent_lines"`, `"max_line_bytes": 4, "recent_lines"`)
+    expect reload_with(shorter) == "set max_line_bytes\n"
+    wait(2s)
+    expect viewer.stdout().lines()[2..] == ["web out: abcd", "web err: efgh"]
+
+    _ = ask("restart web")
+    wait(2s)
+    expect viewer.stdout().ends_with("web note: left out a line of over 4 bytes\n".repeat(2))
+  })
+}
+
+test "a run keeps the grace that it began with, and its viewers' share of that" {
+  with_config(config_with_grace(600), () => {
+    supervisor = start_stubborn_flood(1s)
+    _stuck = send_raw("attach web\n")
+    wait(5s)
+    expect reload_with(config_with_grace(5000)) == "updated web\n"
+    _restarter = send_raw("restart web\n")
+    wait(350ms)
+    expect cut_off_count(supervisor) == 1 and recorded_exits().is_empty()
+    wait(300ms)
+    expect recorded_exits() == [`"web","run":1,"signal":9`]
+
+    _stopper = send_raw("stop web\n")
+    wait(4900ms)
+    expect recorded_exits().size == 1
+    wait(200ms)
+    expect recorded_exits().last() == `"web","run":2,"signal":9`
   })
 }

@@ -71,9 +71,7 @@ fn serve(socket: Path, options: Serve) -> u8 {
     return io.report(1, "supervisor: another one is already running for this socket")
   }
 
-  control = Control.listen(socket, config.max_lag) catch e {
-    return io.report(1, "supervisor: {e}")
-  }
+  control = Control.listen(socket) catch e { return io.report(1, "supervisor: {e}") }
 
   exit_file = ExitFile.open(options.exits.path()) catch e { return io.report(1, "supervisor: {e}") }
 

@@ -24,6 +24,21 @@ pub fn Output.new(program: Name, max_line_bytes: Size, max_recent: Size) -> Outp
   }
 }
 
+// Sets the limit on lines for a new run. `end_run` has dealt with what the last one left.
+pub fn Output.begin_run(edit self, max_line_bytes: Size) {
+  claim @out.format.max_line_bytes == max_line_bytes and @fresh == old @fresh
+
+  @out = Splitter.new(Format { ..@out.format, max_line_bytes })
+  @err = Splitter.new(Format { ..@err.format, max_line_bytes })
+}
+
+pub fn Output.set_max_recent(edit self, max_recent: Size) {
+  claim @out == old @out and @err == old @err and @fresh == old @fresh
+
+  @max_recent = max_recent
+  while @recent.size > max_recent { @recent.pop_front() }
+}
+
 pub fn Output.add_output(edit self, chunk: [u8]) {
   claim @out.printed == old @out.printed + chunk and @err == old @err
   claim @out.has_queued(old @out, old @fresh, @fresh)

@@ -34,6 +34,7 @@ pub type Program {
   pub readonly lifecycle: Lifecycle,
   pub readonly output: Output,
   pub readonly is_removed: Bool,  // It isn't in the config.
+  run_grace: Duration = 0s,       // The `stop_grace` that its latest run began with.
   // When to try again to record its exit. It's none unless the last try failed.
   record_retry: MonotonicTime? = none,
   pause_budget: PauseBudget? = none,  // It has one while it's being stopped.
@@ -173,7 +174,7 @@ pub fn Programs.apply(edit self, id: ProgramId, action: Action) {
   @all[id].lifecycle.apply(action, Clock.monotonic())
   if not had_to_stop and @all[id].lifecycle.state is :stopping | :restarting {
     @processes.stop(id)
-    @all[id].pause_budget = PauseBudget.new(@all[id].config.stop_grace)
+    @all[id].pause_budget = PauseBudget.new(@all[id].run_grace)
   }
 }
 
@@ -198,7 +199,12 @@ pub fn Programs.reconfigure(edit self, config: Config) {
   listed.add_all(@listed)
   @listed = listed
   @config = config
-  for id in @listed.keys() { @follow(id, config) }
+  for id in @listed.keys() {
+    @follow(id, config)
+
+    // Nobody can attach to a removed program, so it needs no recent lines.
+    @all[id].output.set_max_recent(if @all[id].is_removed { 0 } else { config.recent_lines })
+  }
 }
 
 // Returns the id for an entry's name, which is a new one if no config has had that name.
@@ -293,7 +299,9 @@ fn Programs.launch(edit self, id: ProgramId) {
     :failed(cause) => return @end_run(id, :not_started("{cause}"))
   }
 
-  stop = exec.StopOptions { grace: @all[id].config.stop_grace, read_after: held_pipe_wait }
+  @all[id].output.begin_run(@config.max_line_bytes)
+  @all[id].run_grace = @all[id].config.stop_grace
+  stop = exec.StopOptions { grace: @all[id].run_grace, read_after: held_pipe_wait }
   if not @processes.add(id, started, stop: stop) {
     panic("a Lifecycle never begins a run before the last one has ended")
   }
