@@ -125,6 +125,15 @@ pub fn Control.publish(edit self, id: ProgramId, lines: Lines) {
   if lines.count > 0 { viewers.publish(edit @viewers, id, lines) }
 }
 
+// Tells a program's viewers that it has been removed, and lets go of those that have no other.
+pub fn Control.dismiss_viewers(edit self, id: ProgramId, name: Str) {
+  viewers.publish(edit @viewers, id, Lines.one(name, :note, "removed"))
+  viewers.unsubscribe(edit @viewers, id)
+  for client in @viewers.keys() {
+    if @viewers[client].programs.is_empty() { @detach(client) }
+  }
+}
+
 pub fn Control.wants_output(self, id: ProgramId) -> Bool {
   claim result == viewers.wants_output(@viewers, id)
 

@@ -49,7 +49,8 @@ pub fn Daemon.run(edit self, signals: SignalQueue) -> Bool {
 
 // Gives the new lines to the viewers, and pauses the programs whose viewers are then all full. If
 // they've held up a stop for long enough, they're cut off instead. It comes just before each wait,
-// which is the only place that reads a running program's output.
+// which is the only place that reads a running program's output, and so before any reload can add
+// back a program that has just gone.
 fn Daemon.pass_on_output(edit self) {
   claim before Control.publish(_, id, lines) {
     last Programs.take_fresh_lines(_, id) returned lines
@@ -72,6 +73,11 @@ fn Daemon.pass_on_output(edit self) {
 
   ids = @programs.listed.keys()
   for id in ids { @control.publish(id, @programs.take_fresh_lines(id)) }
+  for id in ids {
+    program = @programs.all[id]
+    if program.is_gone() { @control.dismiss_viewers(id, program.config.name) }
+  }
+
   now = Clock.monotonic()
   @control.serve_viewers(@programs.config.max_lag, now)
   for at, id in ids {

@@ -649,3 +649,19 @@ test "a run keeps the grace that it began with, and its viewers' share of that" 
     expect recorded_exits().last() == `"web","run":2,"signal":9`
   })
 }
+
+test "a full viewer whose program is removed gets all that it's owed, however late it reads" {
+  roomy = config.replace("200000", "2000000")
+  with_config(roomy, () => {
+    _ = start_flood(linger: 24h)
+    full = send_raw("attach web\n")
+    _ = start_command("-s control attach web")  // This keeps the flood coming.
+    wait(10s)
+    expect reload_with(roomy.replace(`"web"`, `"www"`)) == "removed web\nadded www\n"
+    wait(1h)
+
+    reply = read_to_end(full)
+    expect printed_by("web", reply) == flood_lines()
+    expect reply.ends_with("killed by signal 15\nweb note: removed\n.ok\n")
+  })
+}

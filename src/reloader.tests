@@ -1,8 +1,9 @@
-import exec { Script }
+import exec { Script, ScriptStep }
 import net
 import tasks
 import server/scenarios {
-  CommandResult, HostProcess, remove_file, run_command, set_disk_fault, wait, write_file,
+  CommandResult, HostProcess, remove_file, run_command, set_disk_fault, start_command, wait,
+  write_file,
 }
 import ./scenes {
   ask, config_of, entry, logged, long_run, read_to_end, recorded_exits, send_raw, serve_command,
@@ -259,5 +260,59 @@ test "a removed program is listed until its exit is recorded, and can't run agai
     wait(2s)
     expect recorded_exits() == [`"a","run":1,"signal":15`]
     expect listed() == if comes_back { ["a running 2"] } else { [] }
+  })
+}
+
+test "a removed program's viewers get its last lines and a note, and nothing if it comes back" {
+  with_config(config_of([slow_entry("a", "polite"), entry("b", "ticker")]), () => {
+    Exec.register("polite", Script { steps: [:sleep(2s), :stdout("bye")], ignores_signals: true })
+    var ticks = List<ScriptStep>()
+    for tick in 1..=6 { ticks += [:sleep(1s), :stdout("{tick}\n")] }
+    Exec.register("ticker", Script { steps: ticks + [:sleep(24h)] })
+    _ = start_supervisor()
+    both = start_command("-s control attach a b")
+    only_a = send_raw("attach a\n")
+    wait(1s)
+    set_programs([entry("b", "ticker")])
+    expect reload() == "removed a\n.ok\n"
+    last_lines = ["a out: bye", "a note: exited with code 0", "a note: removed"]
+    expect read_to_end(only_a).lines()[2..] == last_lines[..] + [".ok"]
+
+    set_programs([entry("b", "ticker"), entry("a", "polite")])
+    expect reload() == "added a\n.ok\n"
+    later = start_command("-s control attach a")
+    wait(10s)
+    expect both.stdout().lines().filter(line => line.starts_with("a "))[2..] == last_lines
+    expect both.stdout().lines().filter_map(line => line.strip_prefix("b out: ")).join("")
+      == "123456"
+    expect later.stdout().lines()[1..]
+      == ["a note: attached (running 0s)", "a out: bye", "a note: exited with code 0"]
+  })
+}
+
+test "a viewer is told once of each removal, whether or not the program was running or is held" {
+  with_programs([entry("a"), entry("b")], _ => {
+    _ = ask("stop a")
+    viewer = send_raw("attach a b\n")
+    wait(1s)
+    set_programs([])
+    set_disk_fault(each(:ok, :full))
+    _ = reload()
+    expect read_to_end(viewer).lines()[5..]
+      == ["a note: removed", "b note: was killed by signal 15", "b note: removed", ".ok"]
+  })
+}
+
+test "a restarted program keeps its viewers and its recent lines" {
+  with_programs([entry("a")], _ => {
+    early = start_command("-s control attach a")
+    wait(1s)
+    set_programs([entry("a", "sleep 200")])
+    expect reload() == "restarted a\n.ok\n"
+    late = start_command("-s control attach a")
+    wait(1s)
+    for viewer in [early, late] {
+      expect viewer.stdout().count("started as process") == 2 and viewer.exit_code() is none
+    }
   })
 }

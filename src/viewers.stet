@@ -109,6 +109,16 @@ pub fn publish(edit viewers: Map<Int, Viewer>, program: Size, lines: Lines) {
   }
 }
 
+// Makes sure that no viewer is queued any more of a program's lines, even if its name comes back.
+pub fn unsubscribe(edit viewers: Map<Int, Viewer>, program: Size) {
+  claim every client: Int { viewers.has(client) == (old viewers).has(client) }
+  claim every client, before in old viewers {
+    viewers[client] == Viewer { ..before, programs: before.programs.filter(id => id != program) }
+  }
+
+  for _, edit viewer in viewers { viewer.programs.retain(id => id != program) }
+}
+
 // Whether to read a program's output.
 pub fn wants_output(viewers: Map<Int, Viewer>, program: Size) -> Bool {
   claim result
