@@ -15,8 +15,8 @@ pub fn Daemon.new(
   Daemon { programs, control, reloader }
 }
 
-// Supervises until a signal has come and every program has stopped. Returns false if that leaves an
-// exit unrecorded.
+// Supervises until a signal to stop has come and every program has stopped. Returns false if that
+// leaves an exit unrecorded.
 pub fn Daemon.run(edit self, signals: SignalQueue) -> Bool {
   // No pipe is read on a decision from before the latest start, output or change of viewers.
   claim before Programs.wait(_) {
@@ -39,6 +39,7 @@ pub fn Daemon.run(edit self, signals: SignalQueue) -> Bool {
 
     has_signal = @wait(signals)
     @programs.handle_events()
+    @reloader.handle_hangups(edit @programs)
     @control.handle_events(edit @programs, edit @reloader)
     if has_signal and not @programs.is_shutting_down { @programs.begin_shutdown() }
   }
@@ -97,14 +98,18 @@ fn Daemon.pass_on_output(edit self) {
   }
 }
 
-// Waits for the next event or deadline, and returns whether a signal came.
+// Waits for the next event or deadline, and returns whether a signal to stop came.
 fn Daemon.wait(edit self, signals: SignalQueue) -> Bool {
   deadlines = [@programs.next_deadline(), @control.next_deadline(@programs.config.max_lag)]
   deadline = deadlines.filter_map(time => time).min()
   timeout = deadline.map(time => time - Clock.monotonic()) else forever
-  (_, signal) = tasks.cancel_when_with(
+  (_, signal, _) = tasks.cancel_when_with(
     edit @programs,
-    () => tasks.race(() => @control.wait(), () => signals.next(max(timeout, 0s))),
+    () => tasks.race(
+      () => @control.wait(),
+      () => signals.next(max(timeout, 0s)),
+      () => @reloader.wait(),
+    ),
     (edit programs) => programs.wait(),
   )
 

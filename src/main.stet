@@ -78,7 +78,7 @@ fn serve(socket: Path, options: Serve) -> u8 {
   with Log = logging.JsonLogger.new() {
     reloader = Reloader.new(options.config.path())
     var daemon = Daemon.new(Programs.new(config, exit_file), control, reloader)
-    if sockets.receive_signals([:term, :int, :hup], signals => daemon.run(signals)) { return 0 }
+    if sockets.receive_signals([:term, :int], signals => daemon.run(signals)) { return 0 }
     logging.error("some exits are only in this log, since they couldn't be recorded")
     1
   }

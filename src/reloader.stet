@@ -1,6 +1,8 @@
-// Reads the config again, and answers for each reload.
+// Reads the config again, at a request or a SIGHUP, and answers for each reload.
 import logging
+import net { Reload }
 import system
+import tasks
 import ./changes
 import ./config { Config }
 import ./programs { ProgramId, Programs }
@@ -23,7 +25,13 @@ fn Answer.log(self) {
 // A reload that's waiting for its stops to end.
 data UnderWay { lines: List<Text>, to_start: List<ProgramId> }
 
-pub type Reloader { config_file: Path, under_way: UnderWay? = none }
+pub type Reloader {
+  config_file: Path,
+  under_way: UnderWay? = none,
+  // How many SIGHUPs have been acted on. `Reload` counts them even under nohup, unlike a
+  // SignalQueue.
+  hangups: Int = 0,
+}
 
 pub fn Reloader.new(config_file: Path) -> Reloader { Reloader { config_file } }
 
@@ -68,6 +76,19 @@ pub fn Reloader.begin(edit self, edit programs: Programs) {
   programs.reconfigure(plan.config)
   to_start = programs.listed.keys().filter(id => programs.all[id].lifecycle.is_pending)
   @under_way = UnderWay { lines: plan.lines, to_start }
+}
+
+// Waits until there's something for `handle_hangups`, or until it's canceled.
+pub fn Reloader.wait(self) {
+  if @under_way is none { _ = Reload.wait(@hangups) } else { _ = tasks.sleep(forever) }
+}
+
+// Begins one reload for all the SIGHUPs that have come, unless they have to wait for another.
+pub fn Reloader.handle_hangups(edit self, edit programs: Programs) {
+  if @under_way is none and Reload.wait(-1) is :again(total) and total > @hangups {
+    @hangups = total
+    @begin(edit programs) catch _ {}  // The refusal has been logged.
+  }
 }
 
 // Ends the reload that's under way if it's done, and returns its answer. This has to follow

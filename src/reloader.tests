@@ -1,4 +1,5 @@
 import exec { Script, ScriptStep }
+import json
 import net
 import tasks
 import server/scenarios {
@@ -314,5 +315,75 @@ test "a restarted program keeps its viewers and its recent lines" {
     for viewer in [early, late] {
       expect viewer.stdout().count("started as process") == 2 and viewer.exit_code() is none
     }
+  })
+}
+
+// Returns the changes and the error of each reload in the log.
+fn logged_reloads(supervisor: HostProcess) -> List<(Text, Text)> {
+  supervisor.stderr().lines().filter_map(line => {
+    record = json.parse(line)
+    message = record.at("msg").text()
+    if not message.starts_with("reload") { return none }
+    reason = if message == "reloaded" { "" } else { record.at("error").text() }
+    (copy record.at("changes").text(), copy reason)
+  })
+}
+
+test "SIGHUP reloads, and logs the outcome" {
+  with_programs([entry("a")], supervisor => {
+    match each(0..3) {
+      0 => remove_file("config.json")
+      1 => write_file("config.json", "programs")
+      else => set_programs([entry("a", more: `"restart": {"base_delay_ms": 0}`), entry("b")])
+    }
+
+    supervisor.signal(:hup)
+    wait(100ms)
+    reason = dry_run().trim_prefix(".error ").trim()
+    expect logged_reloads(supervisor) == [("", reason)] and listed() == ["a running 1"]
+
+    set_programs([entry("a"), entry("b"), entry("c", "missing")])
+    supervisor.signal(:hup)
+    wait(100ms)
+    expect logged_reloads(supervisor)[1..] == [("added b, added c", "not started: c")]
+    expect listed() == ["a running 1", "b running 1", "c waiting 1"]
+  })
+}
+
+test "the SIGHUPs that come during a reload cause one more, unless there's a shutdown" {
+  with_programs([slow_entry("old")], supervisor => {
+    connection = begin_slow_reload()
+    set_programs([entry("new"), entry("other"), entry("extra")])
+    for _ in 0..each(1, 3) {
+      supervisor.signal(:hup)
+      wait(100ms)
+    }
+
+    if each(false, true) {
+      supervisor.signal(:term)
+      expect supervisor.wait_for_exit(4s) == 0 and Exec.calls.size == 1
+      return
+    }
+
+    expect read_to_end(connection) == slow_reload_answer
+    wait(100ms)
+    expect Exec.calls.size == 4
+    expect listed() == ["new running 1", "other running 1", "extra running 1"]
+    wait(1m)
+    expect logged_reloads(supervisor)
+      == [("added new, removed old, added other", ""), ("added extra", "")]
+  })
+}
+
+test "a program that a waiting SIGHUP adds straight back has none of its old viewers" {
+  with_programs([slow_entry("old")], supervisor => {
+    viewer = send_raw("attach old\n")
+    wait(1s)
+    _connection = begin_slow_reload()
+    set_programs([entry("old")])
+    supervisor.signal(:hup)
+    expect read_to_end(viewer).ends_with("killed by signal 9\nold note: removed\n.ok\n")
+    wait(1s)
+    expect listed() == ["old running 2"]
   })
 }
