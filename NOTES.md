@@ -74,7 +74,8 @@ Their limits:
 
 Reloads:
 - `reload` and SIGHUP read the config again, and log the outcome. If `serve` would refuse it, the
-  answer is `.error` with the reason, on one line.
+  answer is `.error` with the reason, on one line. A config that's a pipe or a device is refused too,
+  since reading it could hang the supervisor.
 - Programs are matched by name, and compared with their defaults filled in. An unchanged one keeps its
   process, state, wait, count and viewers. `list` follows the new config's order.
 - An *added* program starts. A name that was there earlier carries on its run numbers, but has no

@@ -1,4 +1,5 @@
 // Reads the config again, at a request or a SIGHUP, and answers for each reload.
+import io
 import logging
 import net { Reload }
 import system
@@ -47,6 +48,12 @@ data Plan { config: Config, lines: List<Text> }
 fn Reloader.plan(self, programs: Programs) -> Plan {
   if programs.is_shutting_down { fail shutting_down }
   if @under_way is not none { fail Refusal { reason: "a reload is under way" } }
+
+  // Reading one of these could hold up every program and viewer for good. If the file can't even be
+  // looked at, the read will say why.
+  if (io.stat(@config_file) catch _ { none })?.kind is some(:pipe | :char_device) {
+    fail Refusal { reason: "the config is a pipe or a device, so it can't be read again" }
+  }
 
   config = Config.read(@config_file) catch e { fail Refusal { reason: "{e}" } }
   lines = changes.describe(programs.changes_for(config), programs.config, config)
