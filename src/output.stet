@@ -36,6 +36,7 @@ pub fn Output.set_max_recent(edit self, max_recent: Size) {
   claim @out == old @out and @err == old @err and @fresh == old @fresh
 
   @max_recent = max_recent
+  if max_recent == 0 { @recent = Deque() }  // This frees its memory too.
   while @recent.size > max_recent { @recent.pop_front() }
 }
 
