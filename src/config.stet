@@ -46,5 +46,11 @@ pub Config is Json
 pub fn Config.read(file: Path) -> Config { settings.json_file<Config>(file) }
 
 pub fn Config.entry(self, name: Str) -> ProgramConfig? {
+  claim if result is some(entry) {
+    entry.name == name and @programs.has(entry)
+  } else {
+    every program in @programs { program.name != name }
+  }
+
   @programs.first_where(program => program.name == name)
 }

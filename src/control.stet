@@ -127,9 +127,20 @@ pub fn Control.publish(edit self, id: ProgramId, lines: Lines) {
 
 // Tells a program's viewers that it has been removed, and lets go of those that have no other.
 pub fn Control.dismiss_viewers(edit self, id: ProgramId, name: Str) {
+  claim every _, viewer in @viewers { not viewer.programs.has(id) }
+  claim every client, before in old @viewers {
+    if before.programs.any(other => other != id) { @viewers.has(client) }
+  }
+
   viewers.publish(edit @viewers, id, Lines.one(name, :note, "removed"))
   viewers.unsubscribe(edit @viewers, id)
+  spec unsubscribed = @viewers
   for client in @viewers.keys() {
+    invariant every other: ClientId {
+      @viewers.get(other) == unsubscribed.get(other)
+        or (not @viewers.has(other) and unsubscribed.get(other)?.programs.is_empty() == true)
+    }
+
     if @viewers[client].programs.is_empty() { @detach(client) }
   }
 }

@@ -70,6 +70,13 @@ fn Daemon.pass_on_output(edit self) {
     after Control.publish returned _ { Control.serve_viewers returned _ }
   }
 
+  // A viewer is only parted from a program that has gone, and after that one's last lines.
+  claim before Control.dismiss_viewers(_, id, name) {
+    (old @programs).all[id].is_gone()
+      and (old @programs).all[id].config.name == name
+      and Control.publish(id: id) called
+  }
+
   claim before Control.cut_off_if_all_full(_, _) { last Program.may_pause returned false }
 
   ids = @programs.listed.keys()

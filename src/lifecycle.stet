@@ -175,8 +175,15 @@ pub fn Lifecycle.set_policy(edit self, policy: Policy, now: MonotonicTime) {
   }
 }
 
-pub fn Lifecycle.set_pending(edit self, is_pending: Bool) {
-  claim self == Lifecycle { ..old self, is_pending }
+pub fn Lifecycle.mark_pending(edit self) {
+  claim self == Lifecycle { ..old self, is_pending: true }
 
-  @is_pending = is_pending
+  @is_pending = true
+}
+
+// Lets it start, now that the reload's stops are over.
+pub fn Lifecycle.release(edit self) {
+  claim self == Lifecycle { ..old self, is_pending: false }
+
+  @is_pending = false
 }

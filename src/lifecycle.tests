@@ -84,6 +84,6 @@ test "a new policy forgets the failures, and skips the wait once the reload's st
   lifecycle.record()
   lifecycle.set_policy(Policy { max_quick_failures: 2, max_delay: 100ms }, now)
   expect not lifecycle.begin_run(now + 1h)
-  lifecycle.set_pending(false)
+  lifecycle.release()
   expect lifecycle.begin_run(now) and lifecycle.crash_after(0s) == 100ms
 }

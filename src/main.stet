@@ -9,6 +9,7 @@ import ./config { Config, Name }
 import ./control { Control }
 import ./daemon { Daemon }
 import ./exits { ExitFile }
+import ./lifecycle { Lifecycle }
 import ./programs { Programs }
 import ./protocol { Names }
 import ./reloader { Reloader }
@@ -17,6 +18,8 @@ import ./viewers
 // These functions' claims hold for the whole program, since there's no way around them.
 claim never uses exec.start except [Programs.start_if_due]
 claim never uses Programs.end_run except [Programs.end_run_once_dead, Programs.launch]
+claim never uses Lifecycle.release except [Programs.release_pending]
+claim never uses Programs.reconfigure except [Programs.new, Reloader.begin]
 claim never uses viewers.Viewer.mark_sent except [Control.offer_lines]
 claim never uses files except [files.read, io.lock, io.append_lines, exec.start]
 

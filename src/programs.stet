@@ -41,6 +41,9 @@ pub type Program {
   group: Group? = none,               // It has one from its start until its run ends.
   leftovers: Leftovers? = none,
 }
+  claim @lifecycle.policy == @config.restart
+  // A removed program never starts.
+  claim if @is_removed { @lifecycle.state is :stopping | :stopped }
 
 // Returns a program that's as good as removed, for a reload to add.
 fn Program.new(entry: ProgramConfig, config: Config, now: MonotonicTime) -> Program {
@@ -72,6 +75,23 @@ pub type Programs {
   exit_file: ExitFile,
   pub readonly is_shutting_down: Bool = false,
 }
+  // No program is lost sight of while it has a process, or an exit to record.
+  claim every id in @listed { id < @all.size }
+  claim every id, program in @all {
+    @listed.has(id) or (program.is_gone() and program.lifecycle.unrecorded is none)
+  }
+
+  claim every id, program in @all {
+    every earlier in 0..id { @all[earlier].config.name != program.config.name }
+  }
+
+  // So an id that a request, a viewer or a process has never comes to mean another program.
+  claim every method {
+    @all.size >= old @all.size and every id, before in old @all {
+      @all[id].config.name == before.config.name
+        and @all[id].lifecycle.starts >= before.lifecycle.starts
+    }
+  }
 
 pub fn Programs.new(config: Config, exit_file: ExitFile) -> Programs {
   var programs = Programs {
@@ -164,11 +184,17 @@ pub fn Programs.do_due_work(edit self) {
 
 // Finds a program that's in the config.
 pub fn Programs.find(self, name: Str) -> ProgramId? {
+  claim if result is some(id) {
+    id < @all.size and @all[id].config.name == name and not @all[id].is_removed
+  } else {
+    every program in @all { program.config.name != name or program.is_removed }
+  }
+
   @listed.keys().first_where(id => @all[id].config.name == name and not @all[id].is_removed)
 }
 
 pub fn Programs.apply(edit self, id: ProgramId, action: Action) {
-  require action is :stop or not @is_shutting_down
+  require action is :stop or not (@is_shutting_down or @all[id].is_removed)
 
   had_to_stop = @all[id].lifecycle.state is :stopping | :restarting
   @all[id].lifecycle.apply(action, Clock.monotonic())
@@ -194,21 +220,85 @@ pub fn Programs.changes_for(self, config: Config) -> List<(Name, Change)> {
 pub fn Programs.reconfigure(edit self, config: Config) {
   require not @is_shutting_down
 
+  claim @config == config and process.start never called
+  claim every id, before in old @all { @all[id].has_followed(before, config) }
+  claim every id in old @all.size..@all.size {
+    @all[id].is_removed or @all[id].lifecycle.is_pending
+  }
+
+  claim before Children<ProgramId>.stop(_, id) {
+    id < old @all.size and (old @all)[id].has_to_stop_for(config)
+  }
+
+  @relist(config)
+  @config = config
+  spec relisted = @all
+  ids = @listed.keys()
+  for at, id in ids {
+    invariant @all.size == relisted.size and every later in ids[at..] { @listed.has(later) }
+    invariant every other, before in relisted {
+      if ids[at..].has(other) {
+        identical(@all[other], before)
+      } else {
+        @all[other].has_followed(before, config)
+      }
+    }
+
+    @follow(id, config)
+  }
+}
+
+// Whether a config leaves it out, or gives it another command.
+spec fn Program.has_to_stop_for(self, config: Config) -> Bool {
+  config.entry(@config.name)?.command != @config.command
+}
+
+// What has to be true of each program after a reload.
+spec fn Program.has_followed(self, before: Program, config: Config) -> Bool {
+  was = before.lifecycle
+  was_stopped = not before.is_removed and was.state is :stopping | :stopped
+  if config.entry(before.config.name) is some(entry) {
+    is_unchanged = not before.is_removed and entry == before.config
+    is_to_start = not was_stopped and (before.is_removed or entry.command != before.config.command)
+    not @is_removed
+      and @config == entry
+      and (not is_unchanged or @lifecycle == was)
+      and (not was_stopped or @lifecycle.state == was.state)
+      and (not is_to_start
+        or (@lifecycle.is_pending and @lifecycle.state is :waiting(_) | :restarting))
+      and (@lifecycle.state == was.state
+        or (@lifecycle.is_pending and (is_to_start or was.state is :waiting(_) | :gave_up)))
+  } else {
+    @is_removed
+  }
+}
+
+// Lists a config's programs in its order, ahead of the others that are listed.
+fn Programs.relist(edit self, config: Config) {
+  claim every id, before in old @all { identical(@all[id], before) }
+  claim every id in old @all.size..@all.size { @all[id].is_gone() }
+  claim every id, program in @all { @listed.has(id) or config.entry(program.config.name) is none }
+
   var listed = Set<ProgramId>()
-  for entry in config.programs { listed.add(@id_for(entry, config)) }
+  for at, entry in config.programs {
+    invariant every id in listed { id < @all.size }
+    invariant every done in config.programs[..at] {
+      any id in listed { @all[id].config.name == done.name }
+    }
+
+    listed.add(@id_for(entry, config))
+  }
+
   listed.add_all(@listed)
   @listed = listed
-  @config = config
-  for id in @listed.keys() {
-    @follow(id, config)
-
-    // Nobody can attach to a removed program, so it needs no recent lines.
-    @all[id].output.set_max_recent(if @all[id].is_removed { 0 } else { config.recent_lines })
-  }
 }
 
 // Returns the id for an entry's name, which is a new one if no config has had that name.
 fn Programs.id_for(edit self, entry: ProgramConfig, config: Config) -> ProgramId {
+  claim result < @all.size and @all[result].config.name == entry.name and @listed == old @listed
+  claim every id, before in old @all { identical(@all[id], before) }
+  claim every id in old @all.size..@all.size { @all[id].is_gone() }
+
   if @all.find_where(program => program.config.name == entry.name) is some(id) { return id }
   @all.push(Program.new(entry, config, Clock.monotonic()))
   @all.size - 1
@@ -216,8 +306,22 @@ fn Programs.id_for(edit self, entry: ProgramConfig, config: Config) -> ProgramId
 
 // Brings one program into line with a new config.
 fn Programs.follow(edit self, id: ProgramId, config: Config) {
+  require @listed.has(id)
+
+  claim @all[id].has_followed(old @all[id], config)
+  claim @listed == old @listed and @config == old @config and @all.size == old @all.size
+  claim every other, before in old @all { other == id or identical(@all[other], before) }
+
+  claim before Children<ProgramId>.stop(_, stopped) {
+    stopped == id and (old @all)[id].has_to_stop_for(config) and not (old @all)[id].is_gone()
+  }
+
+  // Nobody can attach to a removed program, so it needs no recent lines.
+  wanted = config.entry(@all[id].config.name)
+  @all[id].output.set_max_recent(if wanted is none { 0 } else { config.recent_lines })
+
   change = @all[id].change_for(config) else return
-  if config.entry(@all[id].config.name) is some(entry) {
+  if wanted is some(entry) {
     @all[id].lifecycle.set_policy(entry.restart, Clock.monotonic())
     @all[id].config = entry
     @all[id].is_removed = false
@@ -226,7 +330,7 @@ fn Programs.follow(edit self, id: ProgramId, config: Config) {
   match change {
     :added | :restarted => {
       @apply(id, :restart)
-      @all[id].lifecycle.set_pending(true)
+      @all[id].lifecycle.mark_pending()
     }
     :removed => {
       @apply(id, :stop)
@@ -238,6 +342,12 @@ fn Programs.follow(edit self, id: ProgramId, config: Config) {
 
 // Whether any run that a reload has stopped is still going.
 pub fn Programs.is_stopping_for_reload(self) -> Bool {
+  claim every program in @all {
+    if program.lifecycle.state is :running(_) | :stopping | :restarting and not result {
+      not program.is_removed and not program.lifecycle.is_pending
+    }
+  }
+
   @listed.any(id => {
     (@all[id].is_removed or @all[id].lifecycle.is_pending)
       and @all[id].lifecycle.state.has_process()
@@ -245,8 +355,11 @@ pub fn Programs.is_stopping_for_reload(self) -> Bool {
 }
 
 fn Programs.release_pending(edit self) {
+  claim before Lifecycle.release(_) { last Programs.is_stopping_for_reload returned false }
+  claim @is_stopping_for_reload() or every id in @listed { not @all[id].lifecycle.is_pending }
+
   if @is_stopping_for_reload() { return }
-  for id in @listed { @all[id].lifecycle.set_pending(false) }
+  for id in @listed { @all[id].lifecycle.release() }
 }
 
 // Stops listing the removed programs whose exits have been recorded.

@@ -68,7 +68,9 @@ pub fn Reloader.dry_run(self, programs: Programs) -> Answer {
 // Begins a reload, whose answer will come from `finish`.
 pub fn Reloader.begin(edit self, edit programs: Programs) {
   claim if fails {
-    Programs.reconfigure never called and identical(self, old self)
+    Programs.reconfigure never called
+      and identical(self, old self)
+      and identical(programs, old programs)
   }
 
   claim before Programs.reconfigure(_, config) {
