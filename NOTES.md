@@ -23,8 +23,9 @@ Their limits:
 - Rule 3: a dead program's pipe is drained even if every viewer is full, so that no viewer can delay
   the record of its exit.
 - Rules 4 and 5: at a shutdown, the rest of a line has to fit in the socket. README.md has the size.
-- Rules 6 and 10: a process that outlasts SIGKILL, as when it's stuck on a disk, is given up on within
-  about 15 s. The exit is recorded, as `unknown` if it wasn't seen, and the program may start again.
+- Rules 6 and 10: a process that outlasts SIGKILL, as when it's stuck on a disk, is given up on
+  within about 15 s. The exit is recorded, as `unknown` if it wasn't seen, and the program may start
+  again.
 - Rules 6 and 10: if a run's helper is killed, a process that has left the run's group runs on. So
   does the rest of the group, if the supervisor is killed too.
 - Rule 6: a supervisor that follows a killed one doesn't wait for the old programs to finish dying.
@@ -52,14 +53,16 @@ Their limits:
 - A program gets the supervisor's variables and working folder, and no input. When it ends, whatever
   it started is killed. If the supervisor is killed, so are the programs, and those exits aren't
   recorded.
-- If a run's helper is killed, the run counts as killed by that signal. During a stop, what's left of
-  it may first get the rest of its grace.
-- A run ends with its process, even if another one still has its pipes. Those are closed 200 ms later.
-- A program that reads from the supervisor's terminal is sent SIGTERM. Its exit counts like any other.
-- SIGTERM and SIGINT stop every program, and then the supervisor. It exits with 1 if an exit is still
-  unrecorded.
-- At a shutdown, a viewer that was already cut off may be told that it missed more than the log said,
-  since the note then also counts the lines that were still on their way.
+- If a run's helper is killed, the run counts as killed by that signal. During a stop, what's left
+  of it may first get the rest of its grace.
+- A run ends with its process, even if another one still has its pipes. Those are closed 200 ms
+  later.
+- A program that reads from the supervisor's terminal is sent SIGTERM. Its exit counts like any
+  other.
+- SIGTERM and SIGINT stop every program, and then the supervisor. It exits with 1 if an exit is
+  still unrecorded.
+- At a shutdown, a viewer that was already cut off may be told that it missed more than the log
+  said, since the note then also counts the lines that were still on their way.
 - A viewer that's cut off or detached keeps its place among the 256 until the rest of its reply
   fits in its socket, or it closes the connection.
 - Lines keep their order within standard output and within standard error, but not between the two.
@@ -74,10 +77,10 @@ Their limits:
 
 Reloads:
 - `reload` and SIGHUP read the config again, and log the outcome. If `serve` would refuse it, the
-  answer is `.error` with the reason, on one line. A config that's a pipe or a device is refused too,
-  since reading it could hang the supervisor.
-- Programs are matched by name, and compared with their defaults filled in. An unchanged one keeps its
-  process, state, wait, count and viewers. `list` follows the new config's order.
+  answer is `.error` with the reason, on one line. A config that's a pipe or a device is refused
+  too, since reading it could hang the supervisor.
+- Programs are matched by name, and compared with their defaults filled in. An unchanged one keeps
+  its process, state, wait, count and viewers. `list` follows the new config's order.
 - An *added* program starts. A name that was there earlier carries on its run numbers, but has no
   recent lines.
 - A *removed* one is stopped as by `stop`, and new requests can't name it. Once it has ended, its
@@ -85,19 +88,22 @@ Reloads:
   all that it's owed, and `.ok`. The program stays in `list`, last, until its exit is recorded.
 - One whose command differs is *restarted* as by `restart`, unless an operator has stopped it. It
   keeps its viewers and recent lines.
-- Any other that differs is *updated*. A change under `restart` sets its count of quick failures to 0,
-  and starts it if it's waiting or has given up. Otherwise it keeps its state.
+- Any other that differs is *updated*. A change under `restart` sets its count of quick failures to
+  0, and starts it if it's waiting or has given up. Otherwise it keeps its state.
 - `recent_lines` and `max_lag` apply at once. A run keeps the `stop_grace_ms` and `max_line_bytes`
   that it began with.
 - Stops come first, all together. Until they've all ended, what the reload starts is listed as
   `pending`, once it has no process. A `start` or `restart` of it waits too, even after a `stop`.
 - A program that's both pending and held counts as held, in `list` and for `start` and `restart`.
-- The answer comes once the stops and starts are done. It has a line for each program that differs, in
-  byte order, and then `set KEY` for `recent_lines`, `max_line_bytes` and `max_lag`, if they differ.
-- It ends with `.error not started: NAME...` if any couldn't be started or is held, unless an operator
-  has stopped that one meanwhile. The new config then stays. A client that leaves cancels nothing.
+- The answer comes once the stops and starts are done. It has a line for each program that differs,
+  in byte order, and then `set KEY` for `recent_lines`, `max_line_bytes` and `max_lag`, if they
+  differ.
+- It ends with `.error not started: NAME...` if any couldn't be started or is held, unless an
+  operator has stopped that one meanwhile. The new config then stays. A client that leaves cancels
+  nothing.
 - A dry run gives the same lines and `.ok`, or the same refusal, and isn't logged.
-- While a reload is under way, another gets `.error a reload is under way`, and so does a dry run. Any
-  SIGHUPs that come then cause one more reload afterwards.
-- At a shutdown, a reload starts nothing more, and gets only `.error it's shutting down`, as does any
-  later one.
+- While a reload is under way, another gets `.error a reload is under way`, and so does a dry run.
+  Any SIGHUPs that come then cause one more reload afterwards.
+- At a shutdown, a reload starts nothing more, and gets only `.error it's shutting down`, as does
+  any later one. Its starts are made in one go, so a signal that comes among them is noticed after
+  the last.
