@@ -127,6 +127,7 @@ pub fn Control.publish(edit self, id: ProgramId, lines: Lines) {
 
 // Tells a program's viewers that it has been removed, and lets go of those that have no other.
 pub fn Control.dismiss_viewers(edit self, id: ProgramId, name: Str) {
+  claim before viewers.unsubscribe(_, program) { program == id }
   claim every _, viewer in @viewers { not viewer.programs.has(id) }
   claim every client, before in old @viewers {
     if before.programs.any(other => other != id) { @viewers.has(client) }

@@ -21,6 +21,8 @@ claim never uses Programs.end_run except [Programs.end_run_once_dead, Programs.l
 claim never uses Lifecycle.release except [Programs.release_pending]
 claim never uses Programs.reconfigure except [Programs.new, Reloader.begin]
 claim never uses viewers.Viewer.mark_sent except [Control.offer_lines]
+claim never uses viewers.unsubscribe except [Control.dismiss_viewers]
+claim never uses Control.dismiss_viewers except [Daemon.pass_on_output]
 claim never uses files except [files.read, io.lock, io.append_lines, exec.start]
 
 // Keeps programs running, and lets operators control them and watch their output.

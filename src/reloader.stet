@@ -73,6 +73,7 @@ pub fn Reloader.begin(edit self, edit programs: Programs) {
       and identical(programs, old programs)
   }
 
+  claim never uses Programs.apply except [Programs.reconfigure]
   claim before Programs.reconfigure(_, config) {
     old @under_way is none and last Config.read returned config
   }
