@@ -1,7 +1,8 @@
 # Notes
 
 ## Open questions
-None.
+- **Should a stop outlast the program's removal?** It doesn't: if an operator stops a program, one
+  reload removes it and another adds it back, it starts. Rule 6 is taken to end with the removal.
 
 ## Rules that must always hold
 1. The wait before a restart is never over the cap, and never shrinks as the failures add up.
@@ -31,7 +32,8 @@ Their limits:
 - Rule 6: a supervisor that follows a killed one doesn't wait for the old programs to finish dying.
 
 ## Other rules
-- A program that exits with 0 stays down. It's listed as `finished` until an operator starts it.
+- A program that exits with 0 stays down. It's listed as `finished` until an operator starts it, or
+  a reload gives it a new command.
 - A program whose exit can't be recorded, as on a full disk, stays down and is listed as `held`. The
   write is tried again each second. To put uptime first, pass `--exits /dev/null`.
 - A stuck viewer is cut off after `max_lag.ms`, even if it's the only one.
