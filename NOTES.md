@@ -1,8 +1,9 @@
 # Notes
 
 ## Open questions
-- **Should a stop outlast the program's removal?** It doesn't: if an operator stops a program, one
-  reload removes it and another adds it back, it starts. Rule 6 is taken to end with the removal.
+- **May jitter take a wait over the cap, or under the wait before it?** It doesn't, since rule 1
+  outranks the setting. So at 20, a usual wait of 30 s at the default cap becomes one from 24 to
+  30 s, and not to 36 s. "Jitter" below has the rest.
 
 ## Rules that must always hold
 1. The wait before a restart is never over the cap, and never shrinks as the failures add up.
@@ -19,6 +20,9 @@
 10. Nothing that a reload starts runs beside anything that it stops.
 11. Through any reloads, each exit is recorded once under its own name, and my requests and viewers
     reach only the programs that I named.
+12. No wait is further from its usual length than `jitter_percent` allows. Without the setting,
+    it's exactly the usual one.
+13. The wait that I'm told is the one that the supervisor keeps to.
 
 Their limits:
 - Rule 3: a dead program's pipe is drained even if every viewer is full, so that no viewer can delay
@@ -30,6 +34,9 @@ Their limits:
 - Rules 6 and 10: if a run's helper is killed, a process that has left the run's group runs on. So
   does the rest of the group, if the supervisor is killed too.
 - Rule 6: a supervisor that follows a killed one doesn't wait for the old programs to finish dying.
+- Rule 6: a stop ends with the program's removal. A name that's added back starts.
+- Rule 13: a request or a reload may skip a wait, and a program that's held or pending stays down
+  beyond it.
 
 ## Other rules
 - A program that exits with 0 stays down. It's listed as `finished` until an operator starts it, or
@@ -76,6 +83,15 @@ Their limits:
 - A new exits file is private to the supervisor's user, since exits can't be recorded while anyone
   has it locked. One that's already there keeps its mode.
 - If the log's reader stalls, log lines are dropped. The exits file isn't affected.
+
+Jitter:
+- A wait is picked evenly from those that `jitter_percent` allows, leaving out any that's over the
+  cap, or shorter than the program's last wait.
+- Once the usual wait has stopped growing at the cap, a program keeps the wait that it has. New
+  picks could only go up, so all programs would end up with the same one.
+- Whatever sets the count of quick failures to 0 also forgets the last wait.
+- Picks are in steps of 1 ms, so a usual wait of a few milliseconds may get no jitter. The log's
+  `delay_ms` leaves out any fraction that comes from the config, and `list` rounds up to seconds.
 
 Reloads:
 - `reload` and SIGHUP read the config again, and log the outcome. If `serve` would refuse it, the
