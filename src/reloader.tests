@@ -227,6 +227,16 @@ test "only a new command starts a finished program, and only that or a new polic
   )
 }
 
+test "a stop ends with the program's removal" {
+  with_programs([entry("a")], _ => {
+    _ = ask("stop a")
+    set_programs([])
+    expect reload() == "removed a\n.ok\n"
+    set_programs([entry("a")])
+    expect reload() == "added a\n.ok\n" and listed() == ["a running 2"]
+  })
+}
+
 test "the programs that weren't started are named in byte order" {
   with_programs([], _ => {
     set_programs([
