@@ -13,13 +13,19 @@ test "a program has its own policy" {
     {
       "name": "web", "command": ["httpd"], "stop_grace_ms": 5,
       "restart": {
-        "base_delay_ms": 1, "max_delay_ms": 2, "healthy_after_ms": 3, "max_quick_failures": 4
+        "base_delay_ms": 1, "max_delay_ms": 2, "healthy_after_ms": 3, "max_quick_failures": 4,
+        "jitter_percent": 50
       }
     }
     `)
   expect program.stop_grace == 5ms
-  expect program.restart
-    == Policy { base_delay: 1ms, max_delay: 2ms, healthy_after: 3ms, max_quick_failures: 4 }
+  expect program.restart == Policy {
+    base_delay: 1ms,
+    max_delay: 2ms,
+    healthy_after: 3ms,
+    max_quick_failures: 4,
+    jitter_percent: 50,
+  }
 }
 
 test is_name {

@@ -18,6 +18,8 @@ pub type Lifecycle {
   pub readonly policy: Policy,
   pub readonly state: State,
   pub readonly quick_failures: Size = 0,
+  // The wait that was picked at the latest crash. It's forgotten along with the quick failures.
+  pub readonly last_wait: Duration? = none,
   pub readonly starts: Size = 0,
   pub readonly recorded_exits: Size = 0,
   pub readonly last_status: Status? = none,
@@ -68,8 +70,9 @@ pub fn Lifecycle.begin_run(edit self, now: MonotonicTime) -> Bool {
   true
 }
 
-// Takes note of the process's exit, and decides what comes next.
-pub fn Lifecycle.end_run(edit self, exit: Exit, now: MonotonicTime) {
+// Takes note of the process's exit, and decides what comes next. `roll` is a random number,
+// which picks any wait.
+pub fn Lifecycle.end_run(edit self, exit: Exit, now: MonotonicTime, roll: Size) {
   require @state.has_process()
 
   claim @unrecorded == exit and @last_status == exit.status
@@ -88,7 +91,11 @@ pub fn Lifecycle.end_run(edit self, exit: Exit, now: MonotonicTime) {
   claim if old @state is :running(since) and exit.status != :code(0) {
     is_quick = now - since < @policy.healthy_after
     @quick_failures == (if is_quick { old @quick_failures + 1 } else { 0 })
-      and (@state is :gave_up or @state == :waiting(now + @policy.delay(@quick_failures)))
+      and (@state is :gave_up or (@last_wait is some(wait) and @state == :waiting(now + wait)))
+  }
+
+  claim if old @state is :running(_) and @state is :waiting(until) and @policy.jitter_percent == 0 {
+    until == now + @policy.delay(@quick_failures)
   }
 
   // A program is never left down for longer than the cap, nor given up on after a healthy run.
@@ -102,14 +109,18 @@ pub fn Lifecycle.end_run(edit self, exit: Exit, now: MonotonicTime) {
   match @state {
     :running(_) if exit.status is :code(0) => {
       @quick_failures = 0
+      @last_wait = none
       @state = :finished
     }
     :running(since) => {
       @quick_failures = if now - since < @policy.healthy_after { @quick_failures + 1 } else { 0 }
+      last_wait = if @quick_failures > 0 { @last_wait } else { none }
+      wait = @policy.pick_wait(@quick_failures, last_wait, roll)
+      @last_wait = wait
       @state = if @quick_failures >= @policy.max_quick_failures {
         :gave_up
       } else {
-        :waiting(now + @policy.delay(@quick_failures))
+        :waiting(now + wait)
       }
     }
     :restarting => @state = :waiting(now)
@@ -140,7 +151,7 @@ pub fn Lifecycle.apply(edit self, action: Action, now: MonotonicTime) {
 
   // A start leaves a running program alone. Any other request gives it all of its tries again.
   spec is_ignored = action is :start and old @state is :running(_)
-  claim if is_ignored { self == old self } else { @quick_failures == 0 }
+  claim if is_ignored { self == old self } else { @quick_failures == 0 and @last_wait is none }
 
   // A start or a restart skips any wait, though not the end of the last run.
   claim if action is not :stop and not is_ignored {
@@ -149,6 +160,7 @@ pub fn Lifecycle.apply(edit self, action: Action, now: MonotonicTime) {
 
   if action is :start and @state is :running(_) { return }
   @quick_failures = 0
+  @last_wait = none
   @state = match action {
     :stop => if @state.has_process() { :stopping } else { :stopped }
     :start | :restart => if @state.has_process() { :restarting } else { :waiting(now) }
@@ -157,18 +169,19 @@ pub fn Lifecycle.apply(edit self, action: Action, now: MonotonicTime) {
 
 // Takes on a reloaded policy. If it differs, the failures under the old one no longer count.
 pub fn Lifecycle.set_policy(edit self, policy: Policy, now: MonotonicTime) {
+  spec afresh = Lifecycle { ..old self, policy, quick_failures: 0, last_wait: none }
   claim if policy == old @policy {
     self == old self
   } else if old @state is :waiting(_) | :gave_up {
-    self
-      == Lifecycle { ..old self, policy, quick_failures: 0, state: :waiting(now), is_pending: true }
+    self == Lifecycle { ..afresh, state: :waiting(now), is_pending: true }
   } else {
-    self == Lifecycle { ..old self, policy, quick_failures: 0 }
+    self == afresh
   }
 
   if policy == @policy { return }
   @policy = policy
   @quick_failures = 0
+  @last_wait = none
   if @state is :waiting(_) | :gave_up {
     @state = :waiting(now)
     @is_pending = true

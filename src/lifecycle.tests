@@ -3,16 +3,21 @@ import ./exits { ExitFile }
 
 with Fs, Disk, FileInfo, FileControl = FakeDisk.new()
 
-fn running() -> Lifecycle {
-  var lifecycle = Lifecycle.new(Policy { max_quick_failures: 3 }, Clock.monotonic())
+fn running(policy: Policy = Policy { max_quick_failures: 3 }) -> Lifecycle {
+  var lifecycle = Lifecycle.new(policy, Clock.monotonic())
   expect lifecycle.begin_run(Clock.monotonic())
   lifecycle
 }
 
 // Ends the run after it has lasted this long, and returns the time of the exit.
-fn Lifecycle.end_after(edit self, lasted: Duration, status: Status = :code(1)) -> MonotonicTime {
+fn Lifecycle.end_after(
+  edit self,
+  lasted: Duration,
+  status: Status = :code(1),
+  roll: Size = 0,
+) -> MonotonicTime {
   began = if @state is :running(since) { since } else { Clock.monotonic() }
-  @end_run(Exit { program: "web", run: @starts, time: Clock.now(), status }, began + lasted)
+  @end_run(Exit { program: "web", run: @starts, time: Clock.now(), status }, began + lasted, roll)
   began + lasted
 }
 
@@ -22,8 +27,8 @@ fn Lifecycle.record(edit self) {
 }
 
 // Crashes, and starts again as soon as it may. Returns the wait, or none if it never may.
-fn Lifecycle.crash_after(edit self, lasted: Duration) -> Duration? {
-  ended = @end_after(lasted)
+fn Lifecycle.crash_after(edit self, lasted: Duration, roll: Size = 0) -> Duration? {
+  ended = @end_after(lasted, roll: roll)
   @record()
   due = try @next_start()
   expect not @begin_run(due - 1us) and @begin_run(due)
@@ -86,4 +91,29 @@ test "a new policy forgets the failures, and skips the wait once the reload's st
   expect not lifecycle.begin_run(now + 1h)
   lifecycle.release()
   expect lifecycle.begin_run(now) and lifecycle.crash_after(0s) == 100ms
+}
+
+test "a quick failure never waits less than the crash before it, though a healthy run may" {
+  var lifecycle = running(Policy { jitter_percent: 50 })
+  expect lifecycle.crash_after(10s, roll: 500) == 750ms
+  expect lifecycle.crash_after(0s, roll: 0) == 750ms
+  expect lifecycle.crash_after(0s, roll: 2000) == 3s
+  expect lifecycle.crash_after(0s, roll: 0) == 3s
+  expect lifecycle.crash_after(10s, roll: 0) == 250ms
+}
+
+test "a request or a new policy forgets the last wait" {
+  policy = Policy { base_delay: 30s, jitter_percent: 50 }
+  var lifecycle = running(policy)
+  now = lifecycle.end_after(0s, roll: 15_000)
+  expect lifecycle.state == :waiting(now + 30s)
+  lifecycle.record()
+  if each(true, false) {
+    lifecycle.apply(each(:start, :restart), now)
+  } else {
+    lifecycle.set_policy(Policy { ..policy, max_quick_failures: 5 }, now)
+    lifecycle.release()
+  }
+
+  expect lifecycle.begin_run(now) and lifecycle.crash_after(0s, roll: 0) == 15s
 }

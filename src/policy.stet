@@ -4,6 +4,7 @@ import time
 
 pub type Period = time.Milliseconds where it > 0s, "must be above 0"
 pub type FailureLimit = Int where it >= 1
+pub type JitterPercent = Int where 0 <= it <= 50
 
 pub data Policy {
   base_delay: Period = 500ms,
@@ -11,6 +12,8 @@ pub data Policy {
   // A crash is a quick failure if the program ran for less than this.
   healthy_after: Period = 10s,
   max_quick_failures: FailureLimit = 10,
+  // How much shorter or longer than the usual one a wait may be.
+  jitter_percent: JitterPercent = 0,
 }
 
 pub Policy is Json {
@@ -19,7 +22,8 @@ pub Policy is Json {
   healthy_after as "healthy_after_ms"
 }
 
-// Returns the wait before a restart. It doubles with each quick failure in a row, up to the cap.
+// Returns the usual wait before a restart. It doubles with each quick failure in a row, up to the
+// cap.
 pub fn Policy.delay(self, quick_failures: Size) -> Duration {
   claim result.micros() == min(doubled(@base_delay.micros(), quick_failures), @max_delay.micros())
   claim 0s < result <= @max_delay
@@ -32,6 +36,21 @@ pub fn Policy.delay(self, quick_failures: Size) -> Duration {
   }
 
   delay
+}
+
+// Returns the wait that `roll`, a random number, picks around the usual one. `last_wait` is the one
+// that was picked for one failure fewer, if there was one.
+pub fn Policy.pick_wait(self, quick_failures: Size, last_wait: Duration?, roll: Size) -> Duration {
+  require last_wait is none or quick_failures > 0
+
+  // A wait may neither shrink nor pass the cap, so new picks there would all creep up to it.
+  if last_wait is some(wait) and @delay(quick_failures - 1) == @max_delay { return wait }
+
+  usual = @delay(quick_failures)
+  spread = Duration.from_ms(usual.ms() * @jitter_percent / 100)
+  shortest = max(usual - spread, last_wait else 0s)
+  longest = min(usual + spread, @max_delay)
+  shortest + Duration.from_ms(roll % ((longest - shortest).ms() + 1))
 }
 
 spec fn doubled(start: Int, times: Int) -> Int {

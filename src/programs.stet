@@ -23,6 +23,9 @@ const held_pipe_wait = 200ms
 const leftover_wait = 5s
 const leftover_retry_delay = 20ms
 
+// How many random numbers a wait is picked by. That's far more than there are waits to pick from.
+const roll_count = 1 << 56
+
 // A run whose process has exited, while others in its group have yet to die of their SIGKILL.
 data Leftovers { status: Status, give_up_at: MonotonicTime, retry: MonotonicTime }
 
@@ -469,6 +472,7 @@ fn Programs.end_run(edit self, id: ProgramId, status: Status) {
   program.lifecycle.end_run(
     Exit { program: program.config.name, run, time: Clock.now(), status },
     now,
+    Random.below(roll_count),
   )
   program.pause_budget = none
   program.output.end_run()
