@@ -9,6 +9,7 @@ import subprocess
 import sys
 import time
 from concurrent.futures import ThreadPoolExecutor
+from datetime import datetime, timedelta
 from pathlib import Path
 
 from harness import (
@@ -220,6 +221,43 @@ def however_a_run_ends_without_its_helper_nothing_of_it_is_left():
             assert len(records("exits")) == 1
 
 
+def waits():
+    return {r["program"]: r["delay_ms"] for r in records("log") if r["msg"] == "will restart"}
+
+
+def each_supervisor_picks_its_own_waits_and_keeps_to_them():
+    restart = {"jitter_percent": 20, "max_quick_failures": 2}
+    programs = [{"name": f"p{n}", "command": ["false"], "restart": restart} for n in range(40)]
+    rounds = []
+    for _ in range(2):
+        with supervising(programs):
+            wait_until(lambda: len(records("exits")) == 80)
+        picked = waits()
+        assert len(picked) == 40 and len(set(picked.values())) >= 20, picked
+        assert 800 <= min(picked.values()) < 950 and 1050 < max(picked.values()) <= 1200, picked
+        rounds.append(picked)
+
+        ended = {e["program"]: e["time"] for e in records("exits") if e["run"] == 1}
+        began = {r["program"]: r["time"] for r in records("log") if r["msg"] == "started"}
+        for name, wait_ms in picked.items():
+            down = datetime.fromisoformat(began[name]) - datetime.fromisoformat(ended[name])
+            assert down >= timedelta(milliseconds=wait_ms - 1), (down, wait_ms)  # Times are whole ms.
+    assert sorted(rounds[0].values()) != sorted(rounds[1].values())
+
+
+def a_healthy_program_that_is_killed_gets_a_picked_wait():
+    restart = {"jitter_percent": 20, "healthy_after_ms": 100}
+    with supervising([shell("a", "echo $$ > pid; exec sleep 100", restart=restart)]):
+        viewer, pid = attach("a"), read_pid("pid")
+        time.sleep(1)
+        os.kill(pid, signal.SIGKILL)
+        wait_until(waits)
+        assert 400 <= waits()["a"] <= 600
+        assert [r["quick_failures"] for r in records("log") if r["msg"] == "will restart"] == [0]
+        assert viewer.readline() == b"a note: was killed by signal 9\n"
+        assert viewer.readline().decode() == f"a note: will restart in {waits()['a']}ms\n"
+
+
 run_all([
     each_run_finds_the_earlier_exits_recorded,
     a_stalled_or_closed_log_loses_no_exit,
@@ -233,4 +271,6 @@ run_all([
     a_second_supervisor_starts_nothing_even_without_the_socket,
     a_killed_helper_leaves_no_second_copy,
     however_a_run_ends_without_its_helper_nothing_of_it_is_left,
+    each_supervisor_picks_its_own_waits_and_keeps_to_them,
+    a_healthy_program_that_is_killed_gets_a_picked_wait,
 ])
