@@ -34,6 +34,12 @@ pub type Lifecycle {
   claim not (@state.has_process() and @unrecorded is not none)
   claim (@state is :gave_up) == (@quick_failures == @policy.max_quick_failures)
   claim @quick_failures <= @policy.max_quick_failures
+  // The last wait is kept for as long as the failures add up, so that the next can be no shorter.
+  claim if @last_wait is some(wait) {
+    @policy.allows(@quick_failures, wait)
+  } else {
+    @quick_failures == 0
+  }
 
 pub fn Lifecycle.new(policy: Policy, now: MonotonicTime) -> Lifecycle {
   claim result.policy == policy and result.state == :waiting(now)
@@ -96,6 +102,11 @@ pub fn Lifecycle.end_run(edit self, exit: Exit, now: MonotonicTime, roll: Size) 
 
   claim if old @state is :running(_) and @state is :waiting(until) and @policy.jitter_percent == 0 {
     until == now + @policy.delay(@quick_failures)
+  }
+
+  // No wait is shorter than the one for a failure fewer.
+  claim if @quick_failures > old @quick_failures and old @last_wait is some(before) {
+    @last_wait is some(wait) and wait >= before
   }
 
   // A program is never left down for longer than the cap, nor given up on after a healthy run.

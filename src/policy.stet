@@ -38,10 +38,24 @@ pub fn Policy.delay(self, quick_failures: Size) -> Duration {
   delay
 }
 
+// Whether a wait is within the jitter of the usual one, and within the cap.
+pub spec fn Policy.allows(self, quick_failures: Size, wait: Duration) -> Bool {
+  usual = @delay(quick_failures).micros()
+  usual * (100 - @jitter_percent) <= wait.micros() * 100 <= usual * (100 + @jitter_percent)
+    and wait <= @max_delay
+}
+
 // Returns the wait that `roll`, a random number, picks around the usual one. `last_wait` is the one
 // that was picked for one failure fewer, if there was one.
 pub fn Policy.pick_wait(self, quick_failures: Size, last_wait: Duration?, roll: Size) -> Duration {
-  require last_wait is none or quick_failures > 0
+  proved require if last_wait is some(wait) {
+    quick_failures > 0 and @allows(quick_failures - 1, wait)
+  }
+
+  claim @allows(quick_failures, result)
+  claim if @jitter_percent == 0 { result == @delay(quick_failures) }
+  claim 0s < result <= @max_delay
+  claim if last_wait is some(wait) { result >= wait }
 
   // A wait may neither shrink nor pass the cap, so new picks there would all creep up to it.
   if last_wait is some(wait) and @delay(quick_failures - 1) == @max_delay { return wait }

@@ -466,6 +466,9 @@ fn Programs.end_run(edit self, id: ProgramId, status: Status) {
       and exit.status == status
   }
 
+  // The wait is reported from the same moment that it's counted from.
+  claim before Program.report_backoff(_, from) { Lifecycle.end_run(now: from) called }
+
   edit program = @all[id]
   now = Clock.monotonic()
   run = program.lifecycle.starts
