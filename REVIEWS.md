@@ -65,3 +65,59 @@ README.md or NOTES.md names each of these, and I saw each one. Are they acceptab
 - Jitter at the cap and on long waits. Waits were kept to within 15 ms during twelve floods.
 - Three quick viewers of twelve `seq`s, and a shutdown inside a line of 20 MB. The latter was as
   root, so I didn't see the broken line that README.md warns of without CAP_NET_ADMIN.
+
+## 2027-01-07, a second review, at 0cde862
+The code is the same as above, so bugs 1 and 2 are still open. I looked where that review didn't,
+again with the built program, and found one more.
+
+### Bugs
+**3. Two supervisors that share an exits file lose exits when they're shut down together.**
+
+- *Input:* two supervisors, with sockets `one` and `two`, each have six programs of their own that
+  run `sleep 100`. Both are given `--exits exits`. Then `kill PID1 PID2`, as when the machine shuts
+  down.
+- *Right answer:* the file has twelve exits, and both supervisors exit with 0. SPEC.md says that no
+  exit status is ever dropped, and nothing forbids or refuses a shared file. NOTES.md allows a
+  shutdown to leave an exit unrecorded, but here the disk is fine, and the file is only ever locked
+  for the moment that the other supervisor takes to add a line.
+- *What happened:* in each of 20 tries, the file had only 3 to 8 of the twelve. One or both
+  supervisors gave up within 5 ms of the signal, logged `some exits are only in this log`, and
+  exited with 1. The log did have all twelve. With one program each, one of the two exits was lost,
+  in all 20 tries. With a file each, none was.
+- *The same with one supervisor:* a reader had a shared lock on the file for 0.1 s as SIGTERM came,
+  and none of its twelve programs' exits was recorded.
+
+### For the owner to decide
+Each of these follows README.md or NOTES.md, and I saw each one. Are they acceptable?
+
+- **Restarting a silent program cuts off a viewer that's keeping up.** It watched `chatty`, a `seq`,
+  and `quiet`, which prints nothing and takes 2 s to stop. It read 200 KB a second, and was cut off
+  1 s into `restart quiet`, though it had delayed nothing but `chatty`.
+- **Stuck viewers can keep out all new ones.** 256 that never read were cut off within seconds, but
+  70 s later `attach` still got `too many viewers`. `list` worked.
+- **A daemon that touches the supervisor's terminal can stay down.** One ran `stty` on /dev/tty, was
+  sent SIGTERM, exited with 0, and was listed as `finished`.
+- **A long line is broken at a shutdown without CAP_NET_ADMIN,** which the first review couldn't
+  see. With a `wmem_max` of 4 MiB, a stuck viewer's stream ended 8 MB into a line of 20 MB, with no
+  ending. Lines of 131,000 bytes and of 2 MB were whole.
+
+The files don't mention this one: **under a low limit on open files, viewers can keep programs down
+and operators out,** despite rule 8. With a hard limit of 256, twelve programs and 250 viewers, a
+crashed program couldn't be started and was then held, and `list` hung until the viewers left.
+
+### Tried, with nothing wrong
+- Every exit code and signal. A stop just after an exit, a main thread that ends first, 3,000
+  leftover processes, and a supervisor that's suspended past a grace.
+- Stops through `setsid`, `timeout`, `flock` and `script`. Wrapped daemons got one SIGTERM, and a
+  cleanup's own commands ran to their end.
+- What a program inherits: limits, umask, descriptors and variables, though `STET_` ones are left
+  out. Starting with signals ignored or blocked, no standard streams or no PATH. Losing the terminal
+  or the working folder.
+- Repeated SIGTERM and SIGINT, signals to the group or to every process, 120 shutdowns under load,
+  and one that took 100 s.
+- A supervisor inside another, a program attached to itself, a config behind a link that's switched,
+  odd socket paths and names, the config's size limits, and the longest request.
+- An exits file that reaches a size limit and recovers. Binary output through `attach`, to a file
+  and a terminal. Six million recent lines. No growth in memory or descriptors over 71,000 runs.
+
+I didn't try another user, a slow disk, a change of the clock, or running as process 1.
