@@ -31,6 +31,10 @@ def shell(name, script, **settings):
     return {"name": name, "command": ["sh", "-c", script], **settings}
 
 
+def sleeper(name, seconds=100):
+    return {"name": name, "command": ["sleep", str(seconds)]}
+
+
 @contextlib.contextmanager
 def supervising(programs, stderr=None, **settings):
     os.chdir(tempfile.mkdtemp(dir=TOP))
@@ -56,6 +60,11 @@ def serving(stderr=None):
 
 def records(file):
     return [json.loads(line) for line in Path(file).read_text().split("\n")[:-1]]
+
+
+def starts():
+    """Returns the process of each program's latest run."""
+    return {r["program"]: r["pid"] for r in records("log") if r["msg"] == "started"}
 
 
 def send(request):

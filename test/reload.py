@@ -11,12 +11,8 @@ from pathlib import Path
 
 from harness import (
     COMMAND, ask, attach, is_running, read_pid, read_to_end, records, run_all, send, shell,
-    supervising, wait_until,
+    sleeper, starts, supervising, wait_until,
 )
-
-
-def sleeper(name, seconds=100):
-    return {"name": name, "command": ["sleep", str(seconds)]}
 
 
 def set_programs(programs, file="config.json"):
@@ -26,10 +22,6 @@ def set_programs(programs, file="config.json"):
 
 def reload():
     return read_to_end(send("reload")).decode()
-
-
-def starts():
-    return {r["program"]: r["pid"] for r in records("log") if r["msg"] == "started"}
 
 
 def sighup_reloads_during_a_flood_and_under_nohup():
