@@ -35,10 +35,14 @@ def sleeper(name, seconds=100):
     return {"name": name, "command": ["sleep", str(seconds)]}
 
 
-@contextlib.contextmanager
-def supervising(programs, stderr=None, **settings):
+def enter_new_folder(programs, **settings):
     os.chdir(tempfile.mkdtemp(dir=TOP))
     Path("config.json").write_text(json.dumps({"programs": programs, **settings}))
+
+
+@contextlib.contextmanager
+def supervising(programs, stderr=None, **settings):
+    enter_new_folder(programs, **settings)
     with serving(stderr) as supervisor:
         yield supervisor
 

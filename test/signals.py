@@ -1,17 +1,28 @@
 #!/usr/bin/env python3
 """Tests what real signals do to the built supervisor, and to its programs."""
+import fcntl
 import os
+import resource
 import signal
+import subprocess
 import time
 from pathlib import Path
 
 from harness import (
-    ask, attach, read_pid, records, run_all, shell, sleeper, starts, supervising, wait_until,
+    COMMAND, SERVE, ask, attach, enter_new_folder, read_pid, records, run_all, shell, sleeper,
+    starts, supervising, wait_until,
 )
 
 STRAY = [
     signal.SIGUSR1, signal.SIGUSR2, signal.SIGALRM, signal.SIGVTALRM, signal.SIGPROF, signal.SIGIO,
     signal.SIGPWR, signal.SIGXCPU, *range(signal.SIGRTMIN, signal.SIGRTMAX + 1),
+]
+STOPPING = [signal.SIGTERM, signal.SIGINT, signal.SIGQUIT]
+
+# README.md lists these. The C library keeps 32 and 33 for itself.
+FATAL = [
+    signal.SIGKILL, signal.SIGILL, signal.SIGTRAP, signal.SIGABRT, signal.SIGBUS, signal.SIGFPE,
+    signal.SIGSEGV, signal.SIGSTKFLT, signal.SIGSYS, 32, 33,
 ]
 POLITE = shell("a", "trap 'touch cleaned; exit 0' TERM; echo $$ > pid; sleep 100 & wait")
 
@@ -41,7 +52,52 @@ def those_signals_still_kill_a_program():
         assert [exit["signal"] for exit in records("exits")] == numbers
 
 
+def only_the_listed_signals_keep_a_program_from_its_clean_stop():
+    resource.setrlimit(resource.RLIMIT_CORE, (0, 0))
+    fatal = []
+    for number in range(1, signal.SIGRTMAX + 1):
+        with supervising([POLITE]) as supervisor:
+            read_pid("pid")
+            supervisor.send_signal(number)
+            time.sleep(0.05)
+            supervisor.send_signal(signal.SIGCONT)
+            if number not in STOPPING and ask("list").returncode == 0:
+                assert not Path("cleaned").exists(), number
+                supervisor.terminate()
+            if supervisor.wait(30) == 0:
+                assert [exit["code"] for exit in records("exits")] == [0], number
+            else:
+                fatal.append(number)
+    assert fatal == sorted(FATAL), fatal
+
+
+def send_every_stray_signal(supervisor, times):
+    for number in STRAY * times:
+        supervisor.send_signal(number)
+
+
+def stray_signals_change_nothing_before_the_starts_or_during_a_shutdown():
+    enter_new_folder([shell("a", "trap 'sleep 0.5; exit 0' TERM; echo $$ > pid; sleep 100 & wait")])
+
+    # The lock holds the supervisor up, between making its socket and starting anything.
+    with open("exits", "w") as reader:
+        fcntl.flock(reader, fcntl.LOCK_SH)
+        supervisor = subprocess.Popen(COMMAND + SERVE, stderr=subprocess.DEVNULL)
+        wait_until(Path("control").exists)
+        send_every_stray_signal(supervisor, 1)
+    try:
+        read_pid("pid")
+        send_every_stray_signal(supervisor, 300)  # So many mustn't crowd out the SIGTERM.
+        supervisor.terminate()
+        send_every_stray_signal(supervisor, 1)
+        assert supervisor.wait(30) == 0 and [exit["code"] for exit in records("exits")] == [0]
+    finally:
+        supervisor.kill()
+
+
 run_all([
     stray_signals_change_nothing_and_sigquit_shuts_down,
     those_signals_still_kill_a_program,
+    only_the_listed_signals_keep_a_program_from_its_clean_stop,
+    stray_signals_change_nothing_before_the_starts_or_during_a_shutdown,
 ])
