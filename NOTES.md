@@ -68,8 +68,7 @@ Their limits:
   later.
 - A program that reads from the supervisor's terminal is sent SIGTERM. Its exit counts like any
   other.
-- SIGTERM and SIGINT stop every program, and then the supervisor. It exits with 1 if an exit is
-  still unrecorded.
+- A shutdown exits with 1 if an exit is still unrecorded.
 - At a shutdown, a viewer that was already cut off may be told that it missed more than the log
   said, since the note then also counts the lines that were still on their way.
 - A viewer that's cut off or detached keeps its place among the 256 until the rest of its reply

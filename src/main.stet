@@ -4,6 +4,8 @@ import io
 import logging
 import serving
 import sockets
+import tasks
+import unix { SignalKind }
 import ./client
 import ./config { Config, Name }
 import ./control { Control }
@@ -61,6 +63,12 @@ Serve is cli.Cli {
 
 Reload is cli.Cli { is_dry_run as "--dry-run" }
 
+// The signals that would otherwise end the supervisor, and all of its programs with it.
+fn stray_signals() -> List<SignalKind> {
+  real_time = SignalKind.all.filter(kind => kind.number >= SignalKind.rt0.number)
+  real_time + [:usr1, :usr2, :alrm, :vtalrm, :prof, :io, :pwr, :xcpu]
+}
+
 fn serve(socket: Path, options: Serve) -> u8 {
   claim before Programs.new(_, _) { io.lock returned _ }
 
@@ -83,7 +91,7 @@ fn serve(socket: Path, options: Serve) -> u8 {
   with Log = logging.JsonLogger.new() {
     reloader = Reloader.new(options.config.path())
     var daemon = Daemon.new(Programs.new(config, exit_file), control, reloader)
-    if sockets.receive_signals([:term, :int], signals => daemon.run(signals)) { return 0 }
+    if sockets.receive_signals([:term, :int, :quit], signals => daemon.run(signals)) { return 0 }
     logging.error("some exits are only in this log, since they couldn't be recorded")
     1
   }
@@ -93,7 +101,8 @@ fn main() -> u8 {
   options = cli.read<Options>("supervisor") catch e { return cli.report(e) }
   socket = options.socket?.path() else "/run/supervisor.sock"
   match options.command {
-    :serve(files) => serve(socket, files)
+    // Nothing reads this queue. Quitting inside it leaves no moment when its signals could kill.
+    :serve(files) => sockets.receive_signals(stray_signals(), _ => tasks.quit(serve(socket, files)))
     :list => client.run(socket, :list)
     :start(name) => client.run(socket, :act(:start, name))
     :stop(name) => client.run(socket, :act(:stop, name))

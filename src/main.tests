@@ -88,7 +88,7 @@ test "a signal stops the programs, and records how they ended" {
     is_stubborn = each(false, true)
     Exec.register("httpd", Script { ..long_run, ignores_signals: is_stubborn })
     supervisor = start_supervisor()
-    supervisor.signal(each(:term, :int))
+    supervisor.signal(each(:term, :int, :quit))
     expect supervisor.wait_for_exit(9s) == if is_stubborn { none } else { 0 }
     expect supervisor.wait_for_exit(2s) == 0
     expect recorded_exits() == ["\"web\",\"run\":1,\"signal\":{if is_stubborn { 9 } else { 15 }}"]

@@ -89,8 +89,11 @@ def stray_signals_change_nothing_before_the_starts_or_during_a_shutdown():
         read_pid("pid")
         send_every_stray_signal(supervisor, 300)  # So many mustn't crowd out the SIGTERM.
         supervisor.terminate()
-        send_every_stray_signal(supervisor, 1)
-        assert supervisor.wait(30) == 0 and [exit["code"] for exit in records("exits")] == [0]
+        deadline = time.monotonic() + 30
+        while supervisor.poll() is None and time.monotonic() < deadline:
+            send_every_stray_signal(supervisor, 1)
+            time.sleep(0.0005)
+        assert supervisor.returncode == 0 and [exit["code"] for exit in records("exits")] == [0]
     finally:
         supervisor.kill()
 
