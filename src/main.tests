@@ -1,7 +1,8 @@
 import exec { Script }
 import server/scenarios { run_command, set_disk_fault, wait }
 import ./scenes {
-  logged, long_run, recorded_exits, serve_command, start_supervisor, web_config, with_config,
+  config_of, entry, logged, long_run, recorded_exits, send_raw, serve_command, start_supervisor,
+  web_config, with_config,
 }
 
 with scenarios
@@ -131,6 +132,45 @@ test "a shutdown tries once more to record an exit, and fails if even one is lef
     supervisor.signal(:term)
     expect supervisor.wait_for_exit(500ms) == if has_room { 0 } else { 1 }
     expect recorded_exits().has(`"web","run":1,"code":3`) == has_room
+  })
+}
+
+type Millis = Int where 0 <= it <= 12_000
+
+test "a shutdown records each exit once, if the file can be written within 5 s of the last" (
+  grace_ms: Millis,
+  outage_ms: Millis,
+  is_full: Bool,
+  is_watched: Bool,
+) {
+  grace = 1ms * (grace_ms + 1)
+  outage = 1ms * outage_ms
+  stubborn = entry("stubborn", "slow", "\"stop_grace_ms\": {grace.ms()}")
+  with_config(config_of([entry("early", "crash"), entry("prompt"), stubborn]), () => {
+    Exec.register("crash", Script { steps: [:sleep(1s)], code: 3 })
+    Exec.register("sleep", long_run)
+    Exec.register("slow", Script { ..long_run, ignores_signals: true })
+    supervisor = start_supervisor()
+    _viewers = List.filled_by(if is_watched { 1 } else { 0 }, _ => send_raw("attach prompt\n"))
+    set_disk_fault(if is_full { :full } else { :error })
+    wait(10s)  // So `early` has been held for over 5 s.
+    supervisor.signal(:term)
+
+    if outage > grace + 5s - 100ms {
+      expect supervisor.wait_for_exit(grace + 5s - 100ms) is none
+      expect supervisor.wait_for_exit(if is_watched { 2500ms } else { 500ms }) == 1
+      return
+    }
+
+    wait(outage)
+    set_disk_fault(:ok)
+    farewell = if is_watched { 2s } else { 0s }
+    expect supervisor.wait_for_exit(max(grace - outage, 0s) + farewell + 500ms) == 0
+    expect recorded_exits().sorted() == [
+      `"early","run":1,"code":3`,
+      `"prompt","run":1,"signal":15`,
+      `"stubborn","run":1,"signal":9`,
+    ]
   })
 }
 
