@@ -23,6 +23,8 @@
 12. No wait is further from its usual length than `jitter_percent` allows. Without the setting,
     it's exactly the usual one.
 13. The wait that I'm told is the one that the supervisor keeps to.
+14. Unless the supervisor is killed or the exits file stays unwritable, every exit is recorded once,
+    at a shutdown too.
 
 Their limits:
 - Rule 3: a dead program's pipe is drained even if every viewer is full, so that no viewer can delay
@@ -68,7 +70,9 @@ Their limits:
   later.
 - A program that reads from the supervisor's terminal is sent SIGTERM. Its exit counts like any
   other.
-- A shutdown exits with 1 if an exit is still unrecorded.
+- A shutdown tries every 50 ms to record its exits, for up to 5 s from the signal or from the last
+  program's end, whichever is later. Meanwhile viewers stay attached, and `list` is answered. It
+  exits with 1 only if an exit is still unrecorded after that.
 - At a shutdown, a viewer that was already cut off may be told that it missed more than the log
   said, since the note then also counts the lines that were still on their way.
 - A viewer that's cut off or detached keeps its place among the 256 until the rest of its reply

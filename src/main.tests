@@ -102,7 +102,7 @@ test "a shutdown fails if it leaves an exit unrecorded" {
     supervisor = start_supervisor()
     set_disk_fault(:full)
     supervisor.signal(:term)
-    expect supervisor.wait_for_exit(5s) == 1
+    expect supervisor.wait_for_exit(5s) is none and supervisor.wait_for_exit(200ms) == 1
     expect logged(supervisor, "exited", "signal") == [15]
   })
 }
@@ -120,7 +120,7 @@ test "a shutdown keeps to the set grace, and starts no program that was waiting"
   })
 }
 
-test "a shutdown tries once more to record an exit, and fails if even one is left" {
+test "a shutdown tries again at once to record an exit, and fails if even one is left" {
   with_config(two_programs, () => {
     Exec.register("httpd", Script { steps: [:sleep(1s)], code: 3 })
     Exec.register("dbd", Script {})
@@ -130,6 +130,7 @@ test "a shutdown tries once more to record an exit, and fails if even one is lef
     has_room = each(true, false)
     if has_room { set_disk_fault(:ok) }
     supervisor.signal(:term)
+    if not has_room { expect supervisor.wait_for_exit(5s) is none }
     expect supervisor.wait_for_exit(500ms) == if has_room { 0 } else { 1 }
     expect recorded_exits().has(`"web","run":1,"code":3`) == has_room
   })

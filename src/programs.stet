@@ -14,6 +14,7 @@ import ./pause_budget { PauseBudget }
 import ./process
 
 const record_retry_delay = 1s
+const shutdown_retry_delay = 50ms  // A shutdown has few seconds, and may need many tries.
 
 // How long an exit is put off if some other process still has the program's pipes open. What the
 // program itself left in them is read, however long that takes.
@@ -373,17 +374,26 @@ pub fn Programs.unlist_removed(edit self) {
 pub fn Programs.begin_shutdown(edit self) {
   logging.info("shutting down")
   @is_shutting_down = true
-  for id in @listed.keys() { @apply(id, :stop) }
+  for id in @listed.keys() {
+    @apply(id, :stop)
+    if @all[id].record_retry is not none { @all[id].record_retry = Clock.monotonic() }
+  }
 }
 
 pub fn Programs.has_process(self) -> Bool {
   @listed.any(id => @all[id].lifecycle.state.has_process())
 }
 
+pub fn Programs.has_unrecorded_exit(self) -> Bool {
+  @listed.any(id => @all[id].lifecycle.unrecorded is not none)
+}
+
 // Tries once more to record the exits that couldn't be, and returns whether none is left.
 pub fn Programs.finish_recording(edit self) -> Bool {
+  claim result == every program in @all { program.lifecycle.unrecorded is none }
+
   for id in 0..@all.size { @record_exit(id) }
-  @all.all(program => program.lifecycle.unrecorded is none)
+  not @has_unrecorded_exit()
 }
 
 pub fn Programs.pid(self, id: ProgramId) -> Int? { Exec.pid(try @processes.child(id)) }
@@ -492,7 +502,8 @@ fn Programs.record_exit(edit self, id: ProgramId) {
       program.log(:error, "held until its exit can be recorded", [("error", "{e}")])
     }
 
-    program.record_retry = Clock.monotonic() + record_retry_delay
+    delay = if @is_shutting_down { shutdown_retry_delay } else { record_retry_delay }
+    program.record_retry = Clock.monotonic() + delay
     return
   }
 
