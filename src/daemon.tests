@@ -4,7 +4,8 @@ import sim
 import tasks
 import server/scenarios { CommandResult, HostProcess, start_command, wait, write_file }
 import ./scenes {
-  ask, logged, long_run, read_to_end, recorded_exits, send_raw, start_supervisor, with_config,
+  ask, config_of, entry, logged, long_run, read_to_end, recorded_exits, send_raw, start_supervisor,
+  with_config,
 }
 
 with scenarios
@@ -564,6 +565,55 @@ test "a stop cuts off no full viewer while another keeps up" {
     quick = start_command("-s control attach web")
     expect ask("stop web") == CommandResult {}
     expect printed_by("web", quick.stdout()) == flood_lines() and cut_off_count(supervisor) == 0
+  })
+}
+
+type LineBytes = Int where 200 <= it <= 400_000
+type ReadsPerLag = Int where 1 <= it <= 10
+type LagMs = Int where 100 <= it <= 100_000
+type Lags = Int where 0 <= it <= 12
+
+// Reads exactly this much.
+fn read_exactly(connection: net.Conn, size: Int, edit all: List<u8>) {
+  goal = all.size + size
+  while all.size < goal {
+    expect Net.read(connection, edit all, goal - all.size) is :ok(_)
+  }
+}
+
+test "a viewer stays while it reads 50,000 bytes in each max_lag, and goes within two once it stops" (
+  line_bytes: LineBytes,
+  is_recent: Bool,
+  watched: Watched,
+  reads_per_lag: ReadsPerLag,
+  lag_ms: LagMs,
+  lags: Lags,
+) {
+  set_time_limit(120s)
+  sim.set_max_delay(0ms)  // Otherwise the viewer would be later than the least rate allows.
+  limits = "\"max_line_bytes\": 500000, \"recent_lines\": 10000, \"max_lag\": \{\"ms\": {lag_ms}}"
+  with_config(config_of([entry("web"), entry("db")], limits), () => {
+    output = "{"x".repeat(line_bytes)}\n".repeat(1_500_000.ceil_div(line_bytes))
+    Exec.register("sleep", Script { steps: [:sleep(1s), :stdout(output), :sleep(24h)] })
+    supervisor = start_supervisor()
+    if is_recent { wait(2s) }
+    viewer = send_raw("attach {watched.names}\n")
+    if not is_recent { wait(900ms) }
+
+    lag = 1ms * lag_ms
+    var got = List<u8>()
+    for _ in 0..lags * reads_per_lag {
+      _ = tasks.sleep(1ms * ((lag_ms - 2) / reads_per_lag))
+      read_exactly(viewer, 50_000.ceil_div(reads_per_lag), edit got)
+    }
+
+    expect cut_off_count(supervisor) == 0
+    _ = tasks.sleep(if lags == 0 { lag + min(lag / 2, 500ms) } else { lag * 2 })
+    expect cut_off_count(supervisor) == 1
+
+    lines = (got.utf8_lossy() + read_to_end(viewer)).lines().map(line => copy line)
+    expect lines.last()?.starts_with(".error cut off") == true
+    expect lines.all(line => not line.contains(" out: ") or line.count("x") == line_bytes)
   })
 }
 

@@ -2,6 +2,7 @@
 """Tests which slow viewers the built supervisor keeps, on real sockets."""
 import itertools
 import multiprocessing
+import random
 import time
 from pathlib import Path
 
@@ -97,12 +98,22 @@ def a_steady_viewer_gets_two_huge_recent_lines():
     check_recent_lines(2, 900_000, size=20_000, gap=0.1, lag_ms=2000)
 
 
+def the_least_rate_is_enough_for_any_lines(seed):
+    draw = random.Random(seed)
+    length, reads = int(10 ** (2 + seed * 0.55)), draw.choice([1, 2, 7, 50])
+    # This stays 0.3 s inside the limit, in case the test itself is woken late.
+    check_recent_lines(max(700_000 // length, 1), length, -(-50_000 // reads), 1.2 / reads, lag_ms=1500)
+
+
 # These mostly wait, so they run side by side, each in a process with its own working folder.
+TESTS = [
+    a_steady_viewer_of_twelve_busy_programs_stays,
+    a_steady_viewer_stays_until_it_stops_reading,
+    a_viewer_that_never_reads_gets_no_extra_time,
+    a_steady_viewer_gets_many_long_recent_lines,
+    a_steady_viewer_gets_two_huge_recent_lines,
+]
 with multiprocessing.get_context("fork").Pool(16) as pool:
-    pool.map(run_all, [[test] for test in [
-        a_steady_viewer_of_twelve_busy_programs_stays,
-        a_steady_viewer_stays_until_it_stops_reading,
-        a_viewer_that_never_reads_gets_no_extra_time,
-        a_steady_viewer_gets_many_long_recent_lines,
-        a_steady_viewer_gets_two_huge_recent_lines,
-    ]], chunksize=1)
+    drawn = pool.map_async(the_least_rate_is_enough_for_any_lines, range(8), chunksize=1)
+    pool.map(run_all, [[test] for test in TESTS], chunksize=1)
+    drawn.get()
