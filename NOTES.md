@@ -25,11 +25,14 @@
 13. The wait that I'm told is the one that the supervisor keeps to.
 14. Unless the supervisor is killed or the exits file stays unwritable, every exit is recorded once,
     at a shutdown too.
+15. As a viewer that keeps reading at the least rate, I'm never cut off for taking too long.
 
 Their limits:
 - Rule 3: a dead program's pipe is drained even if every viewer is full, so that no viewer can delay
   the record of its exit.
 - Rules 4 and 5: at a shutdown, the rest of a line has to fit in the socket. README.md has the size.
+- Rule 15: a viewer may still be cut off for `max_lag.bytes`, for holding up a stop, or at a
+  shutdown.
 - Rules 6 and 10: a process that outlasts SIGKILL, as when it's stuck on a disk, is given up on
   within about 15 s. The exit is recorded, as `unknown` if it wasn't seen, and the program may start
   again.
@@ -45,7 +48,8 @@ Their limits:
   a reload gives it a new command.
 - A program whose exit can't be recorded, as on a full disk, stays down and is listed as `held`. The
   write is tried again each second. To put uptime first, pass `--exits /dev/null`.
-- A stuck viewer is cut off after `max_lag.ms`, even if it's the only one.
+- A stuck viewer is cut off after `max_lag.ms`, even if it's the only one. Its socket is looked at
+  every 100 ms, or four times in `max_lag.ms` if that's more often, so it may get two looks longer.
 - A line over `max_line_bytes` is left out whole, and a note takes its place once it ends.
 - A daemon under a wrapper script without `exec` gets 60 s of grace at most.
 - Only root and the supervisor's own user may connect. Beyond 272 connections, a new one waits. A

@@ -14,7 +14,7 @@ import ./outbox { Missed, Outbox }
 import ./programs { ProgramId, Programs }
 import ./protocol { Ending, Request }
 import ./reloader { Answer, Reloader }
-import ./viewers { MaxLag, Viewer }
+import ./viewers { MaxLag, Unread, Viewer }
 
 const max_viewers = 256
 const operator_places = 16  // Viewers can't take these.
@@ -189,15 +189,18 @@ pub fn Control.cut_off_if_all_full(edit self, id: ProgramId) {
   }
 }
 
-// Returns when a viewer may next be far behind, or a request overdue.
-pub fn Control.next_deadline(self, max_lag: MaxLag) -> MonotonicTime? {
+// Returns when to look at the full viewers again, or when a request is next overdue.
+pub fn Control.next_deadline(self, max_lag: MaxLag, now: MonotonicTime) -> MonotonicTime? {
   claim every _, viewer in @viewers {
-    if viewer.deadline(max_lag) is some(due) { result is some(time) and time <= due }
+    if viewer.deadline(max_lag) is some(due) {
+      result is some(time) and time <= due and time <= now + max_lag.look_interval()
+    }
   }
 
   claim every _, request in @requesting { result is some(time) and time <= request.deadline }
 
-  lags = @viewers.filter_map((_, viewer) => viewer.deadline(max_lag))
+  next_look = now + max_lag.look_interval()
+  lags = @viewers.filter_map((_, viewer) => min(try viewer.deadline(max_lag), next_look))
   requests = @requesting.map((_, request) => request.deadline)
   (lags + requests).min()
 }
@@ -408,6 +411,15 @@ fn Control.offer_lines(edit self, client: ClientId, max_lag: MaxLag, now: Monoto
     or Conns<ClientId>.send(key: client, bytes: Missed.of(owed).ending().line().bytes) called
   claim before Control.cut_off(control, _) { control.viewers[client].is_far_behind(max_lag, now) }
 
+  // It's never cut off for taking too long unless a fresh look shows that nothing has moved.
+  spec was = old @viewers[client]
+  claim before Control.cut_off(control, _) {
+    (was.stall is some(stall) and owed.bytes.size > stall.first_bytes + max_lag.bytes)
+      or (control.viewers[client].unread == was.unread
+        and last Net.unacked_bytes returned queued
+        and queued == was.unread.in_socket)
+  }
+
   edit viewer = @viewers[client]
   if viewer.backlog.count == 0 { return false }
 
@@ -423,7 +435,8 @@ fn Control.offer_lines(edit self, client: ClientId, max_lag: MaxLag, now: Monoto
       return viewer.backlog.count > 0
     }
     :full => {
-      viewer.mark_full(now)
+      in_socket = Net.unacked_bytes(@sockets[client])
+      viewer.mark_full(Unread { in_connection: unsent, in_socket }, now)
       if viewer.is_far_behind(max_lag, now) { @cut_off(client) }
     }
     :closed => @forget(client)

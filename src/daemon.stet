@@ -116,9 +116,10 @@ fn Daemon.pass_on_output(edit self) {
 
 // Waits for the next event or deadline, and returns whether a signal to stop came.
 fn Daemon.wait(edit self, signals: SignalQueue) -> Bool {
-  deadlines = [@programs.next_deadline(), @control.next_deadline(@programs.config.max_lag)]
+  now = Clock.monotonic()
+  deadlines = [@programs.next_deadline(), @control.next_deadline(@programs.config.max_lag, now)]
   deadline = deadlines.filter_map(time => time).min()
-  timeout = deadline.map(time => time - Clock.monotonic()) else forever
+  timeout = deadline.map(time => time - now) else forever
   (_, signal, _) = tasks.cancel_when_with(
     edit @programs,
     () => tasks.race(

@@ -4,14 +4,22 @@ import json { Json }
 import ./lines { Lines }
 import ./policy { Period }
 
-// A full viewer is cut off once it has taken nothing for this long, or its backlog has grown by
-// more than this much.
+// A full viewer is cut off once it hasn't been seen to read for this long, or its backlog has grown
+// by more than this much.
 pub data MaxLag { time: Period = 1m, bytes: Size = 4 << 20 }
 
 pub MaxLag is Json { time as "ms" }
 
+// Returns how often to look at a full viewer's socket. The system only wakes us once that's nearly
+// empty, which can take a slow viewer far longer than it's allowed.
+pub fn MaxLag.look_interval(self) -> Duration { min(@time / 4, 100ms) }
+
+// What's on its way to a viewer. The system's count for the socket is rough, but falls by the time
+// that 50,000 bytes have been read. If it has been filled up again since, the other count is lower.
+pub data Unread { in_connection: Size = 0, in_socket: Int = 0 }
+
 // The lines that made a viewer full don't count against it. Otherwise one large read could cut off
-// a viewer that the program is waiting for. `since` moves on whenever it takes some lines.
+// a viewer that the program is waiting for. `since` moves on whenever it's seen to read.
 pub data Stall { since: MonotonicTime, first_bytes: Size }
 
 pub type Viewer {
@@ -20,6 +28,8 @@ pub type Viewer {
   pub readonly backlog: Lines,
   // This is set while its connection has no room for them.
   pub readonly stall: Stall? = none,
+  // As it was when its connection last refused them.
+  pub readonly unread: Unread = Unread {},
 }
   // A full viewer is still owed the lines that didn't fit, so they'll be offered to it again.
   claim if @stall is some(stall) { stall.first_bytes > 0 and @backlog.bytes.size > 0 }
@@ -51,18 +61,27 @@ pub fn Viewer.mark_sent(edit self, size: Size, now: MonotonicTime) {
   }
 }
 
-pub fn Viewer.mark_full(edit self, now: MonotonicTime) {
+// Takes note that its connection has refused its lines. Its time starts again if anything has moved
+// since the last refusal.
+pub fn Viewer.mark_full(edit self, unread: Unread, now: MonotonicTime) {
   require @backlog.count > 0
 
-  claim @backlog == old @backlog
-  claim @stall == (old @stall else Stall { since: now, first_bytes: @backlog.bytes.size })
+  claim @backlog == old @backlog and @unread == unread
+  claim @stall
+    == if old @stall is some(before) {
+      Stall { ..before, since: if unread == old @unread { before.since } else { now } }
+    } else {
+      Stall { since: now, first_bytes: @backlog.bytes.size }
+    }
 
-  if @stall is none {
-    @stall = Stall { since: now, first_bytes: @backlog.bytes.size }
+  if @stall is none or unread != @unread {
+    @stall = Stall { since: now, first_bytes: @stall?.first_bytes else @backlog.bytes.size }
   }
+
+  @unread = unread
 }
 
-// Returns when it will have taken nothing for too long.
+// Returns when it will have read nothing for too long.
 pub fn Viewer.deadline(self, max_lag: MaxLag) -> MonotonicTime? {
   claim (result is none) == (@stall is none)
   claim if result is some(time) { @is_far_behind(max_lag, time) }

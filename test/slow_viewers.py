@@ -38,25 +38,29 @@ def after(seconds):
 
 
 def check_numbers(lines):
+    """Checks that each program's numbers count up from 1, and returns how many programs had any."""
     counts = {}
     for line in lines:
         label, text = line.split(b": ", 1)
         if not label.endswith(b" note"):
             assert int(text) == next(counts.setdefault(label, itertools.count(1))), line
-    assert counts
+    return len(counts)
 
 
 def check_cut_off(reply):
     *lines, note = reply.splitlines(keepends=True)
-    check_numbers(lines)
-    assert cut_off_counts(note)[0] > 0
+    assert check_numbers(lines) == 1 and cut_off_counts(note)[0] > 0
 
 
 def a_steady_viewer_of_twelve_busy_programs_stays():
     names = [f"p{number}" for number in range(12)]
     with supervising([shell(name, BUSY) for name in names], max_lag={"ms": 2000}):
         with send(f"attach {' '.join(names)}") as viewer:
-            check_numbers(read_steadily(viewer, 20_000, 0.1, after(10)).split(b"\n")[:-1])
+            got = read_steadily(viewer, 20_000, 0.1, after(10))
+
+            # Lines are sent in the order they were read, so some programs have yet to have a turn.
+            got += read_steadily(viewer, 1 << 20, 0, lambda more: len(more) > 4 << 20)
+        assert check_numbers(got.split(b"\n")[:-1]) == len(names)
 
 
 def a_steady_viewer_stays_until_it_stops_reading():
