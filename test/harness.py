@@ -3,6 +3,7 @@ import contextlib
 import json
 import os
 import re
+import resource
 import socket
 import subprocess
 import tempfile
@@ -48,9 +49,9 @@ def supervising(programs, stderr=None, **settings):
 
 
 @contextlib.contextmanager
-def serving(stderr=None):
+def serving(stderr=None, **options):
     with open("log", "w") as log:
-        supervisor = subprocess.Popen(COMMAND + SERVE, stderr=stderr or log)
+        supervisor = subprocess.Popen(COMMAND + SERVE, stderr=stderr or log, **options)
     try:
         wait_until(lambda: ask("list").returncode == 0)
         yield supervisor
@@ -60,6 +61,11 @@ def serving(stderr=None):
     finally:
         supervisor.kill()
         supervisor.wait()
+
+
+def limiting_files(limit):
+    """Returns a `preexec_fn` that sets both the soft and the hard limit on open files."""
+    return lambda: resource.setrlimit(resource.RLIMIT_NOFILE, (limit, limit))
 
 
 def records(file):
@@ -94,6 +100,13 @@ def read_to_end(connection, bytes_per_second=None, while_running=None):
             time.sleep(len(chunk) / bytes_per_second)
     connection.close()
     return b"".join(chunks)
+
+
+def is_answered_within_a_second(*words):
+    began = time.monotonic()
+    with send(" ".join(words)) as connection:
+        connection.settimeout(1)
+        return read_to_end(connection).endswith(b".ok\n") and time.monotonic() - began < 1
 
 
 def attach(*names):

@@ -8,8 +8,9 @@ from concurrent.futures import ThreadPoolExecutor
 from pathlib import Path
 
 from harness import (
-    AWAIT_GO, TOP, ask, attach, await_reply, check_reply, cut_off_counts, read_pid, read_to_end,
-    read_until_exits, records, run_all, send, shell, supervising, wait_until,
+    AWAIT_GO, TOP, ask, attach, await_reply, check_reply, cut_off_counts,
+    is_answered_within_a_second, read_pid, read_to_end, read_until_exits, records, run_all, send,
+    shell, supervising, wait_until,
 )
 
 
@@ -172,13 +173,6 @@ def whatever_a_viewer_has_done_a_shutdown_accounts_for_every_line():
                 assert supervisor.wait(3) == 0
             for reply in replies:
                 check_reply(reply.result(), owed)
-
-
-def is_answered_within_a_second(*words):
-    began = time.monotonic()
-    with send(" ".join(words)) as connection:
-        connection.settimeout(1)
-        return read_to_end(connection).endswith(b".ok\n") and time.monotonic() - began < 1
 
 
 def viewers_that_were_cut_off_keep_no_operator_out():
