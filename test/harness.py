@@ -77,10 +77,15 @@ def starts():
     return {r["program"]: r["pid"] for r in records("log") if r["msg"] == "started"}
 
 
-def send(request):
+def connect():
     connection = socket.socket(socket.AF_UNIX)
     connection.connect("control")
     connection.settimeout(60)
+    return connection
+
+
+def send(request):
+    connection = connect()
     connection.sendall(f"{request}\n".encode())
     return connection
 

@@ -2,13 +2,14 @@
 """Tests the built supervisor under a low limit on open files."""
 import json
 import os
+import random
 import signal
 import subprocess
 import time
 from pathlib import Path
 
 from harness import (
-    COMMAND, SERVE, enter_new_folder, is_answered_within_a_second, limiting_files,
+    COMMAND, SERVE, connect, enter_new_folder, is_answered_within_a_second, limiting_files,
     read_to_end, records, run_all, send, serving, shell, sleeper, starts, wait_until,
 )
 
@@ -81,8 +82,65 @@ def with_room_there_are_256_viewers():
         assert [len(clients) for clients in attach_many(257)] == [256, 1]
 
 
+def stubborn(name):
+    return shell(name, "trap '' TERM; exec sleep 100", stop_grace_ms=300, restart={"max_delay_ms": 1})
+
+
+def reload_is_refused():
+    reply = read_to_end(send("reload"))
+    assert reply.endswith(b".ok\n") or reply.startswith(b".error " + TOO_LOW), reply
+    return not reply.endswith(b".ok\n")
+
+
+def check_limit(count, viewers, inherited):
+    """Gives it the least limit that README.md does, and then uses all of that in every way."""
+    programs = [stubborn(f"p{number}") for number in range(count)]
+    least = 33 + len(inherited) + 5 * count
+    enter_new_folder(programs)
+    options = {"pass_fds": inherited, "capture_output": True, "timeout": 5}
+    assert TOO_LOW in subprocess.run(COMMAND + SERVE, preexec_fn=limiting_files(least - 1), **options).stderr
+
+    with serving(preexec_fn=limiting_files(least + viewers), pass_fds=inherited) as supervisor:
+        attached, _refused = attach_many(viewers + 30)
+        assert len(attached) == viewers
+        silent = [connect() for _ in range(15)]
+        assert is_answered_within_a_second("list")
+
+        # Programs may be replaced, and one more fits just when five viewers have left.
+        programs[1:] = [stubborn(f"new{number}") for number in range(1, count)]
+        set_programs(programs)
+        assert not reload_is_refused()
+        programs.append(stubborn("extra"))
+        set_programs(programs)
+        for _ in range(min(viewers, 5)):
+            assert reload_is_refused()
+            attached.pop().close()
+        assert reload_is_refused() == (viewers < 5) and not attach_many(1)[0]
+
+        # No crowd at the door takes a program's files, or those for the last exits.
+        silent += [connect() for _ in range(100)]
+        check_that_crashed_programs_come_back([p["name"] for p in programs[: count + (viewers >= 5)]])
+        supervisor.terminate()
+        assert supervisor.wait(30) == 0
+
+    log = records("log")
+    assert sum(r["msg"] == "started" for r in log) == len(records("exits"))
+    assert all(r["level"] != "error" or r["msg"] == "reload failed" for r in log)
+    assert not any("reached its limit" in r["msg"] for r in log)
+
+
+def whatever_the_limit_all_that_is_let_in_fits():
+    draw = random.Random(1)
+    for viewers in [0, 1, 5, 6, 50, 200]:
+        inherited = [os.open("/dev/null", os.O_RDONLY) for _ in range(draw.choice([0, 20]))]
+        check_limit(draw.choice([1, 2, 12, 40]), viewers, inherited)
+        for descriptor in inherited:
+            os.close(descriptor)
+
+
 run_all([
     viewers_keep_no_program_down_and_no_operator_out,
     a_limit_that_is_too_low_starts_nothing,
     with_room_there_are_256_viewers,
+    whatever_the_limit_all_that_is_let_in_fits,
 ])
