@@ -14,7 +14,7 @@
    That goes for a shutdown too.
 6. A program never runs twice at once, and one that I stopped stays stopped.
 7. A crashed program comes back, until it has failed quickly the set number of times in a row.
-8. No viewer can use up a program's grace, or keep an operator out.
+8. No viewer can use up a program's grace, keep a program down, or keep an operator out.
 9. A reload never stops or starts a program whose entry is unchanged. One that's refused, or a dry
    run, changes nothing at all.
 10. Nothing that a reload starts runs beside anything that it stops.
@@ -52,8 +52,11 @@ Their limits:
   every 100 ms, or four times in `max_lag.ms` if that's more often, so it may get two looks longer.
 - A line over `max_line_bytes` is left out whole, and a note takes its place once it ends.
 - A daemon under a wrapper script without `exec` gets 60 s of grace at most.
-- Only root and the supervisor's own user may connect. Beyond 272 connections, a new one waits. A
-  request may have 64 KiB.
+- Only root and the supervisor's own user may connect. Beyond 272 connections, or as many as the
+  open files allow, a new one waits. A request may have 64 KiB.
+- Every configured program has its open files set aside, even if it's stopped. One that a reload
+  removes keeps them until it has ended, and those that it adds then take them over.
+- Without /proc, inherited files aren't counted against the limit.
 - A connection that has sent no whole request 60 s after it got its place gets `.error no request`,
   and is closed.
 - A wrong config or command line exits with 2, and a request that fails or a viewer that's cut off
@@ -79,7 +82,7 @@ Their limits:
   exits with 1 only if an exit is still unrecorded after that.
 - At a shutdown, a viewer that was already cut off may be told that it missed more than the log
   said, since the note then also counts the lines that were still on their way.
-- A viewer that's cut off or detached keeps its place among the 256 until the rest of its reply
+- A viewer that's cut off or detached keeps its place among the viewers until the rest of its reply
   fits in its socket, or it closes the connection.
 - Lines keep their order within standard output and within standard error, but not between the two.
   A last line with no newline is sent when the program ends.
@@ -104,6 +107,8 @@ Reloads:
 - `reload` and SIGHUP read the config again, and log the outcome. If `serve` would refuse it, the
   answer is `.error` with the reason, on one line. A config that's a pipe or a device is refused
   too, since reading it could hang the supervisor.
+- For the open files, a reload counts the viewers that still hold a place, and all other connections
+  if there are more than 16.
 - Programs are matched by name, and compared with their defaults filled in. An unchanged one keeps
   its process, state, wait, count and viewers. `list` follows the new config's order.
 - An *added* program starts. A name that was there earlier carries on its run numbers, but has no

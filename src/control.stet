@@ -10,6 +10,7 @@ import ./goals { Goal }
 import ./lifecycle { Action }
 import ./lines { Lines }
 import ./listing
+import ./open_files { OpenFiles }
 import ./outbox { Missed, Outbox }
 import ./programs { ProgramId, Programs }
 import ./protocol { Ending, Request }
@@ -17,9 +18,9 @@ import ./reloader { Answer, Reloader }
 import ./viewers { MaxLag, Unread, Viewer }
 
 const max_viewers = 256
-const operator_places = 16  // Viewers can't take these.
+pub const operator_places = 16  // Viewers can't take these.
 
-// Further clients wait for a place. That keeps file descriptors free for starting programs.
+// Further clients wait for a place, as they do if the limit on open files leaves fewer.
 const max_connections = max_viewers + operator_places
 
 // A viewer is full if its new lines would take its connection past this.
@@ -43,6 +44,7 @@ type Awaited = program(ProgramId, Goal) | reload
 pub type Control {
   listener: net.Conn,
   connections: Conns<ClientId>,
+  open_files: OpenFiles,
   last_id: ClientId = 0,
   // Each client's socket, until its connection has closed.
   sockets: Map<ClientId, net.ConnId> = Map(),
@@ -66,7 +68,7 @@ pub type Control {
     }
   }
 
-pub fn Control.listen(socket: Path) -> Control {
+pub fn Control.listen(socket: Path, open_files: OpenFiles) -> Control {
   // A timeout would reset the connection, and so could split a line.
   limits = conns.Limits {
     max_unsent_bytes,
@@ -75,11 +77,34 @@ pub fn Control.listen(socket: Path) -> Control {
     write_timeout: forever,
   }
 
-  Control { listener: net.listen_at(socket), connections: Conns<ClientId>.new(limits) }
+  Control { listener: net.listen_at(socket), connections: Conns<ClientId>.new(limits), open_files }
 }
 
-// Sends and receives until there's something for `handle_events`, or until it's canceled.
-pub fn Control.wait(edit self) { @connections.wait_and_accept([@listener.id()]) }
+// Returns how many connections there may be, so that no program is short of files.
+pub fn Control.places(self, programs: Programs) -> Int {
+  min(@open_files.left_beside(programs.most_at_once()), max_connections)
+}
+
+// Returns the files that a reload has to fit in, beside the present clients and every operator.
+pub fn Control.files_for_reload(self) -> OpenFiles {
+  claim every count: Size {
+    result.left_beside(count) <= @open_files.left_beside(count) - @outboxes.size - operator_places
+  }
+
+  @open_files.with_connections(max(@outboxes.size + operator_places, @sockets.size))
+}
+
+// Sends and receives until there's something for `handle_events`, or until it's canceled. It
+// accepts one client at most, and only if one of the places is free.
+pub fn Control.wait(edit self, places: Int) {
+  claim before Conns<ClientId>.wait_and_accept(_, _) { old @sockets.size < places }
+
+  if @sockets.size < places {
+    @connections.wait_and_accept([@listener.id()])
+  } else {
+    @connections.wait()
+  }
+}
 
 pub fn Control.handle_events(edit self, edit programs: Programs, edit reloader: Reloader) {
   while @connections.next() is some(event) {
@@ -283,15 +308,19 @@ fn Control.receive(
   if not has_line { return }
   request = Request.parse(reader.line()) else return @finish(client, :error("unknown request"))
   _ = @requesting.swap_remove(client)
+  if request is :reload | :dry_run { @release_former_viewers() }
   match request {
     :list => @finish(client, :ok, listing.of_programs(programs, Clock.monotonic()))
     :act(action, name) => @act(client, action, name, edit programs)
     :attach(names) => @attach(client, names, programs)
     :reload => {
-      reloader.begin(edit programs) catch refusal { return @answer(client, refusal.answer()) }
+      reloader.begin(edit programs, @files_for_reload()) catch refusal {
+        return @answer(client, refusal.answer())
+      }
+
       @waiting[client] = :reload
     }
-    :dry_run => @answer(client, reloader.dry_run(programs))
+    :dry_run => @answer(client, reloader.dry_run(programs, @files_for_reload()))
   }
 }
 
@@ -323,10 +352,16 @@ fn Control.act(edit self, client: ClientId, action: Action, name: Str, edit prog
 fn Control.attach(edit self, client: ClientId, names: [Text], programs: Programs) {
   proved require @is_between_roles(client)
 
-  claim before Control.turn_away(control, _, _) { control.outboxes.size == max_viewers }
+  // A new viewer takes no file that a program or an operator may need, and any other is let in.
+  spec files_left = (old @open_files).left_beside(programs.most_at_once()) - operator_places
+  claim if @viewers.has(client) { @outboxes.size <= files_left }
+  claim before Control.turn_away(control, _, _) {
+    control.outboxes.size == max_viewers or control.outboxes.size >= files_left
+  }
 
-  if @outboxes.size >= max_viewers { @release_former_viewers() }
-  if @outboxes.size >= max_viewers { return @turn_away(client, :error("too many viewers")) }
+  viewer_places = @places(programs) - operator_places
+  if @outboxes.size >= viewer_places { @release_former_viewers() }
+  if @outboxes.size >= viewer_places { return @turn_away(client, :error("too many viewers")) }
 
   var ids = List<ProgramId>(), context = Lines.empty()
   for name in names {
@@ -506,7 +541,7 @@ fn Control.forget(edit self, client: ClientId) {
 }
 
 // Frees the places of former viewers that have nothing left to be written. Their connections would
-// report that a little later, by when an attach that followed a close could have been refused.
+// report that a little later, by when a request that followed a close could have been refused.
 fn Control.release_former_viewers(edit self) {
   claim @viewers == old @viewers
   claim every client: ClientId {

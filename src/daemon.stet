@@ -48,7 +48,7 @@ pub fn Daemon.run(edit self, signals: SignalQueue) -> Bool {
 
     has_signal = @wait(signals)
     @programs.handle_events()
-    @reloader.handle_hangups(edit @programs)
+    @reloader.handle_hangups(edit @programs, @control.files_for_reload())
     @control.handle_events(edit @programs, edit @reloader)
     if has_signal and not @programs.is_shutting_down { @programs.begin_shutdown() }
   }
@@ -120,10 +120,11 @@ fn Daemon.wait(edit self, signals: SignalQueue) -> Bool {
   deadlines = [@programs.next_deadline(), @control.next_deadline(@programs.config.max_lag, now)]
   deadline = deadlines.filter_map(time => time).min()
   timeout = deadline.map(time => time - now) else forever
+  places = @control.places(@programs)
   (_, signal, _) = tasks.cancel_when_with(
     edit @programs,
     () => tasks.race(
-      () => @control.wait(),
+      () => @control.wait(places),
       () => signals.next(max(timeout, 0s)),
       () => @reloader.wait(),
     ),

@@ -4,14 +4,16 @@ import io
 import logging
 import serving
 import sockets
+import system
 import tasks
 import unix { SignalKind }
 import ./client
 import ./config { Config, Name }
-import ./control { Control }
+import ./control { Control, operator_places }
 import ./daemon { Daemon }
 import ./exits { ExitFile }
 import ./lifecycle { Lifecycle }
+import ./open_files { OpenFiles }
 import ./programs { Programs }
 import ./protocol { Names }
 import ./reloader { Reloader }
@@ -71,8 +73,17 @@ fn stray_signals() -> List<SignalKind> {
 
 fn serve(socket: Path, options: Serve) -> u8 {
   claim before Programs.new(_, _) { io.lock returned _ }
+  claim before Programs.new(config, _) {
+    last OpenFiles.at_start returned open_files
+      and open_files.left_beside(config.programs.size) >= operator_places
+  }
 
   config = Config.read(options.config.path()) catch e { return io.report(2, "supervisor: {e}") }
+
+  open_files = OpenFiles.at_start()
+  if open_files.with_connections(operator_places).refusal(config.programs.size) is some(reason) {
+    return io.report(1, "supervisor: {system.unquoted_line(reason)}")
+  }
 
   // Without this, a log reader that stalls would stall the supervisor and all of its programs.
   _serving = serving.begin()
@@ -84,7 +95,7 @@ fn serve(socket: Path, options: Serve) -> u8 {
     return io.report(1, "supervisor: another one is already running for this socket")
   }
 
-  control = Control.listen(socket) catch e { return io.report(1, "supervisor: {e}") }
+  control = Control.listen(socket, open_files) catch e { return io.report(1, "supervisor: {e}") }
 
   exit_file = ExitFile.open(options.exits.path()) catch e { return io.report(1, "supervisor: {e}") }
 

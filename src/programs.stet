@@ -358,6 +358,20 @@ pub fn Programs.is_stopping_for_reload(self) -> Bool {
   })
 }
 
+// Returns how many programs may have a process at once, from now until the next reload. Those that
+// a reload stops count until they've ended, but never run beside those that it starts.
+pub fn Programs.most_at_once(self) -> Size {
+  claim result >= @config.programs.size
+
+  before_the_starts = @listed.count(id => {
+    program = @all[id]
+    program.lifecycle.state.has_process()
+      or not (program.is_removed or program.lifecycle.is_pending)
+  })
+
+  max(before_the_starts, @config.programs.size)
+}
+
 fn Programs.release_pending(edit self) {
   claim before Lifecycle.release(_) { last Programs.is_stopping_for_reload returned false }
   claim @is_stopping_for_reload() or every id in @listed { not @all[id].lifecycle.is_pending }

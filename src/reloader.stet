@@ -6,6 +6,7 @@ import system
 import tasks
 import ./changes
 import ./config { Config }
+import ./open_files { OpenFiles }
 import ./programs { ProgramId, Programs }
 import ./protocol { Ending }
 
@@ -45,7 +46,7 @@ const shutting_down = Refusal { reason: "it's shutting down" }
 // What a reload would apply, and the lines of its answer.
 data Plan { config: Config, lines: List<Text> }
 
-fn Reloader.plan(self, programs: Programs) -> Plan {
+fn Reloader.plan(self, programs: Programs, open_files: OpenFiles) -> Plan {
   if programs.is_shutting_down { fail shutting_down }
   if @under_way is not none { fail Refusal { reason: "a reload is under way" } }
 
@@ -56,17 +57,18 @@ fn Reloader.plan(self, programs: Programs) -> Plan {
   }
 
   config = Config.read(@config_file) catch e { fail Refusal { reason: "{e}" } }
+  if open_files.refusal(config.programs.size) is some(reason) { fail Refusal { reason } }
   lines = changes.describe(programs.changes_for(config), programs.config, config)
   Plan { config, lines }
 }
 
-pub fn Reloader.dry_run(self, programs: Programs) -> Answer {
-  plan = @plan(programs) catch refusal { return refusal.answer() }
+pub fn Reloader.dry_run(self, programs: Programs, open_files: OpenFiles) -> Answer {
+  plan = @plan(programs, open_files) catch refusal { return refusal.answer() }
   Answer { lines: plan.lines, ending: :ok }
 }
 
 // Begins a reload, whose answer will come from `finish`.
-pub fn Reloader.begin(edit self, edit programs: Programs) {
+pub fn Reloader.begin(edit self, edit programs: Programs, open_files: OpenFiles) {
   claim if fails {
     Programs.reconfigure never called
       and identical(self, old self)
@@ -78,7 +80,9 @@ pub fn Reloader.begin(edit self, edit programs: Programs) {
     old @under_way is none and last Config.read returned config
   }
 
-  plan = @plan(programs) catch refusal {
+  claim before Programs.reconfigure(_, config) { open_files.left_beside(config.programs.size) >= 0 }
+
+  plan = @plan(programs, open_files) catch refusal {
     refusal.answer().log()
     fail refusal
   }
@@ -94,10 +98,10 @@ pub fn Reloader.wait(self) {
 }
 
 // Begins one reload for all the SIGHUPs that have come, unless they have to wait for another.
-pub fn Reloader.handle_hangups(edit self, edit programs: Programs) {
+pub fn Reloader.handle_hangups(edit self, edit programs: Programs, open_files: OpenFiles) {
   if @under_way is none and Reload.wait(-1) is :again(total) and total > @hangups {
     @hangups = total
-    @begin(edit programs) catch _ {}  // The refusal has been logged.
+    @begin(edit programs, open_files) catch _ {}  // The refusal has been logged.
   }
 }
 

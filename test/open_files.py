@@ -115,7 +115,9 @@ def check_limit(count, viewers, inherited):
         for _ in range(min(viewers, 5)):
             assert reload_is_refused()
             attached.pop().close()
-        assert reload_is_refused() == (viewers < 5) and not attach_many(1)[0]
+        assert reload_is_refused() == (viewers < 5)
+        attached += attach_many(5)[0]
+        assert len(attached) == (viewers if viewers < 5 else viewers - 5)
 
         # No crowd at the door takes a program's files, or those for the last exits.
         silent += [connect() for _ in range(100)]
