@@ -258,6 +258,26 @@ def a_healthy_program_that_is_killed_gets_a_picked_wait():
         assert viewer.readline().decode() == f"a note: will restart in {waits()['a']}ms\n"
 
 
+def quick_failures():
+    return [r["quick_failures"] for r in records("log") if "quick_failures" in r]
+
+
+BRIEFLY_HEALTHY = {"healthy_after_ms": 100, "max_quick_failures": 1}
+
+
+def a_crash_at_once_is_quick_however_many_start_with_it():
+    programs = [{"name": f"p{n}", "command": ["false"], "restart": BRIEFLY_HEALTHY} for n in range(200)]
+    with supervising(programs):
+        wait_until(lambda: ask("list").stdout.count("gave up") == 200)
+        assert len(records("exits")) == 200, len(records("exits"))
+
+
+def a_run_is_found_healthy_with_no_client_connected():
+    with supervising([shell("a", "sleep 0.5; exit 1", restart=BRIEFLY_HEALTHY)]):
+        time.sleep(3)
+        assert [r["msg"] for r in records("log")].count("started") >= 3 and set(quick_failures()) == {0}
+
+
 run_all([
     each_run_finds_the_earlier_exits_recorded,
     a_stalled_or_closed_log_loses_no_exit,
@@ -273,4 +293,6 @@ run_all([
     however_a_run_ends_without_its_helper_nothing_of_it_is_left,
     each_supervisor_picks_its_own_waits_and_keeps_to_them,
     a_healthy_program_that_is_killed_gets_a_picked_wait,
+    a_crash_at_once_is_quick_however_many_start_with_it,
+    a_run_is_found_healthy_with_no_client_connected,
 ])
