@@ -1,4 +1,5 @@
 import exec { FakeChildren, FakeExec, FakeStreams, Script, Scripts }
+import sim
 import system { FakeDisk, FakeLog }
 import tasks
 import unix { FakeMachine, FakeProcess }
@@ -86,6 +87,31 @@ test "a run lasts until what's left of it has died, or for 5 s more" {
   expect programs.all[0].lifecycle.recorded_exits == 1
   expect programs.all[0].lifecycle.last_status == :code(3)
   expect Exec.calls.size == if action is :stop { 1 } else { 2 }
+}
+
+type Millis = Int where 0 <= it <= 20_000
+
+test "a crash is quick unless the run was there to be seen after healthy_after" (
+  lasts_ms: Millis,
+  busy_from_ms: Millis,
+  busy_for_ms: Millis,
+) {
+  sim.set_max_delay(0ms)  // Otherwise the supervisor would be busy at other times too.
+
+  // No two things happen in the same millisecond.
+  lasts = 10ms * (lasts_ms / 10) + 5ms
+  busy_from = 10ms * (busy_from_ms / 10) + 2ms
+  busy_for = 10ms * (busy_for_ms / 10)
+  Exec.register_once("httpd", Script { steps: [:sleep(lasts)], code: 3 })
+  Exec.register("httpd", Script { steps: [:sleep(24h)] })
+  var programs = one_program()
+  programs.run_for(busy_from)
+  _ = tasks.sleep(busy_for)
+  programs.run_for(1m)
+
+  first_chance = if busy_from < 10s { max(busy_from + busy_for, 10s) } else { 10s }
+  expect programs.all[0].lifecycle.starts == 2
+  expect programs.all[0].lifecycle.quick_failures == if lasts > first_chance { 0 } else { 1 }
 }
 
 fn config_with(names: [Name]) -> Config {

@@ -278,6 +278,30 @@ def a_run_is_found_healthy_with_no_client_connected():
         assert [r["msg"] for r in records("log")].count("started") >= 3 and set(quick_failures()) == {0}
 
 
+def however_late_a_crash_is_noticed_it_is_quick():
+    restart = {"healthy_after_ms": 1000, "max_quick_failures": 1}
+    script = f"echo $PPID > helper; echo $$ > pid; {AWAIT_GO}; exit 1"
+    for late in ["supervisor", "helper"]:
+        with supervising([shell("a", script, restart=restart)]) as supervisor:
+            read_pid("pid")
+            suspended = supervisor.pid if late == "supervisor" else read_pid("helper")
+            os.kill(suspended, signal.SIGSTOP)
+            Path("go").touch()
+            time.sleep(1.5)
+            with contextlib.suppress(ProcessLookupError):
+                os.kill(suspended, signal.SIGCONT)
+            wait_until(quick_failures)
+            assert quick_failures() == [1], late
+
+
+def a_program_whose_main_thread_has_ended_is_still_running():
+    script = "import ctypes, os, threading; threading.Timer(1, os._exit, [1]).start(); ctypes.CDLL(None).pthread_exit(0)"
+    restart = {"healthy_after_ms": 700, "max_quick_failures": 1}
+    with supervising([{"name": "a", "command": [sys.executable, "-c", script], "restart": restart}]):
+        wait_until(quick_failures)
+        assert quick_failures()[0] == 0
+
+
 run_all([
     each_run_finds_the_earlier_exits_recorded,
     a_stalled_or_closed_log_loses_no_exit,
@@ -295,4 +319,6 @@ run_all([
     a_healthy_program_that_is_killed_gets_a_picked_wait,
     a_crash_at_once_is_quick_however_many_start_with_it,
     a_run_is_found_healthy_with_no_client_connected,
+    however_late_a_crash_is_noticed_it_is_quick,
+    a_program_whose_main_thread_has_ended_is_still_running,
 ])
