@@ -62,6 +62,8 @@ Their limits:
 - A wrong config or command line exits with 2, and a request that fails or a viewer that's cut off
   exits with 1.
 - The lock file is private to the user who first ran the supervisor, and stays after it ends.
+- `healthy_after_ms` is counted from when the process had been started, and it's that process which
+  has to be alive, and not one that it left behind.
 - A program that can't be started counts as a quick failure, and is recorded like an exit.
 - A crash after a healthy run sets the count of quick failures to 0, and so does any request that
   starts or stops the program. A start or a restart skips any wait.

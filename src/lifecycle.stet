@@ -17,6 +17,8 @@ pub fn State.has_process(self) -> Bool { self is :running(_) | :stopping | :rest
 pub type Lifecycle {
   pub readonly policy: Policy,
   pub readonly state: State,
+  // How long the latest run is known to have lasted. Its exit may be noticed much later than it is.
+  pub readonly known_uptime: Duration = 0s,
   pub readonly quick_failures: Size = 0,
   // The wait that was picked at the latest crash. It's forgotten along with the quick failures.
   pub readonly last_wait: Duration? = none,
@@ -64,7 +66,8 @@ pub fn Lifecycle.begin_run(edit self, now: MonotonicTime) -> Bool {
       and @starts == @recorded_exits
       and not @is_pending)
   claim if result {
-    self == Lifecycle { ..old self, state: :running(now), starts: old @starts + 1 }
+    self
+      == Lifecycle { ..old self, state: :running(now), starts: old @starts + 1, known_uptime: 0s }
   } else {
     self == old self
   }
@@ -73,8 +76,18 @@ pub fn Lifecycle.begin_run(edit self, now: MonotonicTime) -> Bool {
   if now < due { return false }
   @state = :running(now)
   @starts += 1
+  @known_uptime = 0s
   true
 }
+
+// Takes note that the process was found still running, this long after its start.
+pub fn Lifecycle.mark_alive(edit self, uptime: Duration) {
+  claim self == Lifecycle { ..old self, known_uptime: uptime }
+
+  @known_uptime = uptime
+}
+
+pub fn Lifecycle.is_healthy(self) -> Bool { @known_uptime >= @policy.healthy_after }
 
 // Takes note of the process's exit, and decides what comes next. `roll` is a random number,
 // which picks any wait.
@@ -94,8 +107,8 @@ pub fn Lifecycle.end_run(edit self, exit: Exit, now: MonotonicTime, roll: Size) 
     @state is :finished and @quick_failures == 0
   }
 
-  claim if old @state is :running(since) and exit.status != :code(0) {
-    is_quick = now - since < @policy.healthy_after
+  claim if old @state is :running(_) and exit.status != :code(0) {
+    is_quick = old @known_uptime < @policy.healthy_after
     @quick_failures == (if is_quick { old @quick_failures + 1 } else { 0 })
       and (@state is :gave_up or (@last_wait is some(wait) and @state == :waiting(now + wait)))
   }
@@ -112,9 +125,10 @@ pub fn Lifecycle.end_run(edit self, exit: Exit, now: MonotonicTime, roll: Size) 
   // A program is never left down for longer than the cap, nor given up on after a healthy run.
   claim if @state is :waiting(until) { now <= until <= now + @policy.max_delay }
   claim if @state is :gave_up {
-    old @state is :running(since) and now - since < @policy.healthy_after
+    old @state is :running(_) and old @known_uptime < @policy.healthy_after
   }
 
+  was_healthy = @is_healthy()
   @unrecorded = exit
   @last_status = exit.status
   match @state {
@@ -123,8 +137,8 @@ pub fn Lifecycle.end_run(edit self, exit: Exit, now: MonotonicTime, roll: Size) 
       @last_wait = none
       @state = :finished
     }
-    :running(since) => {
-      @quick_failures = if now - since < @policy.healthy_after { @quick_failures + 1 } else { 0 }
+    :running(_) => {
+      @quick_failures = if was_healthy { 0 } else { @quick_failures + 1 }
       last_wait = if @quick_failures > 0 { @last_wait } else { none }
       wait = @policy.pick_wait(@quick_failures, last_wait, roll)
       @last_wait = wait

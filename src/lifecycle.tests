@@ -9,7 +9,7 @@ fn running(policy: Policy = Policy { max_quick_failures: 3 }) -> Lifecycle {
   lifecycle
 }
 
-// Ends the run after it has lasted this long, and returns the time of the exit.
+// Ends the run after it has been seen to last this long, and returns the time of the exit.
 fn Lifecycle.end_after(
   edit self,
   lasted: Duration,
@@ -17,6 +17,7 @@ fn Lifecycle.end_after(
   roll: Size = 0,
 ) -> MonotonicTime {
   began = if @state is :running(since) { since } else { Clock.monotonic() }
+  @mark_alive(lasted)
   @end_run(Exit { program: "web", run: @starts, time: Clock.now(), status }, began + lasted, roll)
   began + lasted
 }

@@ -22,6 +22,7 @@ import ./viewers
 // These functions' claims hold for the whole program, since there's no way around them.
 claim never uses exec.start except [Programs.start_if_due]
 claim never uses Programs.end_run except [Programs.end_run_once_dead, Programs.launch]
+claim never uses Lifecycle.mark_alive except [Programs.check_health]
 claim never uses Lifecycle.release except [Programs.release_pending]
 claim never uses Programs.reconfigure except [Programs.new, Reloader.begin]
 claim never uses viewers.Viewer.mark_sent except [Control.offer_lines]

@@ -9,7 +9,7 @@ pub type JitterPercent = Int where 0 <= it <= 50
 pub data Policy {
   base_delay: Period = 500ms,
   max_delay: Period = 30s,
-  // A crash is a quick failure if the program ran for less than this.
+  // A crash is a quick failure unless the program was found running after this long.
   healthy_after: Period = 10s,
   max_quick_failures: FailureLimit = 10,
   // How much shorter or longer than the usual one a wait may be.

@@ -44,6 +44,8 @@ pub type Program {
   pause_budget: PauseBudget? = none,  // It has one while it's being stopped.
   group: Group? = none,               // It has one from its start until its run ends.
   leftovers: Leftovers? = none,
+  // When its process had been started. It's none once that's known to have ended.
+  alive_since: MonotonicTime? = none,
 }
   claim @lifecycle.policy == @config.restart
   // A removed program never starts.
@@ -63,6 +65,12 @@ pub fn Program.is_gone(self) -> Bool { @is_removed and not @lifecycle.state.has_
 // Whether viewers that are all full may hold it up.
 pub fn Program.may_pause(self, now: MonotonicTime) -> Bool {
   not (@pause_budget is some(budget) and budget.is_spent(now))
+}
+
+// Returns when to look whether its run has become healthy.
+fn Program.health_due(self) -> MonotonicTime? {
+  if @lifecycle.is_healthy() { return none }
+  (try @alive_since) + @config.restart.healthy_after
 }
 
 fn Program.change_for(self, config: Config) -> Change? {
@@ -166,14 +174,20 @@ pub fn Programs.next_deadline(self) -> MonotonicTime? {
     if @all[id].leftovers is some(left) { result is some(time) and time <= left.retry }
   }
 
+  claim every id in @listed {
+    if @all[id].health_due() is some(due) { result is some(time) and time <= due }
+  }
+
   work = @listed.filter_map(id => @all[id].record_retry else @all[id].lifecycle.next_start())
   pauses = @listed.filter_map(id => @all[id].pause_budget?.deadline())
   kills = @listed.filter_map(id => @all[id].leftovers?.retry)
-  (work + pauses + kills).min()
+  looks = @listed.filter_map(id => @all[id].health_due())
+  (work + pauses + kills + looks).min()
 }
 
 pub fn Programs.do_due_work(edit self) {
   ids = @listed.keys()
+  for id in ids { @check_health(id, Clock.monotonic()) }
   for id in ids {
     if @all[id].leftovers is some(left) and left.retry <= Clock.monotonic() {
       @end_run_once_dead(id, left.status, left.give_up_at)
@@ -184,6 +198,41 @@ pub fn Programs.do_due_work(edit self) {
 
   @release_pending()
   for id in ids { @start_if_due(id, Clock.monotonic()) }
+}
+
+fn Programs.check_health(edit self, id: ProgramId, now: MonotonicTime) {
+  require id < @all.size
+
+  // `now` is from before the look, so the run has lasted at least this long.
+  spec program = old @all[id]
+  claim before Lifecycle.mark_alive(_, uptime) {
+    last Group.is_leader_alive returned true
+      and program.alive_since is some(since)
+      and uptime == now - since
+  }
+
+  claim if program.alive_since is some(since)
+      and now - since >= program.config.restart.healthy_after {
+    program.lifecycle.is_healthy() or Group.is_leader_alive called
+  }
+
+  claim if Group.is_leader_alive returned true and Exec.has_ended returned false {
+    @all[id].lifecycle.is_healthy()
+  }
+
+  since = @all[id].alive_since else return
+  if @all[id].lifecycle.is_healthy() or now - since < @all[id].config.restart.healthy_after {
+    return
+  }
+
+  group = @all[id].group else panic("a process has a group until its run ends")
+
+  // Where /proc doesn't show it, a dead process seems alive until it's reaped.
+  if group.is_leader_alive() and @processes.child(id) is some(child) and not Exec.has_ended(child) {
+    @all[id].lifecycle.mark_alive(now - since)
+  } else {
+    @all[id].alive_since = none
+  }
 }
 
 // Finds a program that's in the config.
@@ -432,6 +481,7 @@ fn Programs.launch(edit self, id: ProgramId) {
   match started {
     :started(child) => {
       pid = Exec.pid(child)
+      @all[id].alive_since = Clock.monotonic()
       @all[id].group = Group.led_by(pid)
       @all[id].report_start(pid)
     }
@@ -464,6 +514,7 @@ fn Programs.end_run_once_dead(edit self, id: ProgramId, status: Status, give_up_
   claim Programs.end_run called or @all[id].leftovers?.status == status
 
   edit program = @all[id]
+  program.alive_since = none
   group = program.group else panic("only a process can exit")
   if not group.kill() {
     now = Clock.monotonic()
