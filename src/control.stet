@@ -453,6 +453,7 @@ fn Control.offer_lines(edit self, client: ClientId, max_lag: MaxLag, now: Monoto
       or (control.viewers[client].unread == was.unread
         and last Net.unacked_bytes returned queued
         and queued == was.unread.in_socket)
+      or now + max_lag.time == now  // The clock has reached its end.
   }
 
   edit viewer = @viewers[client]

@@ -11,7 +11,7 @@ const own_files = 17
 
 const close_on_exec = 0x8_0000
 
-pub type OpenFiles { pub readonly limit: Int, pub readonly taken: Size }
+pub type OpenFiles { pub readonly limit: Int, pub readonly taken: Size } where limit >= 0
 
 pub fn OpenFiles.at_start() -> OpenFiles {
   :ok(limit, _) = Process.resource_limit(:files) else panic("Linux always has this limit")
