@@ -1,9 +1,7 @@
 # Notes
 
 ## Open questions
-- **May jitter take a wait over the cap, or under the wait before it?** It doesn't, since rule 1
-  outranks the setting. So at 20, a usual wait of 30 s at the default cap becomes one from 24 to
-  30 s, and not to 36 s. "Jitter" below has the rest.
+None.
 
 ## Rules that must always hold
 1. The wait before a restart is never over the cap, and never shrinks as the failures add up.
@@ -31,8 +29,6 @@ Their limits:
 - Rule 3: a dead program's pipe is drained even if every viewer is full, so that no viewer can delay
   the record of its exit.
 - Rules 4 and 5: at a shutdown, the rest of a line has to fit in the socket. README.md has the size.
-- Rule 15: a viewer may still be cut off for `max_lag.bytes`, for holding up a stop, or at a
-  shutdown.
 - Rules 6 and 10: a process that outlasts SIGKILL, as when it's stuck on a disk, is given up on
   within about 15 s. The exit is recorded, as `unknown` if it wasn't seen, and the program may start
   again.
@@ -42,6 +38,8 @@ Their limits:
 - Rule 6: a stop ends with the program's removal. A name that's added back starts.
 - Rule 13: a request or a reload may skip a wait, and a program that's held or pending stays down
   beyond it.
+- Rule 15: a viewer may still be cut off for `max_lag.bytes`, for holding up a stop, or at a
+  shutdown.
 
 ## Other rules
 - A program that exits with 0 stays down. It's listed as `finished` until an operator starts it, or

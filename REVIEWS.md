@@ -1,4 +1,6 @@
 # Reviews
+Bugs 1 to 3 below have since been fixed, and so have the stray signals and the open files. The owner
+has accepted the other points as limits.
 
 ## 2027-01-07, at 716b0ce
 I ran the built program with real processes and sockets, and found two bugs.
