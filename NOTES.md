@@ -4,111 +4,110 @@
 None.
 
 ## Rules that must always hold
-1. The wait before a restart is never over the cap, and never shrinks as the failures add up.
-2. Every exit is recorded with its status before that program starts again.
-3. A program's output is read only while it has no viewers, or one of them has room.
-4. A line that I'm sent is never split, or mixed with another program's.
-5. As a viewer I get every line in order, or else I'm cut off and told exactly how much I missed.
-   That goes for a shutdown too.
-6. A program never runs twice at once, and one that I stopped stays stopped.
-7. A crashed program comes back, until it has failed quickly the set number of times in a row.
-8. No viewer can use up a program's grace, keep a program down, or keep an operator out.
-9. A reload never stops or starts a program whose entry is unchanged. One that's refused, or a dry
-   run, changes nothing at all.
-10. Nothing that a reload starts runs beside anything that it stops.
-11. Through any reloads, each exit is recorded once under its own name, and my requests and viewers
-    reach only the programs that I named.
-12. No wait is further from its usual length than `jitter_percent` allows. Without the setting,
-    it's exactly the usual one.
-13. The wait that I'm told is the one that the supervisor keeps to.
-14. Unless the supervisor is killed or the exits file stays unwritable, every exit is recorded once,
-    at a shutdown too.
-15. As a viewer that keeps reading at the least rate, I'm never cut off for taking too long.
-
-Their limits:
-- Rule 3: a dead program's pipe is drained even if every viewer is full, so that no viewer can delay
-  the record of its exit.
-- Rules 4 and 5: at a shutdown, the rest of a line has to fit in the socket. README.md has the size.
-- Rules 6 and 10: a process that outlasts SIGKILL, as when it's stuck on a disk, is given up on
-  within about 15 s. The exit is recorded, as `unknown` if it wasn't seen, and the program may start
-  again.
-- Rules 6 and 10: if a run's helper is killed, a process that has left the run's group runs on. So
-  does the rest of the group, if the supervisor is killed too.
-- Rule 6: a supervisor that follows a killed one doesn't wait for the old programs to finish dying.
-- Rule 6: a stop ends with the program's removal. A name that's added back starts.
-- Rule 13: a request or a reload may skip a wait, and a program that's held or pending stays down
-  beyond it.
-- Rule 15: a viewer may still be cut off for `max_lag.bytes`, for holding up a stop, or at a
-  shutdown.
+1. **The wait before a restart** is never over the cap, and never shrinks as the failures add up.
+   It's no further from its usual length than `jitter_percent` allows, and the wait that I'm told is
+   the one that the supervisor keeps to.
+   - A request or a reload may skip a wait, and a program that's held or pending stays down beyond
+     it.
+2. **A crashed program comes back,** until it has failed quickly the set number of times in a row.
+3. **Every exit is recorded once,** with its status and under its own name, before that program
+   starts again. That goes for any reloads, and for a shutdown too.
+   - An exit goes unrecorded if the supervisor is killed, or if the exits file stays unwritable until
+     a shutdown has ended.
+4. **A program never runs twice at once,** and nothing that a reload starts runs beside anything
+   that it stops.
+   - A process that outlasts SIGKILL, as when it's stuck on a disk, is given up on within about 15 s.
+     The exit is recorded, as `unknown` if it wasn't seen, and the program may start again.
+   - If a run's helper is killed, a process that has left the run's group runs on. So does the rest
+     of the group, if the supervisor is killed too.
+   - A supervisor that follows a killed one doesn't wait for the old programs to finish dying.
+5. **A program that I stopped stays stopped.**
+   - A stop ends with the program's removal. A name that's added back starts.
+6. **A reload never stops or starts a program whose entry is unchanged.** One that's refused, or a
+   dry run, changes nothing at all. Through any reloads, my requests and viewers reach only the
+   programs that I named.
+7. **A program's output is read only while it has no viewers, or one of them has room.**
+   - A dead program's pipe is drained even if every viewer is full, so that no viewer can delay the
+     record of its exit.
+8. **As a viewer I get every line in order,** or else I'm cut off and told exactly how much I missed.
+   No line is split, or mixed with another program's. That goes for a shutdown too.
+   - At a shutdown, the rest of a line has to fit in the socket. README.md has the size.
+9. **As a viewer that keeps reading at the least rate, I'm never cut off for taking too long.**
+   - I may still be cut off for `max_lag.bytes`, for holding up a stop, or at a shutdown.
+10. **No viewer can use up a program's grace, keep a program down, or keep an operator out.**
 
 ## Other rules
+### Runs
+- A program gets the supervisor's variables and working folder, and no input.
 - A program that exits with 0 stays down. It's listed as `finished` until an operator starts it, or
   a reload gives it a new command.
-- A program whose exit can't be recorded, as on a full disk, stays down and is listed as `held`. The
-  write is tried again each second. To put uptime first, pass `--exits /dev/null`.
-- A stuck viewer is cut off after `max_lag.ms`, even if it's the only one. Its socket is looked at
-  every 100 ms, or four times in `max_lag.ms` if that's more often, so it may get two looks longer.
-- A line over `max_line_bytes` is left out whole, and a note takes its place once it ends.
-- A daemon under a wrapper script without `exec` gets 60 s of grace at most.
-- Only root and the supervisor's own user may connect. Beyond 272 connections, or as many as the
-  open files allow, a new one waits. A request may have 64 KiB.
-- Every configured program has its open files set aside, even if it's stopped. One that a reload
-  removes keeps them until it has ended, and those that it adds then take them over.
-- Without /proc, inherited files aren't counted against the limit.
-- A connection that has sent no whole request 60 s after it got its place gets `.error no request`,
-  and is closed.
-- A wrong config or command line exits with 2, and a request that fails or a viewer that's cut off
-  exits with 1.
-- The lock file is private to the user who first ran the supervisor, and stays after it ends.
+- A program that can't be started counts as a quick failure, and is recorded like an exit.
 - `healthy_after_ms` is counted from when the process had been started, and it's that process which
   has to be alive, and not one that it left behind.
-- A program that can't be started counts as a quick failure, and is recorded like an exit.
 - A crash after a healthy run sets the count of quick failures to 0, and so does any request that
   starts or stops the program. A start or a restart skips any wait.
-- `start`, `stop` and `restart` answer once they're done. The latest request wins, so a restart that
-  a stop overtakes gets an error. Starting a running program or stopping a stopped one does nothing.
-- A request that overtakes a stop gives the program no new grace, and its viewers no new second.
-- A program gets the supervisor's variables and working folder, and no input. When it ends, whatever
-  it started is killed. If the supervisor is killed, so are the programs, and those exits aren't
-  recorded.
 - If a run's helper is killed, the run counts as killed by that signal. During a stop, what's left
   of it may first get the rest of its grace.
 - A run ends with its process, even if another one still has its pipes. Those are closed 200 ms
   later.
 - A program that reads from the supervisor's terminal is sent SIGTERM. Its exit counts like any
   other.
-- A shutdown tries every 50 ms to record its exits, for up to 5 s from the signal or from the last
-  program's end, whichever is later. Meanwhile viewers stay attached, and `list` is answered. It
-  exits with 1 only if an exit is still unrecorded after that.
-- At a shutdown, a viewer that was already cut off may be told that it missed more than the log
-  said, since the note then also counts the lines that were still on their way.
-- A viewer that's cut off or detached keeps its place among the viewers until the rest of its reply
-  fits in its socket, or it closes the connection.
-- Lines keep their order within standard output and within standard error, but not between the two.
-  A last line with no newline is sent when the program ends.
-- The supervisor's notes count as lines, both among the recent ones and in what a viewer missed.
-- On a terminal, `attach` replaces control characters other than tabs. In a pipe it changes nothing.
-- The exits file is only ever added to, and may be moved away to rotate it. Run numbers begin at 1
-  each time that the supervisor starts.
-- A new exits file is private to the supervisor's user, since exits can't be recorded while anyone
-  has it locked. One that's already there keeps its mode.
-- If the log's reader stalls, log lines are dropped. The exits file isn't affected.
 
-Jitter:
+### Jitter
 - A wait is picked evenly from those that `jitter_percent` allows, leaving out any that's over the
   cap, or shorter than the program's last wait.
-- Once the usual wait has stopped growing at the cap, a program keeps the wait that it has. New
-  picks could only go up, so all programs would end up with the same one.
 - Whatever sets the count of quick failures to 0 also forgets the last wait.
 - Picks are in steps of 1 ms, so a usual wait of a few milliseconds may get no jitter. The log's
   `delay_ms` leaves out any fraction that comes from the config, and `list` rounds up to seconds.
 
-Reloads:
+### The exits file and the log
+- A program whose exit can't be recorded, as on a full disk, stays down and is listed as `held`. To
+  put uptime first, pass `--exits /dev/null`.
+- A write that fails is tried again each second, or every 50 ms during a shutdown. A shutdown's 5 s
+  count from the signal, if that's later than the last program's end. Meanwhile viewers stay
+  attached, and `list` is answered.
+- The exits file is only ever added to, and may be moved away to rotate it. Run numbers begin at 1
+  each time that the supervisor starts.
+- A new exits file is private to the supervisor's user, since exits can't be recorded while anyone
+  has it locked. One that's already there keeps its mode.
+- The lock file is private to the user who first ran the supervisor, and stays after it ends.
+- If the log's reader stalls, log lines are dropped. The exits file isn't affected.
+
+### Requests
+- A wrong config or command line exits with 2, and a request that fails or a viewer that's cut off
+  exits with 1.
+- `start`, `stop` and `restart` answer once they're done. The latest request wins, so a restart that
+  a stop overtakes gets an error. Starting a running program or stopping a stopped one does nothing.
+- A request that overtakes a stop gives the program no new grace, and its viewers no new second.
+- Only root and the supervisor's own user may connect. Beyond 272 connections, or as many as the
+  open files allow, a new one waits. A request may have 64 KiB.
+- A connection that has sent no whole request 60 s after it got its place gets `.error no request`,
+  and is closed.
+
+### Viewers
+- Lines keep their order within standard output and within standard error, but not between the two.
+  A last line with no newline is sent when the program ends.
+- A line over `max_line_bytes` is left out whole, and a note takes its place once it ends.
+- The supervisor's notes count as lines, both among the recent ones and in what a viewer missed.
+- A stuck viewer is cut off after `max_lag.ms`, even if it's the only one. Its socket is looked at
+  every 100 ms, or four times in `max_lag.ms` if that's more often, so it may get two looks longer.
+- A viewer that's cut off or detached keeps its place among the viewers until the rest of its reply
+  fits in its socket, or it closes the connection.
+- At a shutdown, a viewer that was already cut off may be told that it missed more than the log
+  said, since the note then also counts the lines that were still on their way.
+- On a terminal, `attach` replaces control characters other than tabs. In a pipe it changes nothing.
+
+### Open files
+- Every configured program has its open files set aside, even if it's stopped. One that a reload
+  removes keeps them until it has ended, and those that it adds then take them over.
+- A reload counts the viewers that still hold a place, and all other connections if there are more
+  than 16.
+- Without /proc, inherited files aren't counted against the limit.
+
+### Reloads
 - `reload` and SIGHUP read the config again, and log the outcome. If `serve` would refuse it, the
   answer is `.error` with the reason, on one line. A config that's a pipe or a device is refused
   too, since reading it could hang the supervisor.
-- For the open files, a reload counts the viewers that still hold a place, and all other connections
-  if there are more than 16.
 - Programs are matched by name, and compared with their defaults filled in. An unchanged one keeps
   its process, state, wait, count and viewers. `list` follows the new config's order.
 - An *added* program starts. A name that was there earlier carries on its run numbers, but has no
@@ -122,8 +121,8 @@ Reloads:
   0, and starts it if it's waiting or has given up. Otherwise it keeps its state.
 - `recent_lines` and `max_lag` apply at once. A run keeps the `stop_grace_ms` and `max_line_bytes`
   that it began with.
-- Stops come first, all together. Until they've all ended, what the reload starts is listed as
-  `pending`, once it has no process. A `start` or `restart` of it waits too, even after a `stop`.
+- The stops go all together. Until they've all ended, what the reload starts is listed as `pending`,
+  once it has no process. A `start` or `restart` of it waits too, even after a `stop`.
 - A program that's both pending and held counts as held, in `list` and for `start` and `restart`.
 - The answer comes once the stops and starts are done. It has a line for each program that differs,
   in byte order, and then `set KEY` for `recent_lines`, `max_line_bytes` and `max_lag`, if they
