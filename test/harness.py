@@ -1,13 +1,16 @@
 """Helpers for running the built supervisor with real processes, pipes, sockets and signals."""
 import contextlib
 import json
+import multiprocessing
 import os
 import re
 import resource
 import socket
 import subprocess
+import sys
 import tempfile
 import time
+from concurrent.futures import ProcessPoolExecutor
 from pathlib import Path
 
 PROGRAM = os.environ["PROGRAM"]
@@ -162,8 +165,27 @@ def check_reply(reply, owed):
     return missed.count(b"\n")
 
 
-def run_all(tests):
-    for test in tests:
-        began = time.monotonic()
-        test()
-        print(f"{test.__name__}: {time.monotonic() - began:.1f}s", flush=True)
+def new_processes(count):
+    """Returns a pool for running supervisors side by side, as each needs its own working folder."""
+    return ProcessPoolExecutor(count, multiprocessing.get_context("fork"))
+
+
+def run_test(test):
+    began = time.monotonic()
+    test()
+    print(f"{test.__name__}: {time.monotonic() - began:.1f}s", flush=True)
+
+
+def run_tests(side_by_side=False):
+    """Runs each of the script's functions whose name begins with `test_`."""
+    # Going by the source shows up a test that's below this call, or hidden by another of its name.
+    script = sys.modules["__main__"]
+    names = re.findall(r"^def (test_\w+)", Path(script.__file__).read_text(), re.MULTILINE)
+    assert names and len(set(names)) == len(names), names
+    tests = [getattr(script, name) for name in names]
+    if side_by_side:
+        with new_processes(len(tests)) as pool:
+            list(pool.map(run_test, tests))
+    else:
+        for test in tests:
+            run_test(test)

@@ -10,7 +10,7 @@ from pathlib import Path
 
 from harness import (
     COMMAND, SERVE, connect, enter_new_folder, is_answered_within_a_second, limiting_files,
-    read_to_end, records, run_all, send, serving, shell, sleeper, starts, wait_until,
+    read_to_end, records, run_tests, send, serving, shell, sleeper, starts, wait_until,
 )
 
 DOZEN = [sleeper(f"p{number}") for number in range(12)]
@@ -47,7 +47,7 @@ def check_that_crashed_programs_come_back(names):
     )
 
 
-def viewers_keep_no_program_down_and_no_operator_out():
+def test_viewers_keep_no_program_down_and_no_operator_out():
     enter_new_folder(DOZEN)
     with serving(preexec_fn=limiting_files(256)):
         attached, _refused = attach_many(250)
@@ -70,13 +70,13 @@ def viewers_keep_no_program_down_and_no_operator_out():
                 assert b"p0 note: was killed by signal 15\n" in lines
 
 
-def a_limit_that_is_too_low_starts_nothing():
+def test_a_limit_that_is_too_low_starts_nothing():
     enter_new_folder([shell(f"p{number}", "touch ran") for number in range(12)])
     result = subprocess.run(COMMAND + SERVE, preexec_fn=limiting_files(64), capture_output=True, timeout=5)
     assert result.returncode == 1 and TOO_LOW in result.stderr and not Path("ran").exists()
 
 
-def with_room_there_are_256_viewers():
+def test_with_room_there_are_256_viewers():
     enter_new_folder(DOZEN)
     with serving(preexec_fn=limiting_files(1024)):
         assert [len(clients) for clients in attach_many(257)] == [256, 1]
@@ -131,7 +131,7 @@ def check_limit(count, viewers, inherited):
     assert not any("reached its limit" in r["msg"] for r in log)
 
 
-def whatever_the_limit_all_that_is_let_in_fits():
+def test_whatever_the_limit_all_that_is_let_in_fits():
     draw = random.Random(1)
     for viewers in [0, 1, 5, 6, 50, 200]:
         inherited = [os.open("/dev/null", os.O_RDONLY) for _ in range(draw.choice([0, 20]))]
@@ -140,9 +140,4 @@ def whatever_the_limit_all_that_is_let_in_fits():
             os.close(descriptor)
 
 
-run_all([
-    viewers_keep_no_program_down_and_no_operator_out,
-    a_limit_that_is_too_low_starts_nothing,
-    with_room_there_are_256_viewers,
-    whatever_the_limit_all_that_is_let_in_fits,
-])
+run_tests()

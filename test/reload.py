@@ -10,7 +10,7 @@ from concurrent.futures import ThreadPoolExecutor
 from pathlib import Path
 
 from harness import (
-    COMMAND, ask, attach, is_running, read_pid, read_to_end, records, run_all, send, shell,
+    COMMAND, ask, attach, is_running, read_pid, read_to_end, records, run_tests, send, shell,
     sleeper, starts, supervising, wait_until,
 )
 
@@ -24,7 +24,7 @@ def reload():
     return read_to_end(send("reload")).decode()
 
 
-def sighup_reloads_during_a_flood_and_under_nohup():
+def test_sighup_reloads_during_a_flood_and_under_nohup():
     for disposition in [signal.SIG_IGN, signal.SIG_DFL]:
         signal.signal(signal.SIGHUP, disposition)
         flood = {"name": "flood", "command": ["yes"]}
@@ -41,7 +41,7 @@ def sighup_reloads_during_a_flood_and_under_nohup():
             assert starts()["flood"] == pid and is_running(pid)
 
 
-def sighup_still_ends_a_viewer():
+def test_sighup_still_ends_a_viewer():
     with supervising([sleeper("a")]):
         with subprocess.Popen(COMMAND + ["attach", "a"], stdout=subprocess.PIPE) as viewer:
             viewer.stdout.readline()
@@ -49,7 +49,7 @@ def sighup_still_ends_a_viewer():
             assert viewer.wait(30) == -signal.SIGHUP
 
 
-def a_config_may_become_a_link_but_a_pipe_holds_nothing_up():
+def test_a_config_may_become_a_link_but_a_pipe_holds_nothing_up():
     with supervising([]):
         os.mkdir("releases")
         set_programs([sleeper("a")], "releases/2.json")
@@ -74,7 +74,7 @@ time.sleep(100)
 """
 
 
-def a_renamed_daemon_finds_its_port_free():
+def test_a_renamed_daemon_finds_its_port_free():
     def server(name):
         return {"name": name, "command": [sys.executable, "-c", SERVER, f"reload-{os.getpid()}", name]}
 
@@ -88,7 +88,7 @@ def a_renamed_daemon_finds_its_port_free():
         assert [(exit["program"], exit["code"]) for exit in records("exits")] == [("old", 0)]
 
 
-def reloads_signals_and_requests_at_once_lose_no_exit():
+def test_reloads_signals_and_requests_at_once_lose_no_exit():
     def reconfigure(supervisor):
         for number in range(60):
             set_programs([steady, sleeper(f"p{number % 3}"), sleeper("changing", 100 + number)])
@@ -112,7 +112,7 @@ def reloads_signals_and_requests_at_once_lose_no_exit():
     assert sorted((exit["program"], exit["run"]) for exit in records("exits")) == sorted(started)
 
 
-def two_hundred_programs_are_replaced_together():
+def test_two_hundred_programs_are_replaced_together():
     def generation(prefix):
         return [shell(f"{prefix}{n}", "trap '' TERM; exec sleep 100", stop_grace_ms=500) for n in range(200)]
 
@@ -125,11 +125,4 @@ def two_hundred_programs_are_replaced_together():
         assert ask("list").stdout.count("running") == 200
 
 
-run_all([
-    sighup_reloads_during_a_flood_and_under_nohup,
-    sighup_still_ends_a_viewer,
-    a_config_may_become_a_link_but_a_pipe_holds_nothing_up,
-    a_renamed_daemon_finds_its_port_free,
-    reloads_signals_and_requests_at_once_lose_no_exit,
-    two_hundred_programs_are_replaced_together,
-])
+run_tests()

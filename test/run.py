@@ -14,11 +14,11 @@ from pathlib import Path
 
 from harness import (
     AWAIT_GO, PROGRAM, SERVE, TOP, ask, attach, is_running, read_pid, read_to_end, read_until_exits,
-    records, run_all, send, serving, shell, supervising, wait_until,
+    records, run_tests, send, serving, shell, supervising, wait_until,
 )
 
 
-def each_run_finds_the_earlier_exits_recorded():
+def test_each_run_finds_the_earlier_exits_recorded():
     restart = {"base_delay_ms": 1, "max_delay_ms": 4, "max_quick_failures": 30}
     with supervising([shell("a", "wc -l < exits >> seen; kill -SEGV $$", restart=restart)]):
         wait_until(lambda: "gave up" in ask("list").stdout)
@@ -26,7 +26,7 @@ def each_run_finds_the_earlier_exits_recorded():
         assert [exit["signal"] for exit in records("exits")] == [11] * 30
 
 
-def a_stalled_or_closed_log_loses_no_exit():
+def test_a_stalled_or_closed_log_loses_no_exit():
     restart = {"base_delay_ms": 1, "max_delay_ms": 1, "max_quick_failures": 300}
     with supervising([shell("a", "exit 1", restart=restart)], subprocess.PIPE) as supervisor:
         wait_until(lambda: len(records("exits")) == 300)
@@ -35,7 +35,7 @@ def a_stalled_or_closed_log_loses_no_exit():
         wait_until(lambda: len(records("exits")) == 600)
 
 
-def no_other_user_can_open_the_exits_file_to_lock_it():
+def test_no_other_user_can_open_the_exits_file_to_lock_it():
     os.umask(0o022)
     with supervising([shell("a", "touch own; exec sleep 100")]):
         os.rename("exits", "rotated")
@@ -45,7 +45,7 @@ def no_other_user_can_open_the_exits_file_to_lock_it():
         assert modes == [0o600, 0o600, 0o644], modes
 
 
-def a_program_starts_as_it_would_from_a_shell():
+def test_a_program_starts_as_it_would_from_a_shell():
     os.environ["GREETING"] = "hello"
     script = "echo $GREETING $(grep -E 'NoNewPrivs|SigBlk' /proc/self/status)"
     expected = subprocess.check_output(["sh", "-c", script], text=True)
@@ -55,7 +55,7 @@ def a_program_starts_as_it_would_from_a_shell():
         assert read_until_exits(viewer, 1)[0] == f"a out: {expected}"
 
 
-def a_stop_ends_all_that_a_program_started():
+def test_a_stop_ends_all_that_a_program_started():
     polite = shell("polite", "trap 'exit 7' TERM; sleep 100 & echo $! > helper; wait")
     stubborn = shell("stubborn", "trap '' TERM; echo $$ > pid; sleep 100", stop_grace_ms=200)
     with supervising([polite, stubborn]):
@@ -65,7 +65,7 @@ def a_stop_ends_all_that_a_program_started():
         assert [(e.get("code"), e.get("signal")) for e in records("exits")] == [(7, None), (None, 9)]
 
 
-def no_program_outlives_a_killed_supervisor():
+def test_no_program_outlives_a_killed_supervisor():
     with supervising([shell("a", "setsid sleep 100 & echo $! > helper; wait")]) as supervisor:
         helper = read_pid("helper")
         supervisor.kill()
@@ -73,7 +73,7 @@ def no_program_outlives_a_killed_supervisor():
         wait_until(lambda: not is_running(helper))
 
 
-def a_crash_is_noticed_while_another_process_holds_the_pipe():
+def test_a_crash_is_noticed_while_another_process_holds_the_pipe():
     for stream, label in [(1, "out"), (2, "err")]:
         script = f"[ -e pid ] && exec sleep 100; echo $$ > pid; {AWAIT_GO}; printf bye >&{stream}; exit 3"
         with supervising([shell("a", script, restart={"base_delay_ms": 1})]):
@@ -86,7 +86,7 @@ def a_crash_is_noticed_while_another_process_holds_the_pipe():
                 wait_until(lambda: [r["msg"] for r in records("log")].count("started") == 2)
 
 
-def a_dead_programs_pipe_is_emptied_however_late_that_is():
+def test_a_dead_programs_pipe_is_emptied_however_late_that_is():
     grow_pipe = "import fcntl; fcntl.fcntl(1, fcntl.F_SETPIPE_SZ, 1 << 20)"
     flood = f"{sys.executable} -c '{grow_pipe}'; seq 150000"
     with supervising([shell("a", f"echo $$ > pid; {AWAIT_GO}; {flood}")]) as supervisor:
@@ -104,7 +104,7 @@ def a_dead_programs_pipe_is_emptied_however_late_that_is():
             assert read_until_exits(viewer, 1)[:-1] == [f"a out: {n}\n" for n in range(1, 150001)]
 
 
-def operators_are_served_during_a_flood():
+def test_operators_are_served_during_a_flood():
     with supervising([{"name": "flood", "command": ["yes"]}, shell("a", "exec sleep 100")]):
         with ThreadPoolExecutor(8) as pool:
             results = list(pool.map(lambda _: ask("restart", "a"), range(40)))
@@ -118,7 +118,7 @@ def operators_are_served_during_a_flood():
     assert [exit["run"] for exit in records("exits") if exit["program"] == "a"] == list(runs)
 
 
-def a_second_supervisor_starts_nothing_even_without_the_socket():
+def test_a_second_supervisor_starts_nothing_even_without_the_socket():
     os.umask(0o022)
     with supervising([shell("a", "echo $$ >> pid; exec sleep 100")]) as first:
         pid = read_pid("pid")
@@ -139,7 +139,7 @@ def a_second_supervisor_starts_nothing_even_without_the_socket():
             assert "running" in ask("list").stdout
 
 
-def a_killed_helper_leaves_no_second_copy():
+def test_a_killed_helper_leaves_no_second_copy():
     script = "echo $PPID > helper; sh -c 'echo $$ > pid; exec sleep 100'; echo done"
     with supervising([shell("a", script, restart={"base_delay_ms": 1})]):
         first = read_pid("pid")
@@ -192,7 +192,7 @@ def is_locked(file):
     return False
 
 
-def however_a_run_ends_without_its_helper_nothing_of_it_is_left():
+def test_however_a_run_ends_without_its_helper_nothing_of_it_is_left():
     Path(TOP, "daemon.py").write_text(DAEMON)
     kinds = ["plain", "flooding", "forking", "slow_to_die"]
     for kind, action in itertools.product(kinds, ["crash", "stop", "restart", "shutdown"]):
@@ -225,7 +225,7 @@ def waits():
     return {r["program"]: r["delay_ms"] for r in records("log") if r["msg"] == "will restart"}
 
 
-def each_supervisor_picks_its_own_waits_and_keeps_to_them():
+def test_each_supervisor_picks_its_own_waits_and_keeps_to_them():
     restart = {"jitter_percent": 20, "max_quick_failures": 2}
     programs = [{"name": f"p{n}", "command": ["false"], "restart": restart} for n in range(40)]
     rounds = []
@@ -245,7 +245,7 @@ def each_supervisor_picks_its_own_waits_and_keeps_to_them():
     assert sorted(rounds[0].values()) != sorted(rounds[1].values())
 
 
-def a_healthy_program_that_is_killed_gets_a_picked_wait():
+def test_a_healthy_program_that_is_killed_gets_a_picked_wait():
     restart = {"jitter_percent": 20, "healthy_after_ms": 100}
     with supervising([shell("a", "echo $$ > pid; exec sleep 100", restart=restart)]):
         viewer, pid = attach("a"), read_pid("pid")
@@ -265,20 +265,20 @@ def quick_failures():
 BRIEFLY_HEALTHY = {"healthy_after_ms": 100, "max_quick_failures": 1}
 
 
-def a_crash_at_once_is_quick_however_many_start_with_it():
+def test_a_crash_at_once_is_quick_however_many_start_with_it():
     programs = [{"name": f"p{n}", "command": ["false"], "restart": BRIEFLY_HEALTHY} for n in range(200)]
     with supervising(programs):
         wait_until(lambda: ask("list").stdout.count("gave up") == 200)
         assert len(records("exits")) == 200, len(records("exits"))
 
 
-def a_run_is_found_healthy_with_no_client_connected():
+def test_a_run_is_found_healthy_with_no_client_connected():
     with supervising([shell("a", "sleep 0.5; exit 1", restart=BRIEFLY_HEALTHY)]):
         time.sleep(3)
         assert [r["msg"] for r in records("log")].count("started") >= 3 and set(quick_failures()) == {0}
 
 
-def however_late_a_crash_is_noticed_it_is_quick():
+def test_however_late_a_crash_is_noticed_it_is_quick():
     restart = {"healthy_after_ms": 1000, "max_quick_failures": 1}
     script = f"echo $PPID > helper; echo $$ > pid; {AWAIT_GO}; exit 1"
     for late in ["supervisor", "helper"]:
@@ -294,7 +294,7 @@ def however_late_a_crash_is_noticed_it_is_quick():
             assert quick_failures() == [1], late
 
 
-def a_program_whose_main_thread_has_ended_is_still_running():
+def test_a_program_whose_main_thread_has_ended_is_still_running():
     script = "import ctypes, os, threading; threading.Timer(1, os._exit, [1]).start(); ctypes.CDLL(None).pthread_exit(0)"
     restart = {"healthy_after_ms": 700, "max_quick_failures": 1}
     with supervising([{"name": "a", "command": [sys.executable, "-c", script], "restart": restart}]):
@@ -302,23 +302,4 @@ def a_program_whose_main_thread_has_ended_is_still_running():
         assert quick_failures()[0] == 0
 
 
-run_all([
-    each_run_finds_the_earlier_exits_recorded,
-    a_stalled_or_closed_log_loses_no_exit,
-    no_other_user_can_open_the_exits_file_to_lock_it,
-    a_program_starts_as_it_would_from_a_shell,
-    a_stop_ends_all_that_a_program_started,
-    no_program_outlives_a_killed_supervisor,
-    a_crash_is_noticed_while_another_process_holds_the_pipe,
-    a_dead_programs_pipe_is_emptied_however_late_that_is,
-    operators_are_served_during_a_flood,
-    a_second_supervisor_starts_nothing_even_without_the_socket,
-    a_killed_helper_leaves_no_second_copy,
-    however_a_run_ends_without_its_helper_nothing_of_it_is_left,
-    each_supervisor_picks_its_own_waits_and_keeps_to_them,
-    a_healthy_program_that_is_killed_gets_a_picked_wait,
-    a_crash_at_once_is_quick_however_many_start_with_it,
-    a_run_is_found_healthy_with_no_client_connected,
-    however_late_a_crash_is_noticed_it_is_quick,
-    a_program_whose_main_thread_has_ended_is_still_running,
-])
+run_tests()

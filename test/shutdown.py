@@ -7,9 +7,7 @@ import subprocess
 import time
 from pathlib import Path
 
-from harness import (
-    PROGRAM, enter_new_folder, records, run_all, sleeper, supervising, wait_until,
-)
+from harness import PROGRAM, enter_new_folder, records, run_tests, sleeper, supervising, wait_until
 
 NAMES = [f"p{number:02}" for number in range(12)]
 SLEEPERS = [sleeper(name) for name in NAMES]
@@ -26,7 +24,7 @@ def reading_exits():
         yield
 
 
-def a_shutdown_outlasts_a_readers_lock():
+def test_a_shutdown_outlasts_a_readers_lock():
     for seconds in [0.1, 3]:
         with supervising(SLEEPERS) as supervisor:
             with reading_exits():
@@ -35,7 +33,7 @@ def a_shutdown_outlasts_a_readers_lock():
             assert supervisor.wait(30) == 0 and has_each_exit_once(records("exits"))
 
 
-def a_lock_that_stays_leaves_the_exits_in_the_log():
+def test_a_lock_that_stays_leaves_the_exits_in_the_log():
     with supervising(SLEEPERS) as supervisor, reading_exits():
         began = time.monotonic()
         supervisor.terminate()
@@ -43,13 +41,13 @@ def a_lock_that_stays_leaves_the_exits_in_the_log():
         assert has_each_exit_once(r for r in records("log") if r["msg"] == "exited")
 
 
-def with_no_lock_a_shutdown_is_quick():
+def test_with_no_lock_a_shutdown_is_quick():
     with supervising(SLEEPERS) as supervisor:
         supervisor.terminate()
         assert supervisor.wait(1) == 0 and has_each_exit_once(records("exits"))
 
 
-def two_supervisors_share_a_file_and_shut_down_together():
+def test_two_supervisors_share_a_file_and_shut_down_together():
     def start(name, programs):
         Path(f"{name}.json").write_text(json.dumps({"programs": programs}))
         command = [PROGRAM, "-s", name, "serve", "--config", f"{name}.json", "--exits", "exits"]
@@ -70,9 +68,4 @@ def two_supervisors_share_a_file_and_shut_down_together():
                 supervisor.kill()
 
 
-run_all([
-    a_shutdown_outlasts_a_readers_lock,
-    a_lock_that_stays_leaves_the_exits_in_the_log,
-    with_no_lock_a_shutdown_is_quick,
-    two_supervisors_share_a_file_and_shut_down_together,
-])
+run_tests()

@@ -9,7 +9,7 @@ import time
 from pathlib import Path
 
 from harness import (
-    COMMAND, SERVE, ask, attach, enter_new_folder, read_pid, records, run_all, shell, sleeper,
+    COMMAND, SERVE, ask, attach, enter_new_folder, read_pid, records, run_tests, shell, sleeper,
     starts, supervising, wait_until,
 )
 
@@ -27,7 +27,7 @@ FATAL = [
 POLITE = shell("a", "trap 'touch cleaned; exit 0' TERM; echo $$ > pid; sleep 100 & wait")
 
 
-def stray_signals_change_nothing_and_sigquit_shuts_down():
+def test_stray_signals_change_nothing_and_sigquit_shuts_down():
     with supervising([POLITE]) as supervisor:
         pid, viewer = read_pid("pid"), attach("a")
         for number in STRAY:
@@ -42,7 +42,7 @@ def stray_signals_change_nothing_and_sigquit_shuts_down():
         assert [exit["code"] for exit in records("exits")] == [0]
 
 
-def those_signals_still_kill_a_program():
+def test_those_signals_still_kill_a_program():
     with supervising([{**sleeper("a"), "restart": {"max_delay_ms": 1, "max_quick_failures": 99}}]):
         numbers = STRAY + [signal.SIGQUIT]
         for number in numbers:
@@ -52,7 +52,7 @@ def those_signals_still_kill_a_program():
         assert [exit["signal"] for exit in records("exits")] == numbers
 
 
-def only_the_listed_signals_keep_a_program_from_its_clean_stop():
+def test_only_the_listed_signals_keep_a_program_from_its_clean_stop():
     resource.setrlimit(resource.RLIMIT_CORE, (0, 0))
     fatal = []
     for number in range(1, signal.SIGRTMAX + 1):
@@ -76,7 +76,7 @@ def send_every_stray_signal(supervisor, times):
         supervisor.send_signal(number)
 
 
-def stray_signals_change_nothing_before_the_starts_or_during_a_shutdown():
+def test_stray_signals_change_nothing_before_the_starts_or_during_a_shutdown():
     enter_new_folder([shell("a", "trap 'sleep 0.5; exit 0' TERM; echo $$ > pid; sleep 100 & wait")])
 
     # The lock holds the supervisor up, between making its socket and starting anything.
@@ -98,9 +98,4 @@ def stray_signals_change_nothing_before_the_starts_or_during_a_shutdown():
         supervisor.kill()
 
 
-run_all([
-    stray_signals_change_nothing_and_sigquit_shuts_down,
-    those_signals_still_kill_a_program,
-    only_the_listed_signals_keep_a_program_from_its_clean_stop,
-    stray_signals_change_nothing_before_the_starts_or_during_a_shutdown,
-])
+run_tests()

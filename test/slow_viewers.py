@@ -1,14 +1,13 @@
 #!/usr/bin/env python3
 """Tests which slow viewers the built supervisor keeps, on real sockets."""
 import itertools
-import multiprocessing
 import random
 import time
 from pathlib import Path
 
 from harness import (
-    AWAIT_GO, await_reply, cut_off_counts, read_pid, read_to_end, run_all, send, shell, supervising,
-    wait_until,
+    AWAIT_GO, await_reply, cut_off_counts, new_processes, read_pid, read_to_end, run_tests, send,
+    shell, supervising, wait_until,
 )
 
 BUSY = "sleep 2; exec seq 100000000"
@@ -52,7 +51,7 @@ def check_cut_off(reply):
     assert check_numbers(lines) == 1 and cut_off_counts(note)[0] > 0
 
 
-def a_steady_viewer_of_twelve_busy_programs_stays():
+def test_a_steady_viewer_of_twelve_busy_programs_stays():
     names = [f"p{number}" for number in range(12)]
     with supervising([shell(name, BUSY) for name in names], max_lag={"ms": 2000}):
         with send(f"attach {' '.join(names)}") as viewer:
@@ -63,7 +62,7 @@ def a_steady_viewer_of_twelve_busy_programs_stays():
         assert check_numbers(got.split(b"\n")[:-1]) == len(names)
 
 
-def a_steady_viewer_stays_until_it_stops_reading():
+def test_a_steady_viewer_stays_until_it_stops_reading():
     with supervising([shell("a", BUSY)], max_lag={"ms": 1000}):
         viewer = send("attach a")
         start = read_steadily(viewer, 6000, 0.1, after(10))
@@ -73,7 +72,7 @@ def a_steady_viewer_stays_until_it_stops_reading():
         check_cut_off(start + read_to_end(viewer))
 
 
-def a_viewer_that_never_reads_gets_no_extra_time():
+def test_a_viewer_that_never_reads_gets_no_extra_time():
     with supervising([shell("a", f"{AWAIT_GO}; exec seq 100000000")], max_lag={"ms": 1000}):
         viewer = await_reply(send("attach a"))
         began = time.monotonic()
@@ -94,30 +93,24 @@ def check_recent_lines(count, length, size, gap, lag_ms):
         assert lines == [b"a out: " + b"0" * length] * count and note.startswith(b"a note: attached")
 
 
-def a_steady_viewer_gets_many_long_recent_lines():
+def test_a_steady_viewer_gets_many_long_recent_lines():
     check_recent_lines(100, 20_000, size=20_000, gap=0.1, lag_ms=2000)
 
 
-def a_steady_viewer_gets_two_huge_recent_lines():
+def test_a_steady_viewer_gets_two_huge_recent_lines():
     check_recent_lines(2, 900_000, size=20_000, gap=0.1, lag_ms=2000)
 
 
-def the_least_rate_is_enough_for_any_lines(seed):
+def check_least_rate(seed):
     draw = random.Random(seed)
     length, reads = int(10 ** (2 + seed * 0.55)), draw.choice([1, 2, 7, 50])
     # This stays 0.3 s inside the limit, in case the test itself is woken late.
     check_recent_lines(max(700_000 // length, 1), length, -(-50_000 // reads), 1.2 / reads, lag_ms=1500)
 
 
-# These mostly wait, so they run side by side, each in a process with its own working folder.
-TESTS = [
-    a_steady_viewer_of_twelve_busy_programs_stays,
-    a_steady_viewer_stays_until_it_stops_reading,
-    a_viewer_that_never_reads_gets_no_extra_time,
-    a_steady_viewer_gets_many_long_recent_lines,
-    a_steady_viewer_gets_two_huge_recent_lines,
-]
-with multiprocessing.get_context("fork").Pool(16) as pool:
-    drawn = pool.map_async(the_least_rate_is_enough_for_any_lines, range(8), chunksize=1)
-    pool.map(run_all, [[test] for test in TESTS], chunksize=1)
-    drawn.get()
+def test_the_least_rate_is_enough_for_any_lines():
+    with new_processes(8) as pool:
+        list(pool.map(check_least_rate, range(8)))
+
+
+run_tests(side_by_side=True)  # They mostly wait.

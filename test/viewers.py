@@ -9,12 +9,12 @@ from pathlib import Path
 
 from harness import (
     AWAIT_GO, TOP, ask, attach, await_reply, check_reply, cut_off_counts,
-    is_answered_within_a_second, read_pid, read_to_end, read_until_exits, records, run_all, send,
+    is_answered_within_a_second, read_pid, read_to_end, read_until_exits, records, run_tests, send,
     shell, supervising, wait_until,
 )
 
 
-def a_dozen_programs_wait_for_their_one_viewer():
+def test_a_dozen_programs_wait_for_their_one_viewer():
     names = [f"p{number}" for number in range(12)]
     script = f"{AWAIT_GO}; seq 100000 >&2 & seq 100000; wait"
     with supervising([shell(name, script) for name in names]):
@@ -31,7 +31,7 @@ def a_dozen_programs_wait_for_their_one_viewer():
         assert all(by_label[f"{n} {source}"] == expected for n in names for source in ["out", "err"])
 
 
-def a_stuck_viewer_is_cut_off_between_lines():
+def test_a_stuck_viewer_is_cut_off_between_lines():
     with supervising([shell("a", f"{AWAIT_GO}; seq 1000000")]):
         stuck, quick = attach("a"), attach("a")
         Path("go").touch()
@@ -44,7 +44,7 @@ def a_stuck_viewer_is_cut_off_between_lines():
         assert len("".join(expected[len(got) : len(got) + int(missed[1])])) == int(missed[2])
 
 
-def a_shutdown_says_ok_only_to_a_viewer_that_got_every_line():
+def test_a_shutdown_says_ok_only_to_a_viewer_that_got_every_line():
     with supervising([shell("a", f"{AWAIT_GO}; seq 200000")]) as supervisor:
         late, stuck, quick = attach("a"), attach("a"), attach("a")
         Path("go").touch()
@@ -57,7 +57,7 @@ def a_shutdown_says_ok_only_to_a_viewer_that_got_every_line():
         assert check_reply(stuck.read(), everything) > 0
 
 
-def the_longest_line_is_whole_and_a_longer_one_is_left_out():
+def test_the_longest_line_is_whole_and_a_longer_one_is_left_out():
     line = "head -c {} /dev/zero | tr '\\0' x; echo"
     script = "; ".join([AWAIT_GO, line.format(65535), line.format(65536), line.format(200 << 20)])
     with supervising([shell("a", script + "; printf last")]) as supervisor:
@@ -70,7 +70,7 @@ def the_longest_line_is_whole_and_a_longer_one_is_left_out():
         assert int(peak[1]) < 100 << 10
 
 
-def viewers_that_leave_free_their_places():
+def test_viewers_that_leave_free_their_places():
     with supervising([shell("a", f"{AWAIT_GO}; echo hello")]):
         for _ in range(600):
             attach("a").close()
@@ -82,7 +82,7 @@ def viewers_that_leave_free_their_places():
 CHATTY = "trap 'echo bye; touch cleaned; exit 0' TERM; while :; do echo hello; done"
 
 
-def a_stuck_viewer_costs_no_program_its_clean_stop():
+def test_a_stuck_viewer_costs_no_program_its_clean_stop():
     for action in ["stop", "restart", "shutdown"]:
         with supervising([shell("a", CHATTY, stop_grace_ms=5000)]) as supervisor:
             stuck = attach("a")
@@ -101,7 +101,7 @@ def a_stuck_viewer_costs_no_program_its_clean_stop():
             stuck.close()
 
 
-def a_viewer_that_keeps_up_sees_a_stop_and_stays():
+def test_a_viewer_that_keeps_up_sees_a_stop_and_stays():
     with supervising([shell("a", CHATTY, stop_grace_ms=5000)]) as supervisor:
         viewer = attach("a")
         with ThreadPoolExecutor(1) as pool:
@@ -114,7 +114,7 @@ def a_viewer_that_keeps_up_sees_a_stop_and_stays():
         assert viewer.read() == b".ok\n" and supervisor.wait(30) == 0
 
 
-def a_slow_viewer_gets_whole_lines_and_an_ending_at_a_shutdown():
+def test_a_slow_viewer_gets_whole_lines_and_an_ending_at_a_shutdown():
     for speed in [100_000, 10_000]:
         with supervising([{"name": "a", "command": ["yes", "hello"]}]) as supervisor:
             with ThreadPoolExecutor(1) as pool:
@@ -127,7 +127,7 @@ def a_slow_viewer_gets_whole_lines_and_an_ending_at_a_shutdown():
             assert ending == b".ok\n" or cut_off_counts(ending)[0] > 0
 
 
-def a_viewer_that_only_reads_after_a_shutdown_is_told_what_it_missed():
+def test_a_viewer_that_only_reads_after_a_shutdown_is_told_what_it_missed():
     script = "yes $(head -c 50000 /dev/zero | tr '\\0' x) | head -n 100; echo $$ > pid; exec sleep 100"
     with supervising([shell("a", script)]) as supervisor:
         read_pid("pid")
@@ -140,7 +140,7 @@ def a_viewer_that_only_reads_after_a_shutdown_is_told_what_it_missed():
         assert len(got) + cut_off_counts(ending)[0] == 102
 
 
-def whatever_a_viewer_has_done_a_shutdown_accounts_for_every_line():
+def test_whatever_a_viewer_has_done_a_shutdown_accounts_for_every_line():
     def watch(viewer, draw, supervisor):
         start = viewer.recv(draw.choice([1, 5000, 100_000]))
         if draw.random() < 0.3:
@@ -175,7 +175,7 @@ def whatever_a_viewer_has_done_a_shutdown_accounts_for_every_line():
                 check_reply(reply.result(), owed)
 
 
-def viewers_that_were_cut_off_keep_no_operator_out():
+def test_viewers_that_were_cut_off_keep_no_operator_out():
     script = f"{AWAIT_GO}; exec yes {'x' * 100}"
     with supervising([shell("a", script)], max_lag={"ms": 300}):
         viewers = [attach("a") for _ in range(256)]
@@ -190,7 +190,7 @@ def viewers_that_were_cut_off_keep_no_operator_out():
         viewers.clear()
 
 
-def one_viewer_too_many_is_refused_until_another_leaves():
+def test_one_viewer_too_many_is_refused_until_another_leaves():
     with supervising([shell("a", "exec sleep 100")]):
         viewers = [attach("a") for _ in range(256)]
         assert is_answered_within_a_second("list")
@@ -208,17 +208,4 @@ def one_viewer_too_many_is_refused_until_another_leaves():
             viewers.append(attach("a"))
 
 
-run_all([
-    a_dozen_programs_wait_for_their_one_viewer,
-    a_stuck_viewer_is_cut_off_between_lines,
-    a_shutdown_says_ok_only_to_a_viewer_that_got_every_line,
-    the_longest_line_is_whole_and_a_longer_one_is_left_out,
-    viewers_that_leave_free_their_places,
-    a_stuck_viewer_costs_no_program_its_clean_stop,
-    a_viewer_that_keeps_up_sees_a_stop_and_stays,
-    a_slow_viewer_gets_whole_lines_and_an_ending_at_a_shutdown,
-    a_viewer_that_only_reads_after_a_shutdown_is_told_what_it_missed,
-    whatever_a_viewer_has_done_a_shutdown_accounts_for_every_line,
-    viewers_that_were_cut_off_keep_no_operator_out,
-    one_viewer_too_many_is_refused_until_another_leaves,
-])
+run_tests()
