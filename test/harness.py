@@ -1,5 +1,6 @@
 """Helpers for running the built supervisor with real processes, pipes, sockets and signals."""
 import contextlib
+import fcntl
 import json
 import multiprocessing
 import os
@@ -39,9 +40,19 @@ def sleeper(name, seconds=100):
     return {"name": name, "command": ["sleep", str(seconds)]}
 
 
+def stubborn(name, **settings):
+    return shell(name, "trap '' TERM; exec sleep 100", **settings)
+
+
+def set_programs(programs, file="config.json", **settings):
+    """Replaces the config in one step, so that a reload can't read half of it."""
+    Path("new.json").write_text(json.dumps({"programs": programs, **settings}))
+    os.rename("new.json", file)
+
+
 def enter_new_folder(programs, **settings):
     os.chdir(tempfile.mkdtemp(dir=TOP))
-    Path("config.json").write_text(json.dumps({"programs": programs, **settings}))
+    set_programs(programs, **settings)
 
 
 @contextlib.contextmanager
@@ -75,9 +86,32 @@ def records(file):
     return [json.loads(line) for line in Path(file).read_text().split("\n")[:-1]]
 
 
+def logged(*messages):
+    """Returns the log's records that have one of these messages."""
+    return [record for record in records("log") if record["msg"] in messages]
+
+
+def latest(message, field):
+    """Returns that field of each program's latest record with this message."""
+    return {record["program"]: record[field] for record in logged(message)}
+
+
 def starts():
     """Returns the process of each program's latest run."""
-    return {r["program"]: r["pid"] for r in records("log") if r["msg"] == "started"}
+    return latest("started", "pid")
+
+
+def quick_failures():
+    """Returns the count of quick failures after each crash."""
+    return [record["quick_failures"] for record in logged("will restart", "gave up")]
+
+
+@contextlib.contextmanager
+def locking_exits():
+    """Holds a reader's lock on the exits file, so that nothing can be recorded."""
+    with open("exits", "a+") as reader:
+        fcntl.flock(reader, fcntl.LOCK_SH)
+        yield
 
 
 def connect():
@@ -108,6 +142,10 @@ def read_to_end(connection, bytes_per_second=None, while_running=None):
             time.sleep(len(chunk) / bytes_per_second)
     connection.close()
     return b"".join(chunks)
+
+
+def reply_to(request):
+    return read_to_end(send(request)).decode()
 
 
 def is_answered_within_a_second(*words):

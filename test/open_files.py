@@ -1,6 +1,5 @@
 #!/usr/bin/env python3
 """Tests the built supervisor under a low limit on open files."""
-import json
 import os
 import random
 import signal
@@ -9,16 +8,13 @@ import time
 from pathlib import Path
 
 from harness import (
-    COMMAND, SERVE, connect, enter_new_folder, is_answered_within_a_second, limiting_files,
-    read_to_end, records, run_tests, send, serving, shell, sleeper, starts, wait_until,
+    COMMAND, SERVE, connect, enter_new_folder, is_answered_within_a_second, limiting_files, logged,
+    records, reply_to, run_tests, send, serving, set_programs, shell, sleeper, starts, stubborn,
+    wait_until,
 )
 
 DOZEN = [sleeper(f"p{number}") for number in range(12)]
-TOO_LOW = b"the limit on open files is too low"
-
-
-def set_programs(programs):
-    Path("config.json").write_text(json.dumps({"programs": programs}))
+TOO_LOW = "the limit on open files is too low"
 
 
 def attach_many(count):
@@ -58,13 +54,13 @@ def test_viewers_keep_no_program_down_and_no_operator_out():
         pids = starts()
         set_programs(DOZEN + [sleeper(f"more{number}") for number in range(100)])
         for request in ["reload", "reload dry-run"]:
-            reply = read_to_end(send(request))
-            assert reply.startswith(b".error " + TOO_LOW) and reply.count(b"\n") == 1, reply
+            reply = reply_to(request)
+            assert reply.startswith(f".error {TOO_LOW}") and reply.count("\n") == 1, reply
         set_programs(DOZEN)
-        assert read_to_end(send("reload")) == b".ok\n"
+        assert reply_to("reload") == ".ok\n"
         assert starts() == pids and len(records("exits")) == 12
 
-        assert read_to_end(send("stop p0")) == b".ok\n"
+        assert reply_to("stop p0") == ".ok\n"
         for viewer in attached:
             with viewer, viewer.makefile("rb") as lines:
                 assert b"p0 note: was killed by signal 15\n" in lines
@@ -73,7 +69,7 @@ def test_viewers_keep_no_program_down_and_no_operator_out():
 def test_a_limit_that_is_too_low_starts_nothing():
     enter_new_folder([shell(f"p{number}", "touch ran") for number in range(12)])
     result = subprocess.run(COMMAND + SERVE, preexec_fn=limiting_files(64), capture_output=True, timeout=5)
-    assert result.returncode == 1 and TOO_LOW in result.stderr and not Path("ran").exists()
+    assert result.returncode == 1 and TOO_LOW in result.stderr.decode() and not Path("ran").exists()
 
 
 def test_with_room_there_are_256_viewers():
@@ -82,22 +78,22 @@ def test_with_room_there_are_256_viewers():
         assert [len(clients) for clients in attach_many(257)] == [256, 1]
 
 
-def stubborn(name):
-    return shell(name, "trap '' TERM; exec sleep 100", stop_grace_ms=300, restart={"max_delay_ms": 1})
+def slow_to_stop(name):
+    return stubborn(name, stop_grace_ms=300, restart={"max_delay_ms": 1})
 
 
 def reload_is_refused():
-    reply = read_to_end(send("reload"))
-    assert reply.endswith(b".ok\n") or reply.startswith(b".error " + TOO_LOW), reply
-    return not reply.endswith(b".ok\n")
+    reply = reply_to("reload")
+    assert reply.endswith(".ok\n") or reply.startswith(f".error {TOO_LOW}"), reply
+    return not reply.endswith(".ok\n")
 
 
 def check_limit(count, viewers, inherited):
     """Gives it the least limit that README.md does, and then uses all of that in every way."""
-    programs = [stubborn(f"p{number}") for number in range(count)]
+    programs = [slow_to_stop(f"p{number}") for number in range(count)]
     least = 33 + len(inherited) + 5 * count
     enter_new_folder(programs)
-    options = {"pass_fds": inherited, "capture_output": True, "timeout": 5}
+    options = {"pass_fds": inherited, "capture_output": True, "text": True, "timeout": 5}
     assert TOO_LOW in subprocess.run(COMMAND + SERVE, preexec_fn=limiting_files(least - 1), **options).stderr
 
     with serving(preexec_fn=limiting_files(least + viewers), pass_fds=inherited) as supervisor:
@@ -107,10 +103,10 @@ def check_limit(count, viewers, inherited):
         assert is_answered_within_a_second("list")
 
         # Programs may be replaced, and one more fits just when five viewers have left.
-        programs[1:] = [stubborn(f"new{number}") for number in range(1, count)]
+        programs[1:] = [slow_to_stop(f"new{number}") for number in range(1, count)]
         set_programs(programs)
         assert not reload_is_refused()
-        programs.append(stubborn("extra"))
+        programs.append(slow_to_stop("extra"))
         set_programs(programs)
         for _ in range(min(viewers, 5)):
             assert reload_is_refused()
@@ -125,8 +121,8 @@ def check_limit(count, viewers, inherited):
         supervisor.terminate()
         assert supervisor.wait(30) == 0
 
+    assert len(logged("started")) == len(records("exits"))
     log = records("log")
-    assert sum(r["msg"] == "started" for r in log) == len(records("exits"))
     assert all(r["level"] != "error" or r["msg"] == "reload failed" for r in log)
     assert not any("reached its limit" in r["msg"] for r in log)
 

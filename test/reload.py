@@ -1,6 +1,5 @@
 #!/usr/bin/env python3
 """Tests the built supervisor's reloads, with real files, signals and programs."""
-import json
 import os
 import signal
 import subprocess
@@ -10,18 +9,9 @@ from concurrent.futures import ThreadPoolExecutor
 from pathlib import Path
 
 from harness import (
-    COMMAND, ask, attach, is_running, read_pid, read_to_end, records, run_tests, send, shell,
-    sleeper, starts, supervising, wait_until,
+    COMMAND, ask, attach, is_running, logged, read_pid, records, reply_to, run_tests, set_programs,
+    shell, sleeper, starts, stubborn, supervising, wait_until,
 )
-
-
-def set_programs(programs, file="config.json"):
-    Path("new.json").write_text(json.dumps({"programs": programs}))
-    os.rename("new.json", file)
-
-
-def reload():
-    return read_to_end(send("reload")).decode()
 
 
 def test_sighup_reloads_during_a_flood_and_under_nohup():
@@ -33,7 +23,7 @@ def test_sighup_reloads_during_a_flood_and_under_nohup():
             pid = starts()["flood"]
             Path("config.json").write_text("{")
             supervisor.send_signal(signal.SIGHUP)
-            wait_until(lambda: any("config.json" in r.get("error", "") for r in records("log")))
+            wait_until(lambda: any("config.json" in r["error"] for r in logged("reload failed")))
 
             set_programs([flood, sleeper("b")])
             supervisor.send_signal(signal.SIGHUP)
@@ -55,11 +45,11 @@ def test_a_config_may_become_a_link_but_a_pipe_holds_nothing_up():
         set_programs([sleeper("a")], "releases/2.json")
         os.remove("config.json")
         os.symlink("releases/2.json", "config.json")
-        assert reload() == "added a\n.ok\n"
+        assert reply_to("reload") == "added a\n.ok\n"
 
         os.remove("config.json")
         os.mkfifo("config.json")
-        assert reload().startswith(".error the config is a pipe")
+        assert reply_to("reload").startswith(".error the config is a pipe")
         assert "running" in ask("list").stdout
 
 
@@ -82,7 +72,7 @@ def test_a_renamed_daemon_finds_its_port_free():
         read_pid("old")
         viewer = attach("old")
         set_programs([server("new")])
-        assert reload() == "added new\nremoved old\n.ok\n"
+        assert reply_to("reload") == "added new\nremoved old\n.ok\n"
         assert viewer.read() == b"old out: bye\nold note: exited with code 0\nold note: removed\n.ok\n"
         read_pid("new")
         assert [(exit["program"], exit["code"]) for exit in records("exits")] == [("old", 0)]
@@ -93,11 +83,11 @@ def test_reloads_signals_and_requests_at_once_lose_no_exit():
         for number in range(60):
             set_programs([steady, sleeper(f"p{number % 3}"), sleeper("changing", 100 + number)])
             supervisor.send_signal(signal.SIGHUP)
-            reload()
+            reply_to("reload")
 
     def operate(name):
         for action in ["restart", "stop", "start"] * 40:
-            read_to_end(send(f"{action} {name}"))
+            reply_to(f"{action} {name}")
 
     steady = shell("steady", "echo $$ > pid; exec sleep 100")
     with supervising([steady]) as supervisor:
@@ -107,19 +97,19 @@ def test_reloads_signals_and_requests_at_once_lose_no_exit():
             jobs += [pool.submit(operate, name) for name in ["p0", "p1", "changing"]]
         assert all(job.result() is None for job in jobs) and is_running(pid)
 
-    started = [(r["program"], r["run"]) for r in records("log") if r["msg"] == "started"]
+    started = [(r["program"], r["run"]) for r in logged("started")]
     assert len(set(started)) == len(started)
     assert sorted((exit["program"], exit["run"]) for exit in records("exits")) == sorted(started)
 
 
 def test_two_hundred_programs_are_replaced_together():
     def generation(prefix):
-        return [shell(f"{prefix}{n}", "trap '' TERM; exec sleep 100", stop_grace_ms=500) for n in range(200)]
+        return [stubborn(f"{prefix}{n}", stop_grace_ms=500) for n in range(200)]
 
     with supervising(generation("a")):
         set_programs(generation("b"))
         began = time.monotonic()
-        *lines, ending = reload().splitlines()
+        *lines, ending = reply_to("reload").splitlines()
         assert time.monotonic() - began < 50, "the stops took turns"
         assert ending == ".ok" and len(lines) == 400 and len(records("exits")) == 200
         assert ask("list").stdout.count("running") == 200

@@ -13,8 +13,9 @@ from datetime import datetime, timedelta
 from pathlib import Path
 
 from harness import (
-    AWAIT_GO, PROGRAM, SERVE, TOP, ask, attach, is_running, read_pid, read_to_end, read_until_exits,
-    records, run_tests, send, serving, shell, supervising, wait_until,
+    AWAIT_GO, PROGRAM, SERVE, TOP, ask, attach, is_running, latest, logged, quick_failures,
+    read_pid, read_to_end, read_until_exits, records, run_tests, send, serving, shell, stubborn,
+    supervising, wait_until,
 )
 
 
@@ -83,7 +84,7 @@ def test_a_crash_is_noticed_while_another_process_holds_the_pipe():
                 Path("go").touch()
                 wait_until(lambda: [exit["code"] for exit in records("exits")] == [3])
                 assert read_until_exits(viewer, 1)[0] == f"a {label}: bye\n"
-                wait_until(lambda: [r["msg"] for r in records("log")].count("started") == 2)
+                wait_until(lambda: len(logged("started")) == 2)
 
 
 def test_a_dead_programs_pipe_is_emptied_however_late_that_is():
@@ -222,7 +223,7 @@ def test_however_a_run_ends_without_its_helper_nothing_of_it_is_left():
 
 
 def waits():
-    return {r["program"]: r["delay_ms"] for r in records("log") if r["msg"] == "will restart"}
+    return latest("will restart", "delay_ms")
 
 
 def test_each_supervisor_picks_its_own_waits_and_keeps_to_them():
@@ -238,7 +239,7 @@ def test_each_supervisor_picks_its_own_waits_and_keeps_to_them():
         rounds.append(picked)
 
         ended = {e["program"]: e["time"] for e in records("exits") if e["run"] == 1}
-        began = {r["program"]: r["time"] for r in records("log") if r["msg"] == "started"}
+        began = latest("started", "time")
         for name, wait_ms in picked.items():
             down = datetime.fromisoformat(began[name]) - datetime.fromisoformat(ended[name])
             assert down >= timedelta(milliseconds=wait_ms - 1), (down, wait_ms)  # Times are whole ms.
@@ -253,13 +254,9 @@ def test_a_healthy_program_that_is_killed_gets_a_picked_wait():
         os.kill(pid, signal.SIGKILL)
         wait_until(waits)
         assert 400 <= waits()["a"] <= 600
-        assert [r["quick_failures"] for r in records("log") if r["msg"] == "will restart"] == [0]
+        assert quick_failures() == [0]
         assert viewer.readline() == b"a note: was killed by signal 9\n"
         assert viewer.readline().decode() == f"a note: will restart in {waits()['a']}ms\n"
-
-
-def quick_failures():
-    return [r["quick_failures"] for r in records("log") if "quick_failures" in r]
 
 
 BRIEFLY_HEALTHY = {"healthy_after_ms": 100, "max_quick_failures": 1}
@@ -275,7 +272,7 @@ def test_a_crash_at_once_is_quick_however_many_start_with_it():
 def test_a_run_is_found_healthy_with_no_client_connected():
     with supervising([shell("a", "sleep 0.5; exit 1", restart=BRIEFLY_HEALTHY)]):
         time.sleep(3)
-        assert [r["msg"] for r in records("log")].count("started") >= 3 and set(quick_failures()) == {0}
+        assert len(logged("started")) >= 3 and set(quick_failures()) == {0}
 
 
 def test_however_late_a_crash_is_noticed_it_is_quick():

@@ -1,6 +1,5 @@
 #!/usr/bin/env python3
 """Tests what real signals do to the built supervisor, and to its programs."""
-import fcntl
 import os
 import resource
 import signal
@@ -9,8 +8,8 @@ import time
 from pathlib import Path
 
 from harness import (
-    COMMAND, SERVE, ask, attach, enter_new_folder, read_pid, records, run_tests, shell, sleeper,
-    starts, supervising, wait_until,
+    COMMAND, SERVE, ask, attach, enter_new_folder, locking_exits, read_pid, records, run_tests,
+    shell, sleeper, starts, supervising, wait_until,
 )
 
 STRAY = [
@@ -80,8 +79,7 @@ def test_stray_signals_change_nothing_before_the_starts_or_during_a_shutdown():
     enter_new_folder([shell("a", "trap 'sleep 0.5; exit 0' TERM; echo $$ > pid; sleep 100 & wait")])
 
     # The lock holds the supervisor up, between making its socket and starting anything.
-    with open("exits", "w") as reader:
-        fcntl.flock(reader, fcntl.LOCK_SH)
+    with locking_exits():
         supervisor = subprocess.Popen(COMMAND + SERVE, stderr=subprocess.DEVNULL)
         wait_until(Path("control").exists)
         send_every_stray_signal(supervisor, 1)

@@ -6,15 +6,15 @@ import time
 from pathlib import Path
 
 from harness import (
-    AWAIT_GO, await_reply, cut_off_counts, new_processes, read_pid, read_to_end, run_tests, send,
-    shell, supervising, wait_until,
+    AWAIT_GO, await_reply, cut_off_counts, logged, new_processes, read_pid, read_to_end, run_tests,
+    send, shell, supervising, wait_until,
 )
 
 BUSY = "sleep 2; exec seq 100000000"
 
 
 def is_cut_off():
-    return "cut off a viewer" in Path("log").read_text()
+    return bool(logged("cut off a viewer"))
 
 
 def read_steadily(connection, size, gap, is_done):

@@ -9,8 +9,8 @@ from pathlib import Path
 
 from harness import (
     AWAIT_GO, TOP, ask, attach, await_reply, check_reply, cut_off_counts,
-    is_answered_within_a_second, read_pid, read_to_end, read_until_exits, records, run_tests, send,
-    shell, supervising, wait_until,
+    is_answered_within_a_second, logged, read_pid, read_to_end, read_until_exits, records, reply_to,
+    run_tests, send, shell, supervising, wait_until,
 )
 
 
@@ -40,8 +40,9 @@ def test_a_stuck_viewer_is_cut_off_between_lines():
 
         *got, note = stuck.read().decode().splitlines(keepends=True)
         assert got == expected[: len(got)]
-        missed = re.fullmatch(r"\.error cut off .* missed (\d+) lines \((\d+) bytes\)\n", note)
-        assert len("".join(expected[len(got) : len(got) + int(missed[1])])) == int(missed[2])
+        missed_lines, missed_bytes = cut_off_counts(note.encode())
+        assert missed_lines > 1
+        assert len("".join(expected[len(got) : len(got) + missed_lines])) == missed_bytes
 
 
 def test_a_shutdown_says_ok_only_to_a_viewer_that_got_every_line():
@@ -180,10 +181,10 @@ def test_viewers_that_were_cut_off_keep_no_operator_out():
     with supervising([shell("a", script)], max_lag={"ms": 300}):
         viewers = [attach("a") for _ in range(256)]
         Path("go").touch()
-        wait_until(lambda: Path("log").read_text().count("cut off a viewer") == len(viewers))
+        wait_until(lambda: len(logged("cut off a viewer")) == len(viewers))
         assert is_answered_within_a_second("list") and is_answered_within_a_second("stop", "a")
 
-        assert read_to_end(send("attach a")) == b".error too many viewers\n"
+        assert reply_to("attach a") == ".error too many viewers\n"
         viewers.pop().close()
         attach("a").close()
         assert cut_off_counts(viewers.pop().readlines()[-1])[0] > 0
