@@ -121,7 +121,7 @@ test "waits stay spread out at the cap, and none passes it or shrinks" {
 test "the wait after a healthy run is picked too, and a restart skips it" {
   sim.set_max_delay(0ms)
   with_config(config_for("sleep 100", `"jitter_percent": 20, "healthy_after_ms": 100`), () => {
-    // A simulated child can't be killed from outside, so test/run.py does that.
+    // A simulated child can't be killed from outside, so test/jitter.py does that.
     Exec.register_once("sleep", Script { steps: [:sleep(1s)], code: 137 })
     Exec.register("sleep", long_run)
     supervisor = start_supervisor()

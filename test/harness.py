@@ -190,19 +190,6 @@ def cut_off_counts(note):
     return int(missed[1]), int(missed[2])
 
 
-def check_reply(reply, owed):
-    """Checks for whole lines, and an ending that accounts for the rest. Returns how many that is."""
-    *lines, ending = reply.splitlines(keepends=True)
-    got = b"".join(lines)
-    assert owed.startswith(got)
-    missed = owed[len(got) :]
-    if missed:
-        assert cut_off_counts(ending) == (missed.count(b"\n"), len(missed))
-    else:
-        assert ending == b".ok\n", ending[-100:]
-    return missed.count(b"\n")
-
-
 def new_processes(count):
     """Returns a pool for running supervisors side by side, as each needs its own working folder."""
     return ProcessPoolExecutor(count, multiprocessing.get_context("fork"))

@@ -1,11 +1,16 @@
 #!/usr/bin/env python3
-"""Tests that the built supervisor records its last exits, while others lock their file."""
+"""Tests the built supervisor's shutdown: its last exits, and its viewers' last lines."""
+import random
+import socket
 import subprocess
 import time
+from concurrent.futures import ThreadPoolExecutor
+from pathlib import Path
 
 from harness import (
-    PROGRAM, enter_new_folder, locking_exits, logged, records, run_tests, set_programs, sleeper,
-    supervising, wait_until,
+    AWAIT_GO, PROGRAM, TOP, ask, attach, await_reply, cut_off_counts, enter_new_folder,
+    locking_exits, logged, read_pid, read_to_end, read_until_exits, records, run_tests, send,
+    set_programs, shell, sleeper, supervising, wait_until,
 )
 
 NAMES = [f"p{number:02}" for number in range(12)]
@@ -58,6 +63,93 @@ def test_two_supervisors_share_a_file_and_shut_down_together():
         finally:
             for supervisor in supervisors:
                 supervisor.kill()
+
+
+def check_reply(reply, owed):
+    """Checks for whole lines, and an ending that accounts for the rest. Returns how many that is."""
+    *lines, ending = reply.splitlines(keepends=True)
+    got = b"".join(lines)
+    assert owed.startswith(got)
+    missed = owed[len(got) :]
+    if missed:
+        assert cut_off_counts(ending) == (missed.count(b"\n"), len(missed))
+    else:
+        assert ending == b".ok\n", ending[-100:]
+    return missed.count(b"\n")
+
+
+def test_a_shutdown_says_ok_only_to_a_viewer_that_got_every_line():
+    with supervising([shell("a", f"{AWAIT_GO}; seq 200000")]) as supervisor:
+        late, stuck, quick = attach("a"), attach("a"), attach("a")
+        Path("go").touch()
+        everything = "".join(read_until_exits(quick, 1)).encode()
+        supervisor.terminate()
+        assert quick.read() == b".ok\n"
+        assert late.read() == everything + b".ok\n"
+
+        assert supervisor.wait(30) == 0
+        assert check_reply(stuck.read(), everything) > 0
+
+
+def test_a_slow_viewer_gets_whole_lines_and_an_ending_at_a_shutdown():
+    for speed in [100_000, 10_000]:
+        with supervising([{"name": "a", "command": ["yes", "hello"]}]) as supervisor:
+            with ThreadPoolExecutor(1) as pool:
+                reply = pool.submit(read_to_end, send("attach a"), speed, supervisor)
+                time.sleep(1)
+                supervisor.terminate()
+                assert supervisor.wait(3) == 0
+            *got, ending = reply.result().splitlines(keepends=True)
+            assert all(line == b"a out: hello\n" or line.startswith(b"a note: ") for line in got)
+            assert ending == b".ok\n" or cut_off_counts(ending)[0] > 0
+
+
+def test_a_viewer_that_only_reads_after_a_shutdown_is_told_what_it_missed():
+    script = "yes $(head -c 50000 /dev/zero | tr '\\0' x) | head -n 100; echo $$ > pid; exec sleep 100"
+    with supervising([shell("a", script)]) as supervisor:
+        read_pid("pid")
+        time.sleep(0.2)
+        late = await_reply(send("attach a"))
+        supervisor.terminate()
+        assert supervisor.wait(3) == 0
+        *got, ending = read_to_end(late).splitlines(keepends=True)
+        assert set(got) == {b"a out: " + b"x" * 50000 + b"\n"}
+        assert len(got) + cut_off_counts(ending)[0] == 102
+
+
+def test_whatever_a_viewer_has_done_a_shutdown_accounts_for_every_line():
+    def watch(viewer, draw, supervisor):
+        start = viewer.recv(draw.choice([1, 5000, 100_000]))
+        if draw.random() < 0.3:
+            viewer.shutdown(socket.SHUT_WR)
+        speed = draw.choice([None, 10_000, 100_000, 300_000, 10_000_000])
+        if speed is None:
+            supervisor.wait()
+        return start + read_to_end(viewer, speed, supervisor)
+
+    # The smaller totals end near where a socket and its connection's buffer fill up.
+    rounds = [(10, 230_000), (70_000, 400_000), (300, 1_000_000), (70_000, 3_000_000)]
+    for seed, (longest, total) in enumerate(rounds):
+        draw, lines = random.Random(seed), []
+        while total > 0:
+            lines.append("x" * min(draw.randrange(longest), 65535) + "\n")
+            total -= len("a out: " + lines[-1])
+        Path(TOP, "lines").write_text("".join(lines))
+
+        programs = [{"name": "a", "command": ["cat", f"{TOP}/lines"]}]
+        max_lag = {"ms": [60000, 100][seed % 2]}
+        with supervising(programs, recent_lines=len(lines) + 1, max_lag=max_lag) as supervisor:
+            wait_until(lambda: "finished" in ask("list").stdout)
+            notes = "a note: exited with code 0\na note: attached (finished)\n"
+            owed = ("".join(f"a out: {line}" for line in lines) + notes).encode()
+            viewers = [await_reply(send("attach a")) for _ in range(40)]
+            with ThreadPoolExecutor(len(viewers)) as pool:
+                replies = [pool.submit(watch, v, random.Random(draw.random()), supervisor) for v in viewers]
+                time.sleep(0.3)
+                supervisor.terminate()
+                assert supervisor.wait(3) == 0
+            for reply in replies:
+                check_reply(reply.result(), owed)
 
 
 run_tests()
