@@ -77,9 +77,9 @@ def serving(stderr=None, **options):
         supervisor.wait()
 
 
-def limiting_files(limit):
-    """Returns a `preexec_fn` that sets both the soft and the hard limit on open files."""
-    return lambda: resource.setrlimit(resource.RLIMIT_NOFILE, (limit, limit))
+def limiting_files(limit, soft=None):
+    """Returns a `preexec_fn` that sets the hard limit on open files, and the soft one."""
+    return lambda: resource.setrlimit(resource.RLIMIT_NOFILE, (soft or limit, limit))
 
 
 def records(file):
@@ -99,6 +99,12 @@ def latest(message, field):
 def starts():
     """Returns the process of each program's latest run."""
     return latest("started", "pid")
+
+
+def await_stubborn(name):
+    """Waits until a stubborn program's shell has come to ignore SIGTERM."""
+    wait_until(lambda: name in starts())
+    wait_until(lambda: Path(f"/proc/{starts()[name]}/comm").read_text() == "sleep\n")
 
 
 def quick_failures():
@@ -146,6 +152,11 @@ def read_to_end(connection, bytes_per_second=None, while_running=None):
 
 def reply_to(request):
     return read_to_end(send(request)).decode()
+
+
+def listed():
+    """Returns the rows of `list`, each as a list of its cells."""
+    return [re.split(r"  +", row) for row in ask("list").stdout.splitlines()[1:]]
 
 
 def is_answered_within_a_second(*words):

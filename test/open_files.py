@@ -8,9 +8,9 @@ import time
 from pathlib import Path
 
 from harness import (
-    COMMAND, SERVE, connect, enter_new_folder, is_answered_within_a_second, limiting_files, logged,
-    records, reply_to, run_tests, send, serving, set_programs, shell, sleeper, starts, stubborn,
-    wait_until,
+    COMMAND, SERVE, ask, connect, enter_new_folder, is_answered_within_a_second, limiting_files,
+    logged, records, reply_to, run_tests, send, serving, set_programs, shell, sleeper, starts,
+    stubborn, wait_until,
 )
 
 DOZEN = [sleeper(f"p{number}") for number in range(12)]
@@ -76,6 +76,14 @@ def test_with_room_there_are_256_viewers():
     enter_new_folder(DOZEN)
     with serving(preexec_fn=limiting_files(1024)):
         assert [len(clients) for clients in attach_many(257)] == [256, 1]
+
+
+def test_only_the_hard_limit_counts():
+    enter_new_folder(DOZEN)
+    with serving(preexec_fn=limiting_files(349, soft=64)):
+        attached, refused = attach_many(257)
+        assert (len(attached), len(refused)) == (256, 1)
+        assert ask("list").stdout.count("running") == 12
 
 
 def slow_to_stop(name):

@@ -9,8 +9,9 @@ from concurrent.futures import ThreadPoolExecutor
 from pathlib import Path
 
 from harness import (
-    COMMAND, ask, attach, is_running, logged, read_pid, records, reply_to, run_tests, set_programs,
-    shell, sleeper, starts, stubborn, supervising, wait_until,
+    COMMAND, ask, attach, await_stubborn, is_running, listed, locking_exits, logged, read_pid,
+    read_to_end, records, reply_to, run_tests, send, set_programs, shell, sleeper, starts, stubborn,
+    supervising, wait_until,
 )
 
 
@@ -76,6 +77,23 @@ def test_a_renamed_daemon_finds_its_port_free():
         assert viewer.read() == b"old out: bye\nold note: exited with code 0\nold note: removed\n.ok\n"
         read_pid("new")
         assert [(exit["program"], exit["code"]) for exit in records("exits")] == [("old", 0)]
+
+
+def test_a_reload_does_not_wait_for_an_exit_that_cannot_be_recorded():
+    with supervising([sleeper("a"), stubborn("b", stop_grace_ms=2000)]):
+        await_stubborn("b")
+        with locking_exits():
+            set_programs([sleeper("a", 200)])
+            reloading = send("reload")
+            time.sleep(0.5)
+            assert [row[:2] for row in listed()] == [["a", "held"], ["b", "stopping"]]
+            assert reply_to("start a") == ".error it won't start until its last exit can be recorded\n"
+            assert read_to_end(reloading) == b"restarted a\nremoved b\n.error not started: a\n"
+
+        time.sleep(2)
+        [(name, state, _, runs, *_)] = listed()
+        assert (name, runs) == ("a", "2") and state.startswith("running")
+        assert sorted((e["program"], e["signal"]) for e in records("exits")) == [("a", 15), ("b", 9)]
 
 
 def test_reloads_signals_and_requests_at_once_lose_no_exit():

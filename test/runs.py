@@ -9,8 +9,8 @@ from concurrent.futures import ThreadPoolExecutor
 from pathlib import Path
 
 from harness import (
-    AWAIT_GO, ask, attach, is_running, logged, read_pid, read_until_exits, records, run_tests,
-    shell, supervising, wait_until,
+    AWAIT_GO, ask, attach, enter_new_folder, is_running, listed, logged, read_pid, read_until_exits,
+    records, run_tests, serving, shell, supervising, wait_until,
 )
 
 
@@ -22,6 +22,13 @@ def test_a_program_starts_as_it_would_from_a_shell():
         viewer = attach("a")
         Path("go").touch()
         assert read_until_exits(viewer, 1)[0] == f"a out: {expected}"
+
+
+def test_a_program_gets_no_input():
+    enter_new_folder([{"name": "a", "command": ["cat"]}])
+    with serving(stdin=subprocess.PIPE):  # If `cat` had this, it would wait for good.
+        wait_until(lambda: records("exits"))
+        assert listed() == [["a", "finished", "-", "1", "0", "exited with code 0"]]
 
 
 def test_a_crash_is_noticed_while_another_process_holds_the_pipe():

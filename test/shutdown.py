@@ -1,6 +1,7 @@
 #!/usr/bin/env python3
 """Tests the built supervisor's shutdown: its last exits, and its viewers' last lines."""
 import random
+import signal
 import socket
 import subprocess
 import time
@@ -8,9 +9,10 @@ from concurrent.futures import ThreadPoolExecutor
 from pathlib import Path
 
 from harness import (
-    AWAIT_GO, PROGRAM, TOP, ask, attach, await_reply, cut_off_counts, enter_new_folder,
-    locking_exits, logged, read_pid, read_to_end, read_until_exits, records, run_tests, send,
-    set_programs, shell, sleeper, supervising, wait_until,
+    AWAIT_GO, PROGRAM, TOP, ask, attach, await_reply, await_stubborn, cut_off_counts,
+    enter_new_folder, listed, locking_exits, logged, read_pid, read_to_end, read_until_exits,
+    records, reply_to, run_tests, send, set_programs, shell, sleeper, stubborn, supervising,
+    wait_until,
 )
 
 NAMES = [f"p{number:02}" for number in range(12)]
@@ -28,6 +30,31 @@ def test_a_shutdown_outlasts_a_readers_lock():
                 supervisor.terminate()
                 time.sleep(seconds)
             assert supervisor.wait(30) == 0 and has_each_exit_once(records("exits"))
+
+
+def test_requests_are_answered_while_a_shutdown_waits_to_record_an_exit():
+    with supervising([sleeper("a")]) as supervisor:
+        viewer = attach("a")
+        with locking_exits():
+            supervisor.terminate()
+            time.sleep(1)
+            assert listed() == [["a", "held", "-", "1", "0", "was killed by signal 15"]]
+            assert reply_to("start a") == ".error it's shutting down\n"
+            assert reply_to("stop a") == ".ok\n"
+        assert viewer.read() == b"a note: was killed by signal 15\n.ok\n"
+        assert supervisor.wait(30) == 0 and len(records("exits")) == 1
+
+
+def test_more_signals_neither_hurry_a_shutdown_nor_put_it_off():
+    with supervising([stubborn("a", stop_grace_ms=2000)]) as supervisor:
+        await_stubborn("a")
+        began = time.monotonic()
+        for number in [signal.SIGTERM, signal.SIGINT, signal.SIGQUIT]:
+            supervisor.send_signal(number)
+            time.sleep(0.5)
+        assert supervisor.wait(30) == 0 and 2 <= time.monotonic() - began <= 3
+        assert [exit["signal"] for exit in records("exits")] == [9]
+        assert len(logged("shutting down")) == 1
 
 
 def test_a_lock_that_stays_leaves_the_exits_in_the_log():

@@ -8,8 +8,8 @@ import time
 from pathlib import Path
 
 from harness import (
-    COMMAND, SERVE, ask, attach, enter_new_folder, locking_exits, read_pid, records, run_tests,
-    shell, sleeper, starts, supervising, wait_until,
+    COMMAND, SERVE, ask, attach, enter_new_folder, listed, locking_exits, read_pid, records,
+    run_tests, shell, sleeper, starts, supervising, wait_until,
 )
 
 STRAY = [
