@@ -1,12 +1,10 @@
 // Compares generated reloads, with operators and viewers at the same time, to a plain model.
-import exec { Script }
-import json
 import net
-import server/scenarios { HostProcess, wait, write_file }
+import server/scenarios { HostProcess, wait }
 import ./lifecycle { Action }
 import ./scenes {
-  ask, config_of, entry, long_run, read_to_end, recorded_exits, send_raw, start_supervisor,
-  with_config,
+  ask, config_of, entry, log_records, long_run, read_to_end, recorded_exits, send_raw, set_config,
+  start_supervisor, stubborn_run, with_config,
 }
 
 with scenarios
@@ -50,11 +48,8 @@ fn Model.reload(edit self, setting: Setting?) -> Str {
 
 // Returns the log's starts and exits, such as "started a".
 fn events(supervisor: HostProcess) -> List<Text> {
-  supervisor.stderr().lines().filter_map(line => {
-    record = json.parse(line)
-    message = record.at("msg").text()
-    if message is "started" | "exited" { "{message} {record.at("program").text()}" } else { none }
-  })
+  records = log_records(supervisor, ["started", "exited"])
+  records.map(record => "{record.message()} {record.text("program")}")
 }
 
 // Checks one round's starts and exits, given what the answer says of each program.
@@ -80,7 +75,7 @@ test "through any reloads, only what differs changes, stops come first and no na
   set_time_limit(120s)
   with_config(config_of([]), () => {
     Exec.register("quick", long_run)
-    Exec.register("slow", Script { ..long_run, ignores_signals: true })
+    Exec.register("slow", stubborn_run)
     supervisor = start_supervisor()
     var models = List.filled(3, Model {}), viewers = List<(Who, net.Conn)>()
     for round in rounds + [Round { settings: [none; 3], requests: [] }] {
@@ -92,7 +87,7 @@ test "through any reloads, only what differs changes, stops come first and no na
       }
 
       earlier = events(supervisor).size
-      write_file("config.json", round.config())
+      set_config(round.config())
       reloader = send_raw("reload\n")
       var operators = List<net.Conn>()
       for (action, who) in round.requests {

@@ -1,9 +1,10 @@
 import exec { Script }
+import sockets
 import tasks
 import server/scenarios { CommandResult, run_command, set_disk_fault, start_command, wait }
 import ./scenes {
-  recorded_exits, ask, long_run, read_to_end, send_raw, serve_command, start_supervisor, web_config,
-  with_config,
+  ask, long_run, read_to_end, recorded_exits, reply_to, send_raw, serve_command, start_supervisor,
+  stubborn_run, web_config, with_config,
 }
 
 with scenarios
@@ -62,16 +63,16 @@ test "a connection with no whole request after 60 s is closed, but a quiet viewe
 
 test "a request that takes over 60 s to carry out is still answered" {
   with_config(web_config.replace(`"restart"`, `"stop_grace_ms": 90000, "restart"`), () => {
-    Exec.register("httpd", stubborn)
+    Exec.register("httpd", stubborn_run)
     _ = start_supervisor()
-    expect read_to_end(send_raw("stop web\n")) == ".ok\n"
+    expect reply_to("stop web") == ".ok\n"
   })
 }
 
 test "a wrong request gets an error" {
   with_config(web_config, () => {
     _ = start_supervisor()
-    expect read_to_end(send_raw("lsit\n")) == ".error unknown request\n"
+    expect reply_to("lsit") == ".error unknown request\n"
     expect read_to_end(send_raw("x".repeat(70_000))) == ".error that request is too long\n"
 
     unfinished = send_raw("list")
@@ -117,8 +118,6 @@ test "a second supervisor starts nothing, but one can follow a killed one" {
   })
 }
 
-const stubborn = Script { ..long_run, ignores_signals: true }
-
 fn failure(message: Str) -> CommandResult {
   CommandResult { exit_code: 1, stderr: "supervisor: {message}\n" }
 }
@@ -154,7 +153,7 @@ test "a stop cancels a restart that's waiting, and a start skips the wait" {
 
 test "a restart is answered once the old run has ended and the new one has begun" {
   with_config(web_config, () => {
-    Exec.register("httpd", stubborn)
+    Exec.register("httpd", stubborn_run)
     _ = start_supervisor()
     operator = send_raw("restart web\n")
     Net.shutdown(operator)
@@ -179,7 +178,7 @@ test "an operator is told why a program didn't start" {
 
 test "a stop overrules a restart that's under way" {
   with_config(web_config, () => {
-    Exec.register("httpd", stubborn)
+    Exec.register("httpd", stubborn_run)
     _ = start_supervisor()
     restarter = send_raw("restart web\n")
     wait(1s)
@@ -191,7 +190,7 @@ test "a stop overrules a restart that's under way" {
 
 test "a start overrules a stop that's under way, and both are answered" {
   with_config(web_config, () => {
-    Exec.register("httpd", stubborn)
+    Exec.register("httpd", stubborn_run)
     _ = start_supervisor()
     stopper = send_raw("stop web\n")
     wait(5s)
@@ -210,7 +209,7 @@ test "a start overrules a stop that's under way, and both are answered" {
 
 test "operators who restart a program together all get one new run" {
   with_config(web_config, () => {
-    Exec.register("httpd", stubborn)
+    Exec.register("httpd", stubborn_run)
     _ = start_supervisor()
     results = simulate(only: [], () => tasks.map_index(3, _ => ask("restart web")))
     expect results.all(result => result == CommandResult {})
@@ -220,7 +219,7 @@ test "operators who restart a program together all get one new run" {
 
 test "nothing starts during a shutdown, and a waiting stop is still answered" {
   with_config(web_config, () => {
-    Exec.register("httpd", stubborn)
+    Exec.register("httpd", stubborn_run)
     supervisor = start_supervisor()
     silent = send_raw("")
     supervisor.signal(:term)

@@ -2,10 +2,10 @@ import exec { Script, ScriptStep }
 import net
 import sim
 import tasks
-import server/scenarios { CommandResult, HostProcess, start_command, wait, write_file }
+import server/scenarios { CommandResult, HostProcess, start_command, wait }
 import ./scenes {
-  ask, config_of, entry, logged, long_run, read_to_end, recorded_exits, send_raw, start_supervisor,
-  with_config,
+  ask, config_of, entry, logged, long_run, read_to_end, recorded_exits, reload_to, reply_to,
+  send_raw, start_supervisor, with_config,
 }
 
 with scenarios
@@ -86,7 +86,7 @@ test "a viewer has to name programs that exist" {
     _ = start_supervisor()
     expect ask("attach web wbe")
       == CommandResult { exit_code: 1, stderr: "supervisor: no program is named wbe\n" }
-    expect read_to_end(send_raw("attach\n")) == ".error unknown request\n"
+    expect reply_to("attach") == ".error unknown request\n"
   })
 }
 
@@ -617,11 +617,6 @@ test "a viewer stays while it reads 50,000 bytes in each max_lag, and goes withi
   })
 }
 
-fn reload_with(text: Str) -> Text {
-  write_file("config.json", text)
-  ask("reload").stdout
-}
-
 test "a new recent_lines applies at once" {
   with_config(config, () => {
     Exec.register("httpd", Script {
@@ -630,7 +625,7 @@ test "a new recent_lines applies at once" {
 
     _ = start_supervisor()
     count = each(1, 4)
-    expect reload_with(config.replace(`: 2,`, ": {count},")) == "set recent_lines\n"
+    expect reload_to(config.replace(`: 2,`, ": {count},")) == "set recent_lines\n.ok\n"
     early = start_command("-s control attach web")
     wait(3s)
     late = start_command("-s control attach web")
@@ -646,7 +641,7 @@ test "a new max_lag applies at once, even to a viewer that's already full" {
     _stuck = send_raw("attach web\n")
     wait(10s)
     (lag, cut_off_after) = each((5000, 0s), (20_000, 11s), (100_000, 91s))
-    expect reload_with(config.replace("60000", "{lag}")) == "set max_lag\n"
+    expect reload_to(config.replace("60000", "{lag}")) == "set max_lag\n.ok\n"
     if cut_off_after > 0s {
       wait(cut_off_after - 1s)
       expect cut_off_count(supervisor) == 0
@@ -670,7 +665,7 @@ test "a run keeps the max_line_bytes that it began with" {
     _ = start_supervisor()
     viewer = start_command("-s control attach web")
     shorter = config.replace(`"recent_lines"`, `"max_line_bytes": 4, "recent_lines"`)
-    expect reload_with(shorter) == "set max_line_bytes\n"
+    expect reload_to(shorter) == "set max_line_bytes\n.ok\n"
     wait(2s)
     expect viewer.stdout().lines()[2..] == ["web out: abcd", "web err: efgh"]
 
@@ -685,7 +680,7 @@ test "a run keeps the grace that it began with, and its viewers' share of that" 
     supervisor = start_stubborn_flood(1s)
     _stuck = send_raw("attach web\n")
     wait(5s)
-    expect reload_with(config_with_grace(5000)) == "updated web\n"
+    expect reload_to(config_with_grace(5000)) == "updated web\n.ok\n"
     _restarter = send_raw("restart web\n")
     wait(350ms)
     expect cut_off_count(supervisor) == 1 and recorded_exits().is_empty()
@@ -707,7 +702,7 @@ test "a full viewer whose program is removed gets all that it's owed, however la
     full = send_raw("attach web\n")
     _ = start_command("-s control attach web")  // This keeps the flood coming.
     wait(10s)
-    expect reload_with(roomy.replace(`"web"`, `"www"`)) == "removed web\nadded www\n"
+    expect reload_to(roomy.replace(`"web"`, `"www"`)) == "removed web\nadded www\n.ok\n"
     wait(1h)
 
     reply = read_to_end(full)

@@ -1,12 +1,10 @@
 // Tests `jitter_percent` through the real main.
 import exec { Script }
-import json
 import sim
-import time
-import server/scenarios { CommandResult, HostProcess, run_command, start_command, wait, write_file }
+import server/scenarios { CommandResult, HostProcess, run_command, start_command, wait }
 import ./scenes {
-  ask, config_of, entry, logged, long_run, read_to_end, send_raw, serve_command, start_supervisor,
-  with_config,
+  ask, config_of, entry, log_records, logged, long_run, reload_to, serve_command, start_supervisor,
+  with_config, with_supervisor,
 }
 
 with scenarios
@@ -18,40 +16,21 @@ fn config_for(command: Str, restart: Str) -> Text {
   config_of([entry("a", command, "\"restart\": \{{restart}}")])
 }
 
-fn with_supervisor(config: Str, scene: fn(HostProcess)) {
-  with_config(config, () => {
-    Exec.register("sleep", long_run)
-    Exec.register("false", Script { code: 1 })
-    scene(start_supervisor())
-  })
-}
-
-fn reload(config: Str) -> Text {
-  write_file("config.json", config)
-  read_to_end(send_raw("reload\n"))
-}
-
 fn waits(supervisor: HostProcess) -> List<Int> { logged(supervisor, "will restart", "delay_ms") }
 
-fn time_of(log_line: Str) -> Moment {
-  time.parse(json.parse(log_line).at("time").text()) else panic("each record has a time")
-}
-
 fn latest_start(supervisor: HostProcess) -> Moment {
-  starts = supervisor.stderr().lines().filter(line => line.contains(`"started"`)).map(time_of)
-  starts.last() else panic("nothing has started")
+  log_records(supervisor, ["started"]).last()?.time() else panic("nothing has started")
 }
 
 // Returns the milliseconds from each "will restart" in the log to the next try at a start. They're
 // only exact after `sim.set_max_delay(0ms)`, since each call of a fake takes time otherwise.
 fn times_down(supervisor: HostProcess) -> List<Int> {
   var times = List<Int>(), down_since: Moment? = none
-  for line in supervisor.stderr().lines() {
-    record = json.parse(line)
-    message = record.at("msg").text()
-    if message == "will restart" { down_since = time_of(line) }
-    if message is "started" | "not started" and down_since.take() is some(since) {
-      times.push((time_of(line) - since).ms())
+  for record in log_records(supervisor, ["will restart", "started", "not started"]) {
+    if record.message() == "will restart" {
+      down_since = record.time()
+    } else if down_since.take() is some(since) {
+      times.push((record.time() - since).ms())
     }
   }
 
@@ -106,9 +85,8 @@ test "waits stay spread out at the cap, and none passes it or shrinks" {
   with_supervisor(forty_programs(restart), supervisor => {
     wait(1m)
     var picked = Map<Text, List<Int>>()
-    for line in supervisor.stderr().lines().filter(line => line.contains("will restart")) {
-      record = json.parse(line)
-      picked.get_or_insert(record.at("program").text(), []).push(record.at("delay_ms").int())
+    for record in log_records(supervisor, ["will restart"]) {
+      picked.get_or_insert(record.text("program"), []).push(record.number("delay_ms"))
     }
 
     expect picked.size == 40 and picked.all((_, own) => own.size == 11 and own.is_sorted())
@@ -143,7 +121,7 @@ test "list counts a picked wait down, and only a reload that changes the jitter 
     expect 18_000 <= picked <= 22_000
     for passed_ms in [100, 5100, 10_100] {
       expect ask("list").stdout.contains("waiting {(picked - passed_ms).ceil_div(1000)}s ")
-      expect reload(config) == ".ok\n"
+      expect reload_to(config) == ".ok\n"
       wait(5s)
     }
 
@@ -154,7 +132,7 @@ test "list counts a picked wait down, and only a reload that changes the jitter 
     }
 
     asked = Clock.now()
-    expect reload(config_for("false", `"base_delay_ms": 10000, "jitter_percent": 5`))
+    expect reload_to(config_for("false", `"base_delay_ms": 10000, "jitter_percent": 5`))
       == "updated a\n.ok\n"
     expect Exec.calls.size == 2 and latest_start(supervisor).ms() == asked.ms() + request_ms
     wait(100ms)
@@ -164,8 +142,8 @@ test "list counts a picked wait down, and only a reload that changes the jitter 
 
 test "a reload that changes the jitter leaves a running program alone" {
   with_supervisor(config_of([entry("a")]), _ => {
-    expect reload(config_for("sleep 100", `"jitter_percent": 0`)) == ".ok\n"
-    expect reload(config_for("sleep 100", `"jitter_percent": 50`)) == "updated a\n.ok\n"
+    expect reload_to(config_for("sleep 100", `"jitter_percent": 0`)) == ".ok\n"
+    expect reload_to(config_for("sleep 100", `"jitter_percent": 50`)) == "updated a\n.ok\n"
     wait(1m)
     expect Exec.calls.size == 1 and Exec.signals.is_empty()
   })
@@ -175,9 +153,9 @@ test "a jitter that isn't a whole number from 0 to 50 is refused" {
   config = config_of([entry("a")])
   with_supervisor(config, _ => {
     answer =
-      reload(config_for("sleep 200", `"jitter_percent": ` + each("51", "-1", "2.5", `"some"`)))
+      reload_to(config_for("sleep 200", `"jitter_percent": ` + each("51", "-1", "2.5", `"some"`)))
     expect answer.starts_with(".error ") and answer.contains("jitter_percent")
     expect run_command(serve_command).exit_code == 2
-    expect reload(config) == ".ok\n" and Exec.calls.size == 1 and Exec.signals.is_empty()
+    expect reload_to(config) == ".ok\n" and Exec.calls.size == 1 and Exec.signals.is_empty()
   })
 }

@@ -2,7 +2,7 @@ import exec { Script }
 import server/scenarios { run_command, set_disk_fault, wait }
 import ./scenes {
   config_of, entry, logged, long_run, recorded_exits, send_raw, serve_command, start_supervisor,
-  web_config, with_config,
+  stubborn_run, web_config, with_config,
 }
 
 with scenarios
@@ -109,7 +109,7 @@ test "a shutdown fails if it leaves an exit unrecorded" {
 
 test "a shutdown keeps to the set grace, and starts no program that was waiting" {
   with_config(two_programs, () => {
-    Exec.register("httpd", Script { ..long_run, ignores_signals: true })
+    Exec.register("httpd", stubborn_run)
     Exec.register("dbd", Script { code: 4 })
     supervisor = start_supervisor()
     wait(3s)
@@ -150,7 +150,7 @@ test "a shutdown records each exit once, if the file can be written within 5 s o
   with_config(config_of([entry("early", "crash"), entry("prompt"), stubborn]), () => {
     Exec.register("crash", Script { steps: [:sleep(1s)], code: 3 })
     Exec.register("sleep", long_run)
-    Exec.register("slow", Script { ..long_run, ignores_signals: true })
+    Exec.register("slow", stubborn_run)
     supervisor = start_supervisor()
     _viewers = List.filled_by(if is_watched { 1 } else { 0 }, _ => send_raw("attach prompt\n"))
     set_disk_fault(if is_full { :full } else { :error })

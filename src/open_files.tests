@@ -1,26 +1,16 @@
-import exec { Script }
 import net
-import server/scenarios { CommandResult, HostProcess, run_command, wait, write_file }
+import server/scenarios { CommandResult, run_command, wait }
 import ./scenes {
-  ask, config_of, entry, logged, long_run, read_to_end, send_raw, serve_command, start_supervisor,
-  with_config,
+  ask, config_of, logged, read_to_end, reply_to, send_raw, serve_command, set_config, slow_entry,
+  with_config, with_supervisor,
 }
 
 with scenarios
 
-fn slow_programs(names: Str) -> Text {
-  config_of(names.words().map(name => entry(name, "slow", `"stop_grace_ms": 2000`)))
-}
+fn slow_programs(names: Str) -> Text { config_of(names.words().map(name => slow_entry(name))) }
 
-// Runs the scene with a supervisor whose limit leaves this many places for viewers.
-fn with_room(names: Str, viewers: Int, scene: fn(HostProcess)) {
-  with_config(slow_programs(names), () => {
-    Exec.register("slow", Script { ..long_run, ignores_signals: true })
-    limit = 33 + 5 * names.words().count() + viewers
-    Process.resource_limit.answer_next(:ok(limit, limit))
-    scene(start_supervisor())
-  })
-}
+// Returns the limit on open files that leaves this many places for viewers.
+fn room_for(programs: Int, viewers: Int) -> Int { 33 + 5 * programs + viewers }
 
 // Returns those of these viewers of `a` that weren't refused.
 fn attach_many(count: Size) -> List<net.Conn> {
@@ -47,11 +37,11 @@ test "a limit that the programs and operators don't fit in starts nothing" {
 }
 
 test "a reload has to fit beside the viewers, at a SIGHUP too" {
-  with_room("a", 6, supervisor => {
+  with_supervisor(slow_programs("a"), open_files: room_for(1, 6), scene: supervisor => {
     var viewers = attach_many(2)
-    write_file("config.json", slow_programs("a b"))
+    set_config(slow_programs("a b"))
     for request in ["reload", "reload dry-run"] {
-      expect read_to_end(send_raw("{request}\n")) == ".error {too_low(44, 45)}"
+      expect reply_to(request) == ".error {too_low(44, 45)}"
     }
 
     supervisor.signal(:hup)
@@ -64,10 +54,10 @@ test "a reload has to fit beside the viewers, at a SIGHUP too" {
 }
 
 test "a reload has to fit beside more than 16 other connections" {
-  with_room("a", 5, _ => {
+  with_supervisor(slow_programs("a"), open_files: room_for(1, 5), scene: _ => {
     var silent = List.filled_by(16, _ => send_raw(""))
-    write_file("config.json", slow_programs("a b"))
-    expect read_to_end(send_raw("reload\n")) == ".error {too_low(43, 44)}"
+    set_config(slow_programs("a b"))
+    expect reply_to("reload") == ".error {too_low(43, 44)}"
     _ = silent.pop()
     wait(100ms)  // It counts until it's found to have closed.
     expect ask("reload") == CommandResult { stdout: "added b\n" }
@@ -75,8 +65,8 @@ test "a reload has to fit beside more than 16 other connections" {
 }
 
 test "viewers get a removed program's files only once it has ended, and a renamed one needs none" {
-  with_room("a b c", 1, supervisor => {
-    write_file("config.json", slow_programs("a d"))
+  with_supervisor(slow_programs("a b c"), open_files: room_for(3, 1), scene: supervisor => {
+    set_config(slow_programs("a d"))
     reloading = send_raw("reload\n")
     wait(500ms)
     early = attach_many(9)

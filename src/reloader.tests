@@ -1,40 +1,17 @@
 import exec { Script, ScriptStep }
-import json
 import net
 import tasks
 import server/scenarios {
   CommandResult, HostProcess, remove_file, run_command, set_disk_fault, start_command, wait,
-  write_file,
 }
 import ./scenes {
-  ask, config_of, entry, logged, long_run, read_to_end, recorded_exits, send_raw, serve_command,
-  start_supervisor, with_config,
+  ask, config_of, entry, log_records, logged, read_to_end, recorded_exits, reload_to, reply_to,
+  send_raw, serve_command, set_config, slow_entry, start_supervisor, with_config, with_supervisor,
 }
 
 with scenarios
 
-fn dry_run() -> Text { read_to_end(send_raw("reload dry-run\n")) }
-
-fn reload() -> Text { read_to_end(send_raw("reload\n")) }
-
-fn set_programs(entries: [Text], more: Str = "") {
-  write_file("config.json", config_of(entries, more))
-}
-
-// Runs the scene with a supervisor for these programs. `sleep` ends at SIGTERM, and `slow` 2 s
-// later.
-fn with_programs(entries: [Text], scene: fn(HostProcess)) {
-  with_config(config_of(entries), () => {
-    Exec.register("sleep", long_run)
-    Exec.register("slow", Script { ..long_run, ignores_signals: true })
-    Exec.register("false", Script { code: 1 })
-    scene(start_supervisor())
-  })
-}
-
-fn slow_entry(name: Str, command: Str = "slow") -> Text {
-  entry(name, command, `"stop_grace_ms": 2000`)
-}
+fn dry_run() -> Text { reply_to("reload dry-run") }
 
 // Returns each row of `list` as its name, the first word of its state, and its number of runs.
 fn listed() -> List<Text> {
@@ -44,12 +21,11 @@ fn listed() -> List<Text> {
 }
 
 test "a dry run lists the programs that differ in byte order, and then the settings" {
-  with_programs(["a", "b", "c", "d", "e"].map(name => entry(name)), _ => {
+  with_supervisor(config_of(["a", "b", "c", "d", "e"].map(name => entry(name))), _ => {
     expect dry_run() == ".ok\n"
 
     _ = ask("stop e")
-    write_file(
-      "config.json",
+    set_config(
       config_of(
         [
           entry("e", "sleep 200"),
@@ -60,7 +36,7 @@ test "a dry run lists the programs that differ in byte order, and then the setti
           entry("Z"),
         ],
         `"max_lag": {"bytes": 1}, "max_line_bytes": 9, "recent_lines": 5`,
-      ),
+      )
     )
 
     expect dry_run().lines() == [
@@ -76,22 +52,22 @@ test "a config is refused with the reason that serve gives, on one line" {
     _ = start_supervisor()
     match each(0..5) {
       0 => remove_file("config.json")
-      1 => write_file("config.json", "")
-      2 => write_file("config.json", "\{\n.ok\n")
-      3 => write_file("config.json", config_of([], `"x\n.ok\r\n": 1, "y\n": 2`))
-      else => write_file("config.json", config_of([entry(`a\n.ok`)]))
+      1 => set_config("")
+      2 => set_config("\{\n.ok\n")
+      3 => set_config(config_of([], `"x\n.ok\r\n": 1, "y\n": 2`))
+      else => set_config(config_of([entry(`a\n.ok`)]))
     }
 
     reason = run_command(serve_command).stderr.trim_prefix("supervisor: ")
     expect reason.contains("config.json") and reason.lines().size == 1
-    expect dry_run() == ".error {reason}" and reload() == ".error {reason}"
+    expect dry_run() == ".error {reason}" and reply_to("reload") == ".error {reason}"
   })
 }
 
 test "a reload changes only the programs that differ, and a dry run none" {
-  with_programs([entry("a"), entry("b"), entry("c")], _ => {
+  with_supervisor(config_of([entry("a"), entry("b"), entry("c")]), _ => {
     entries = [entry("d"), entry("c", "sleep 200"), entry("a", more: `"stop_grace_ms": 10000`)]
-    set_programs(entries, `"recent_lines": 5`)
+    set_config(config_of(entries, `"recent_lines": 5`))
     printed = CommandResult { stdout: "removed b\nrestarted c\nadded d\nset recent_lines\n" }
     expect ask("reload --dry-run") == printed
     expect listed() == ["a running 1", "b running 1", "c running 1"] and Exec.signals.is_empty()
@@ -100,28 +76,28 @@ test "a reload changes only the programs that differ, and a dry run none" {
     expect listed() == ["d running 1", "c running 2", "a running 1"]
     expect Exec.calls[3..] == [["sleep", "100"], ["sleep", "200"]]
     expect recorded_exits().sorted() == [`"b","run":1,"signal":15`, `"c","run":1,"signal":15`]
-    expect reload() == ".ok\n"
+    expect reply_to("reload") == ".ok\n"
 
-    set_programs(entries + [entry("b")], `"recent_lines": 5`)
-    expect reload() == "added b\n.ok\n" and listed().last() == "b running 2"
+    expect reload_to(config_of(entries + [entry("b")], `"recent_lines": 5`)) == "added b\n.ok\n"
+    expect listed().last() == "b running 2"
   })
 }
 
 test "a refused reload changes nothing" {
-  with_programs([entry("a")], _ => {
-    set_programs([entry("a", more: `"restart": {"base_delay_ms": 0}`), entry("b")])
+  with_supervisor(config_of([entry("a")]), _ => {
+    set_config(config_of([entry("a", more: `"restart": {"base_delay_ms": 0}`), entry("b")]))
     result = ask(each("reload", "reload --dry-run"))
     expect result.exit_code == 1
       and result.stdout == ""
       and result.stderr.contains("must be above 0")
     expect listed() == ["a running 1"]
-    expect read_to_end(send_raw("start b\n")) == ".error no program is named b\n"
+    expect reply_to("start b") == ".error no program is named b\n"
   })
 }
 
 // Replaces `old`, which takes 2 s to stop, and returns the connection half a second into that.
 fn begin_slow_reload() -> net.Conn {
-  set_programs([entry("new"), entry("other")])
+  set_config(config_of([entry("new"), entry("other")]))
   connection = send_raw("reload\n")
   wait(500ms)
   connection
@@ -130,14 +106,15 @@ fn begin_slow_reload() -> net.Conn {
 const slow_reload_answer = "added new\nremoved old\nadded other\n.ok\n"
 
 test "a reload's starts wait for its stops, while other requests are served" {
-  with_programs([slow_entry("old")], _ => {
+  with_supervisor(config_of([slow_entry("old")]), _ => {
     connection = begin_slow_reload()
     expect listed() == ["new pending 0", "other pending 0", "old stopping 1"]
     for action in ["start", "stop", "restart", "attach"] {
-      expect read_to_end(send_raw("{action} old\n")) == ".error no program is named old\n"
+      expect reply_to("{action} old") == ".error no program is named old\n"
     }
 
-    expect reload() == ".error a reload is under way\n" and dry_run() == reload()
+    expect reply_to("reload") == ".error a reload is under way\n"
+    expect dry_run() == reply_to("reload")
     expect ask("stop other") == CommandResult {}
     wait(1s)
     expect Exec.calls.size == 1
@@ -147,7 +124,7 @@ test "a reload's starts wait for its stops, while other requests are served" {
 }
 
 test "a start of a pending program waits too, and a client that leaves cancels nothing" {
-  with_programs([slow_entry("old")], _ => {
+  with_supervisor(config_of([slow_entry("old")]), _ => {
     Net.close(begin_slow_reload())
     if each(false, true) { _ = ask("stop new") }
     expect ask(each("start new", "restart new")) == CommandResult {}
@@ -157,8 +134,8 @@ test "a start of a pending program waits too, and a client that leaves cancels n
 
 test "a reload's stops go together, while the other programs are supervised" {
   crashing = entry("crashing", "false", `"restart": {"base_delay_ms": 400}`)
-  with_programs([slow_entry("a"), slow_entry("b"), entry("c"), crashing], _ => {
-    set_programs([slow_entry("b", "slow 2"), entry("c", "sleep 200"), crashing])
+  with_supervisor(config_of([slow_entry("a"), slow_entry("b"), entry("c"), crashing]), _ => {
+    set_config(config_of([slow_entry("b", "slow 2"), entry("c", "sleep 200"), crashing]))
     connection = send_raw("reload\n")
     wait(1500ms)
     expect listed() == ["b restarting 1", "c pending 1", "crashing waiting 2", "a stopping 1"]
@@ -169,10 +146,10 @@ test "a reload's stops go together, while the other programs are supervised" {
 }
 
 test "a shutdown wins over a reload" {
-  with_programs([slow_entry("old")], supervisor => {
+  with_supervisor(config_of([slow_entry("old")]), supervisor => {
     connection = begin_slow_reload()
     supervisor.signal(:term)
-    for answer in [read_to_end(connection), reload(), dry_run()] {
+    for answer in [read_to_end(connection), reply_to("reload"), dry_run()] {
       expect answer == ".error it's shutting down\n"
     }
 
@@ -184,18 +161,19 @@ test "a shutdown wins over a reload" {
 test "what a changed entry does depends on the program's state" {
   gives_up = `"restart": {"max_quick_failures": 1}`
   waits = entry("c", "false", `"restart": {"base_delay_ms": 30000}`)
-  with_programs([entry("a"), entry("b", "missing", gives_up), waits, entry("d")], supervisor => {
+  config = config_of([entry("a"), entry("b", "missing", gives_up), waits, entry("d")])
+  with_supervisor(config, supervisor => {
     _ = ask("stop a")
     expect listed() == ["a stopped 1", "b gave 1", "c waiting 1", "d running 1"]
-    set_programs([
+    set_config(config_of([
       entry("a", "sleep 200"),
       entry("b", "sleep 200", gives_up),
       waits.replace("30000", `30000, "max_delay_ms": 100`),
       entry("d", more: `"restart": {"max_quick_failures": 3}`),
       entry("e", "missing"),
-    ])
+    ]))
 
-    expect reload()
+    expect reply_to("reload")
       == "updated a\nrestarted b\nupdated c\nupdated d\nadded e\n.error not started: e\n"
     wait(10ms)
     expect listed() == ["a stopped 1", "b running 2", "c waiting 2", "d running 1", "e waiting 1"]
@@ -208,42 +186,38 @@ test "what a changed entry does depends on the program's state" {
 
 test "only a new command starts a finished program, and only that or a new policy ends a wait" {
   waits = `"restart": {"base_delay_ms": 30000}`
-  with_config(
-    config_of([entry("a", "true"), entry("b", "true"), entry("c", "missing", waits)]),
-    () => {
-      Exec.register("true", Script {})
-      _ = start_supervisor()
-      set_programs([
-        entry("a", "true 2"),
-        entry("b", "true", waits),
-        entry("c", "missing", waits + `, "stop_grace_ms": 1`),
-      ])
+  config = config_of([entry("a", "true"), entry("b", "true"), entry("c", "missing", waits)])
+  with_config(config, () => {
+    Exec.register("true", Script {})
+    _ = start_supervisor()
+    set_config(config_of([
+      entry("a", "true 2"),
+      entry("b", "true", waits),
+      entry("c", "missing", waits + `, "stop_grace_ms": 1`),
+    ]))
 
-      expect reload() == "restarted a\nupdated b\nupdated c\n.ok\n"
-      wait(20s)
-      expect listed() == ["a finished 2", "b finished 1", "c waiting 1"]
-      expect ask("list").stdout.contains("waiting 10s  -    1     1 ")
-    },
-  )
+    expect reply_to("reload") == "restarted a\nupdated b\nupdated c\n.ok\n"
+    wait(20s)
+    expect listed() == ["a finished 2", "b finished 1", "c waiting 1"]
+    expect ask("list").stdout.contains("waiting 10s  -    1     1 ")
+  })
 }
 
 test "a stop ends with the program's removal" {
-  with_programs([entry("a")], _ => {
+  with_supervisor(config_of([entry("a")]), _ => {
     _ = ask("stop a")
-    set_programs([])
-    expect reload() == "removed a\n.ok\n"
-    set_programs([entry("a")])
-    expect reload() == "added a\n.ok\n" and listed() == ["a running 2"]
+    expect reload_to(config_of([])) == "removed a\n.ok\n"
+    expect reload_to(config_of([entry("a")])) == "added a\n.ok\n" and listed() == ["a running 2"]
   })
 }
 
 test "the programs that weren't started are named in byte order" {
-  with_programs([], _ => {
-    set_programs([
+  with_supervisor(config_of([]), _ => {
+    set_config(config_of([
       entry("b", "missing", `"restart": {"max_quick_failures": 1}`),
       entry("c"),
       entry("a", "missing"),
-    ])
+    ]))
     expect ask("reload") == CommandResult {
       exit_code: 1,
       stdout: "added a\nadded b\nadded c\n",
@@ -253,16 +227,15 @@ test "the programs that weren't started are named in byte order" {
 }
 
 test "a removed program is listed until its exit is recorded, and can't run again before" {
-  with_programs([entry("a")], _ => {
-    set_programs([])
+  with_supervisor(config_of([entry("a")]), _ => {
+    set_config(config_of([]))
     set_disk_fault(:full)
-    expect reload() == "removed a\n.ok\n" and listed() == ["a held 1"]
-    expect reload() == ".ok\n" and listed() == ["a held 1"]
+    expect reply_to("reload") == "removed a\n.ok\n" and listed() == ["a held 1"]
+    expect reply_to("reload") == ".ok\n" and listed() == ["a held 1"]
 
     comes_back = each(true, false)
     if comes_back {
-      set_programs([entry("a")])
-      expect reload() == "added a\n.error not started: a\n"
+      expect reload_to(config_of([entry("a")])) == "added a\n.error not started: a\n"
     }
 
     wait(1m)
@@ -284,13 +257,11 @@ test "a removed program's viewers get its last lines and a note, and nothing if 
     both = start_command("-s control attach a b")
     only_a = send_raw("attach a\n")
     wait(1s)
-    set_programs([entry("b", "ticker")])
-    expect reload() == "removed a\n.ok\n"
+    expect reload_to(config_of([entry("b", "ticker")])) == "removed a\n.ok\n"
     last_lines = ["a out: bye", "a note: exited with code 0", "a note: removed"]
     expect read_to_end(only_a).lines()[2..] == last_lines[..] + [".ok"]
 
-    set_programs([entry("b", "ticker"), entry("a", "polite")])
-    expect reload() == "added a\n.ok\n"
+    expect reload_to(config_of([entry("b", "ticker"), entry("a", "polite")])) == "added a\n.ok\n"
     later = start_command("-s control attach a")
     wait(10s)
     expect both.stdout().lines().filter(line => line.starts_with("a "))[2..] == last_lines
@@ -302,24 +273,23 @@ test "a removed program's viewers get its last lines and a note, and nothing if 
 }
 
 test "a viewer is told once of each removal, whether or not the program was running or is held" {
-  with_programs([entry("a"), entry("b")], _ => {
+  with_supervisor(config_of([entry("a"), entry("b")]), _ => {
     _ = ask("stop a")
     viewer = send_raw("attach a b\n")
     wait(1s)
-    set_programs([])
+    set_config(config_of([]))
     set_disk_fault(each(:ok, :full))
-    _ = reload()
+    _ = reply_to("reload")
     expect read_to_end(viewer).lines()[5..]
       == ["a note: removed", "b note: was killed by signal 15", "b note: removed", ".ok"]
   })
 }
 
 test "a restarted program keeps its viewers and its recent lines" {
-  with_programs([entry("a")], _ => {
+  with_supervisor(config_of([entry("a")]), _ => {
     early = start_command("-s control attach a")
     wait(1s)
-    set_programs([entry("a", "sleep 200")])
-    expect reload() == "restarted a\n.ok\n"
+    expect reload_to(config_of([entry("a", "sleep 200")])) == "restarted a\n.ok\n"
     late = start_command("-s control attach a")
     wait(1s)
     for viewer in [early, late] {
@@ -330,21 +300,18 @@ test "a restarted program keeps its viewers and its recent lines" {
 
 // Returns the changes and the error of each reload in the log.
 fn logged_reloads(supervisor: HostProcess) -> List<(Text, Text)> {
-  supervisor.stderr().lines().filter_map(line => {
-    record = json.parse(line)
-    message = record.at("msg").text()
-    if not message.starts_with("reload") { return none }
-    reason = if message == "reloaded" { "" } else { record.at("error").text() }
-    (copy record.at("changes").text(), copy reason)
+  log_records(supervisor, ["reloaded", "reload failed"]).map(record => {
+    (record.text("changes"), if record.message() == "reloaded" { "" } else { record.text("error") })
   })
 }
 
 test "SIGHUP reloads, and logs the outcome" {
-  with_programs([entry("a")], supervisor => {
+  with_supervisor(config_of([entry("a")]), supervisor => {
     match each(0..3) {
       0 => remove_file("config.json")
-      1 => write_file("config.json", "programs")
-      else => set_programs([entry("a", more: `"restart": {"base_delay_ms": 0}`), entry("b")])
+      1 => set_config("programs")
+      else =>
+        set_config(config_of([entry("a", more: `"restart": {"base_delay_ms": 0}`), entry("b")]))
     }
 
     supervisor.signal(:hup)
@@ -352,7 +319,7 @@ test "SIGHUP reloads, and logs the outcome" {
     reason = dry_run().trim_prefix(".error ").trim()
     expect logged_reloads(supervisor) == [("", reason)] and listed() == ["a running 1"]
 
-    set_programs([entry("a"), entry("b"), entry("c", "missing")])
+    set_config(config_of([entry("a"), entry("b"), entry("c", "missing")]))
     supervisor.signal(:hup)
     wait(100ms)
     expect logged_reloads(supervisor)[1..] == [("added b, added c", "not started: c")]
@@ -361,9 +328,9 @@ test "SIGHUP reloads, and logs the outcome" {
 }
 
 test "the SIGHUPs that come during a reload cause one more, unless there's a shutdown" {
-  with_programs([slow_entry("old")], supervisor => {
+  with_supervisor(config_of([slow_entry("old")]), supervisor => {
     connection = begin_slow_reload()
-    set_programs([entry("new"), entry("other"), entry("extra")])
+    set_config(config_of([entry("new"), entry("other"), entry("extra")]))
     for _ in 0..each(1, 3) {
       supervisor.signal(:hup)
       wait(100ms)
@@ -386,11 +353,11 @@ test "the SIGHUPs that come during a reload cause one more, unless there's a shu
 }
 
 test "a program that a waiting SIGHUP adds straight back has none of its old viewers" {
-  with_programs([slow_entry("old")], supervisor => {
+  with_supervisor(config_of([slow_entry("old")]), supervisor => {
     viewer = send_raw("attach old\n")
     wait(1s)
     _connection = begin_slow_reload()
-    set_programs([entry("old")])
+    set_config(config_of([entry("old")]))
     supervisor.signal(:hup)
     expect read_to_end(viewer).ends_with("killed by signal 9\nold note: removed\n.ok\n")
     wait(1s)
