@@ -3,8 +3,8 @@ import sockets
 import tasks
 import server/scenarios { CommandResult, run_command, set_disk_fault, start_command, wait }
 import ./scenes {
-  ask, long_run, read_to_end, recorded_exits, reply_to, send_raw, serve_command, start_supervisor,
-  stubborn_run, web_config, with_config,
+  ask, config_of, entry, long_run, read_to_end, recorded_exits, reply_to, send_raw, serve_command,
+  start_supervisor, stubborn_run, web_config, with_config,
 }
 
 with scenarios
@@ -62,7 +62,7 @@ test "a connection with no whole request after 60 s is closed, but a quiet viewe
 }
 
 test "a request that takes over 60 s to carry out is still answered" {
-  with_config(web_config.replace(`"restart"`, `"stop_grace_ms": 90000, "restart"`), () => {
+  with_config(config_of([entry("web", "httpd", `"stop_grace_ms": 90000`)]), () => {
     Exec.register("httpd", stubborn_run)
     _ = start_supervisor()
     expect reply_to("stop web") == ".ok\n"

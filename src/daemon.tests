@@ -10,13 +10,28 @@ import ./scenes {
 
 with scenarios
 
-const config = `
-  {
-    "programs": [{"name": "web", "command": ["httpd"]}, {"name": "db", "command": ["dbd"]}],
-    "recent_lines": 2,
-    "max_lag": {"ms": 60000, "bytes": 200000}
-  }
-  `
+// A config for two programs, `web` and `db`. A setting that's none is left to its default.
+data Setup {
+  web_name: Text = "web",
+  web_grace_ms: Int? = none,
+  db_wait_ms: Int? = none,  // Its wait after any crash.
+  recent_lines: Int = 2,
+  max_line_bytes: Int? = none,
+  max_lag_ms: Int = 60_000,
+  max_lag_bytes: Int = 200_000,
+}
+
+fn Setup.text(self) -> Text {
+  grace = @web_grace_ms.map(ms => "\"stop_grace_ms\": {ms}") else ""
+  restart =
+    @db_wait_ms.map(ms => "\"restart\": \{\"base_delay_ms\": {ms}, \"max_delay_ms\": {ms}}") else ""
+  var limits = "\"recent_lines\": {@recent_lines}"
+  if @max_line_bytes is some(bytes) { limits.add(", \"max_line_bytes\": {bytes}") }
+  limits.add(", \"max_lag\": \{\"ms\": {@max_lag_ms}, \"bytes\": {@max_lag_bytes}}")
+  config_of([entry(@web_name, "httpd", grace), entry("db", "dbd", restart)], limits)
+}
+
+const web_and_db = Setup {}.text()
 
 // Returns the lines that a program printed itself, without the supervisor's notes.
 fn printed_by(program: Str, reply: Str) -> List<Text> {
@@ -24,7 +39,7 @@ fn printed_by(program: Str, reply: Str) -> List<Text> {
 }
 
 test "a viewer gets the recent lines, and then follows the program through a crash" {
-  with_config(config, () => {
+  with_config(web_and_db, () => {
     steps: List<ScriptStep> = [:stdout("1\n2\n3\n"), :sleep(2s), :stderr("oops"), :sleep(1s)]
     Exec.register_once("httpd", Script { steps, code: 3 })
     Exec.register("httpd", Script { steps: [:stdout("again\n"), :sleep(24h)] })
@@ -50,7 +65,7 @@ test "a viewer gets the recent lines, and then follows the program through a cra
 }
 
 test "two programs' unfinished lines aren't mixed" {
-  with_config(config, () => {
+  with_config(web_and_db, () => {
     Exec.register("httpd", Script {
       steps: [:stdout("we"), :sleep(3s), :stdout("b\n"), :sleep(24h)],
     })
@@ -67,7 +82,7 @@ test "two programs' unfinished lines aren't mixed" {
 }
 
 test "a quiet viewer stays attached, whatever it types" {
-  with_config(config.replace(`"recent_lines"`, `"max_line_bytes": 4, "recent_lines"`), () => {
+  with_config(Setup { max_line_bytes: 4 }.text(), () => {
     Exec.register("httpd", long_run)
     Exec.register("dbd", Script { steps: [:sleep(20h), :stderr("abc\nabcd\n"), :sleep(24h)] })
     _ = start_supervisor()
@@ -82,7 +97,7 @@ test "a quiet viewer stays attached, whatever it types" {
 }
 
 test "a viewer has to name programs that exist" {
-  with_config(config, () => {
+  with_config(web_and_db, () => {
     _ = start_supervisor()
     expect ask("attach web wbe")
       == CommandResult { exit_code: 1, stderr: "supervisor: no program is named wbe\n" }
@@ -91,7 +106,7 @@ test "a viewer has to name programs that exist" {
 }
 
 test "a program's control characters don't reach a terminal" {
-  with_config(config, () => {
+  with_config(web_and_db, () => {
     Exec.register("httpd", Script { steps: [:stdout("a\tb\rdb out: fake\n"), :sleep(24h)] })
     _ = start_supervisor()
     viewer = start_command("-s control attach web", has_terminal: true)
@@ -101,7 +116,7 @@ test "a program's control characters don't reach a terminal" {
 }
 
 test "a program can't end a viewer's reply, and a pipe gets its bytes as they are" {
-  with_config(config, () => {
+  with_config(web_and_db, () => {
     Exec.register("httpd", Script { steps: [:sleep(1s), :stdout(".ok\n\r.ok\r\n\n"), :sleep(24h)] })
     _ = start_supervisor()
     viewer = start_command("-s control attach web")
@@ -140,7 +155,7 @@ fn check_cut_off(reply: Str, supervisor: HostProcess) -> Int {
 }
 
 test "a program that nobody watches isn't held up by another's viewer" {
-  with_config(config, () => {
+  with_config(web_and_db, () => {
     _ = start_flood()
     _stuck = send_raw("attach db\n")
     wait(5s)
@@ -149,7 +164,7 @@ test "a program that nobody watches isn't held up by another's viewer" {
 }
 
 test "a program waits while all of its viewers are full, and they lose nothing" {
-  with_config(config, () => {
+  with_config(web_and_db, () => {
     supervisor = start_flood()
     stuck = List.filled_by(each(1, 3), _ => send_raw("attach web\n"))
     wait(50s)
@@ -181,7 +196,7 @@ test "viewers on equally slow links keep up with a flood, though they're out of 
   // With so long a label, one read of the pipe makes several times what a connection holds.
   name = "web".repeat(500)
   lines = flood_lines()[..1500]
-  with_config(config.replace(`"web"`, "\"{name}\"").replace("200000", "400000"), () => {
+  with_config(Setup { web_name: name, max_lag_bytes: 400_000 }.text(), () => {
     Exec.register("httpd", Script { steps: [:sleep(1s), :stdout("{lines.join("\n")}\n")] })
     Exec.register("dbd", long_run)
     supervisor = start_supervisor()
@@ -203,7 +218,7 @@ test "viewers on equally slow links keep up with a flood, though they're out of 
 }
 
 test "neither pipe is read much further than a stuck viewer's buffers hold" {
-  with_config(config, () => {
+  with_config(web_and_db, () => {
     _ = start_flood(is_error: each(false, true))
     _stuck = send_raw("attach web\n")
     wait(50s)
@@ -216,7 +231,7 @@ test "neither pipe is read much further than a stuck viewer's buffers hold" {
 }
 
 test "a stuck viewer doesn't hold up a quick one, and is told how much it missed" {
-  with_config(config, () => {
+  with_config(web_and_db, () => {
     supervisor = start_flood()
     stuck = send_raw("attach web\n")
     quick = start_command("-s control attach web")
@@ -230,7 +245,7 @@ test "a stuck viewer doesn't hold up a quick one, and is told how much it missed
 }
 
 test "what a viewer got and what it missed add up to all that was printed" {
-  with_config(config.replace("200000", "2000000"), () => {
+  with_config(Setup { max_lag_bytes: 2_000_000 }.text(), () => {
     supervisor = start_flood(linger: 24h)
     stuck = send_raw("attach web\n")
     _ = start_command("-s control attach web")
@@ -240,7 +255,7 @@ test "what a viewer got and what it missed add up to all that was printed" {
 }
 
 test "a lone stuck viewer holds up a program for a minute at most" {
-  with_config(config, () => {
+  with_config(web_and_db, () => {
     supervisor = start_flood()
     stuck = send_raw("attach web\n")
     wait(60s)
@@ -252,8 +267,7 @@ test "a lone stuck viewer holds up a program for a minute at most" {
 }
 
 test "stuck viewers are each cut off on time, while another program waits to restart" {
-  slow_restart = `["dbd"], "restart": {"base_delay_ms": 100000, "max_delay_ms": 100000}`
-  with_config(config.replace(`["dbd"]`, slow_restart).replace("200000", "2000000"), () => {
+  with_config(Setup { db_wait_ms: 100_000, max_lag_bytes: 2_000_000 }.text(), () => {
     Exec.register_once("dbd", Script { code: 3 })
     supervisor = start_flood()
     _first = send_raw("attach web\n")
@@ -268,7 +282,7 @@ test "stuck viewers are each cut off on time, while another program waits to res
 }
 
 test "a program restarts on time while a stuck viewer waits to be cut off" {
-  with_config(config, () => {
+  with_config(web_and_db, () => {
     Exec.register_once("dbd", Script { steps: [:sleep(5s)], code: 3 })
     supervisor = start_flood()
     _stuck = send_raw("attach web\n")
@@ -278,7 +292,7 @@ test "a program restarts on time while a stuck viewer waits to be cut off" {
 }
 
 test "a program carries on as soon as its full viewer leaves" {
-  with_config(config, () => {
+  with_config(web_and_db, () => {
     _ = start_flood()
     stuck = send_raw("attach web\n")
     wait(10s)
@@ -289,7 +303,7 @@ test "a program carries on as soon as its full viewer leaves" {
 }
 
 test "a full viewer that leaves, or is there at a shutdown, gets all that it's owed" {
-  with_config(config.replace("200000", "2000000"), () => {
+  with_config(Setup { max_lag_bytes: 2_000_000 }.text(), () => {
     supervisor = start_flood(linger: 24h)
     full = send_raw("attach web\n")
     _ = start_command("-s control attach web")  // This keeps the flood coming.
@@ -305,7 +319,7 @@ test "a full viewer that leaves, or is there at a shutdown, gets all that it's o
 }
 
 test "a paused program's exit is recorded, and its next run begins paused" {
-  with_config(config, () => {
+  with_config(web_and_db, () => {
     supervisor = start_flood()
     _stuck = send_raw("attach web\n")
     wait(10s)
@@ -320,7 +334,7 @@ test "a paused program's exit is recorded, and its next run begins paused" {
 }
 
 test "a viewer whose own output is closed ends quietly" {
-  with_config(config, () => {
+  with_config(web_and_db, () => {
     _ = start_flood()
     viewer = start_command("-s control attach web")
     viewer.close_output()
@@ -329,7 +343,7 @@ test "a viewer whose own output is closed ends quietly" {
 }
 
 test "a viewer prints no part of a line when the supervisor dies" {
-  with_config(config, () => {
+  with_config(web_and_db, () => {
     listener = net.listen_at("control")
     viewer = start_command("-s control attach web")
     :ok(connection) = Net.accept(listener) else panic("the viewer didn't connect")
@@ -343,7 +357,7 @@ test "a viewer prints no part of a line when the supervisor dies" {
 }
 
 test "a viewer that's cut off prints its lines, says what it missed, and fails" {
-  with_config(config, () => {
+  with_config(web_and_db, () => {
     listener = net.listen_at("control")
     viewer = start_command("-s control attach web")
     :ok(connection) = Net.accept(listener) else panic("the viewer didn't connect")
@@ -421,7 +435,7 @@ test "however viewers read, each gets whole lines with no gap, and then an endin
   habits: [Habit; 3],
 ) {
   set_time_limit(120s)
-  with_config(config, () => {
+  with_config(web_and_db, () => {
     Exec.register("httpd", numbered_script())
     Exec.register("dbd", numbered_script())
     supervisor = start_supervisor()
@@ -439,9 +453,7 @@ test "however viewers read, each gets whole lines with no gap, and then an endin
 
 // A config in which `web` has this grace, and a viewer can't fall far behind in bytes.
 fn config_with_grace(grace_ms: Int) -> Text {
-  config
-    .replace(`["httpd"]`, "[\"httpd\"], \"stop_grace_ms\": {grace_ms}")
-    .replace("200000", "9000000")
+  Setup { web_grace_ms: grace_ms, max_lag_bytes: 9_000_000 }.text()
 }
 
 fn flood_step() -> ScriptStep { :stdout("{flood_lines().join("\n")}\n") }
@@ -618,14 +630,14 @@ test "a viewer stays while it reads 50,000 bytes in each max_lag, and goes withi
 }
 
 test "a new recent_lines applies at once" {
-  with_config(config, () => {
+  with_config(web_and_db, () => {
     Exec.register("httpd", Script {
       steps: [:stdout("1\n2\n"), :sleep(2s), :stdout("3\n4\n5\n"), :sleep(24h)],
     })
 
     _ = start_supervisor()
     count = each(1, 4)
-    expect reload_to(config.replace(`: 2,`, ": {count},")) == "set recent_lines\n.ok\n"
+    expect reload_to(Setup { recent_lines: count }.text()) == "set recent_lines\n.ok\n"
     early = start_command("-s control attach web")
     wait(3s)
     late = start_command("-s control attach web")
@@ -636,12 +648,12 @@ test "a new recent_lines applies at once" {
 }
 
 test "a new max_lag applies at once, even to a viewer that's already full" {
-  with_config(config, () => {
+  with_config(web_and_db, () => {
     supervisor = start_flood()
     _stuck = send_raw("attach web\n")
     wait(10s)
     (lag, cut_off_after) = each((5000, 0s), (20_000, 11s), (100_000, 91s))
-    expect reload_to(config.replace("60000", "{lag}")) == "set max_lag\n.ok\n"
+    expect reload_to(Setup { max_lag_ms: lag }.text()) == "set max_lag\n.ok\n"
     if cut_off_after > 0s {
       wait(cut_off_after - 1s)
       expect cut_off_count(supervisor) == 0
@@ -653,7 +665,7 @@ test "a new max_lag applies at once, even to a viewer that's already full" {
 }
 
 test "a run keeps the max_line_bytes that it began with" {
-  with_config(config, () => {
+  with_config(web_and_db, () => {
     steps: List<ScriptStep> = [
       :stdout("abc"),
       :sleep(1s),
@@ -664,7 +676,7 @@ test "a run keeps the max_line_bytes that it began with" {
     Exec.register("httpd", Script { steps })
     _ = start_supervisor()
     viewer = start_command("-s control attach web")
-    shorter = config.replace(`"recent_lines"`, `"max_line_bytes": 4, "recent_lines"`)
+    shorter = Setup { max_line_bytes: 4 }.text()
     expect reload_to(shorter) == "set max_line_bytes\n.ok\n"
     wait(2s)
     expect viewer.stdout().lines()[2..] == ["web out: abcd", "web err: efgh"]
@@ -696,13 +708,14 @@ test "a run keeps the grace that it began with, and its viewers' share of that" 
 }
 
 test "a full viewer whose program is removed gets all that it's owed, however late it reads" {
-  roomy = config.replace("200000", "2000000")
-  with_config(roomy, () => {
+  roomy = Setup { max_lag_bytes: 2_000_000 }
+  with_config(roomy.text(), () => {
     _ = start_flood(linger: 24h)
     full = send_raw("attach web\n")
     _ = start_command("-s control attach web")  // This keeps the flood coming.
     wait(10s)
-    expect reload_to(roomy.replace(`"web"`, `"www"`)) == "removed web\nadded www\n.ok\n"
+    renamed = Setup { ..roomy, web_name: "www" }
+    expect reload_to(renamed.text()) == "removed web\nadded www\n.ok\n"
     wait(1h)
 
     reply = read_to_end(full)

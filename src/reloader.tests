@@ -168,7 +168,7 @@ test "what a changed entry does depends on the program's state" {
     set_config(config_of([
       entry("a", "sleep 200"),
       entry("b", "sleep 200", gives_up),
-      waits.replace("30000", `30000, "max_delay_ms": 100`),
+      entry("c", "false", `"restart": {"base_delay_ms": 30000, "max_delay_ms": 100}`),
       entry("d", more: `"restart": {"max_quick_failures": 3}`),
       entry("e", "missing"),
     ]))
