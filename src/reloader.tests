@@ -8,6 +8,7 @@ import ./scenes {
   ask, config_of, entry, log_records, logged, read_to_end, recorded_exits, reload_to, reply_to,
   send_raw, serve_command, set_config, slow_entry, start_supervisor, with_config, with_supervisor,
 }
+import ./viewer_scenes { Setup, flood_lines, printed_by, start_flood }
 
 with scenarios
 
@@ -269,6 +270,23 @@ test "a removed program's viewers get its last lines and a note, and nothing if 
       == "123456"
     expect later.stdout().lines()[1..]
       == ["a note: attached (running 0s)", "a out: bye", "a note: exited with code 0"]
+  })
+}
+
+test "a full viewer whose program is removed gets all that it's owed, however late it reads" {
+  roomy = Setup { max_lag_bytes: 2_000_000 }
+  with_config(roomy.text(), () => {
+    _ = start_flood(linger: 24h)
+    full = send_raw("attach web\n")
+    _ = start_command("-s control attach web")  // This keeps the flood coming.
+    wait(10s)
+    renamed = Setup { ..roomy, web_name: "www" }
+    expect reload_to(renamed.text()) == "removed web\nadded www\n.ok\n"
+    wait(1h)
+
+    reply = read_to_end(full)
+    expect printed_by("web", reply) == flood_lines()
+    expect reply.ends_with("killed by signal 15\nweb note: removed\n.ok\n")
   })
 }
 
