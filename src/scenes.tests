@@ -17,6 +17,13 @@ pub const web_config = `
   {"programs": [{"name": "web", "command": ["httpd", "-f"], "restart": {"max_quick_failures": 4}}]}
   `
 
+pub const two_programs_config = `
+  {"programs": [
+    {"name": "web", "command": ["httpd"], "stop_grace_ms": 3000},
+    {"name": "db", "command": ["dbd"], "restart": {"base_delay_ms": 2500}}
+  ]}
+  `
+
 pub const long_run = Script { steps: [:sleep(24h)] }
 
 pub const stubborn_run = Script { ..long_run, ignores_signals: true }
@@ -77,6 +84,11 @@ pub fn logged(supervisor: HostProcess, message: Str, field: Str) -> List<Int> {
 }
 
 pub fn ask(arguments: Str) -> CommandResult { run_command("-s control {arguments}") }
+
+// Returns what a command gives when it's refused with this message.
+pub fn failure(message: Str) -> CommandResult {
+  CommandResult { exit_code: 1, stderr: "supervisor: {message}\n" }
+}
 
 // Connects without the client, as socat would, and sends `text`.
 pub fn send_raw(text: Str) -> net.Conn {
