@@ -3,7 +3,8 @@ import exec { Script, ScriptStep }
 import tasks
 import server/scenarios { CommandResult, start_command, wait }
 import ./scenes {
-  ask, logged, long_run, read_to_end, reply_to, send_raw, start_supervisor, with_config,
+  ask, config_of, entry, logged, long_run, read_to_end, reply_to, send_raw, start_supervisor,
+  with_config, with_supervisor,
 }
 import ./viewer_scenes { Setup, Watched, flood_lines, printed_by, start_flood, web_and_db }
 
@@ -32,6 +33,23 @@ test "a viewer gets the recent lines, and then follows the program through a cra
       "web out: again",
       "web note: was killed by signal 15",
     ]
+  })
+}
+
+test "a viewer is told of each failed start, among the recent lines and as it happens" {
+  broken = entry("a", "no-such-program", `"restart": {"max_quick_failures": 1}`)
+  keeps_recent = each(true, false)
+  with_supervisor(config_of([broken], if keeps_recent { "" } else { `"recent_lines": 0` }), _ => {
+    viewer = start_command("-s control attach a")
+    wait(1s)
+    notes = "a note: couldn't be started: no such file or folder\n"
+      + "a note: won't restart, after 1 quick failure\n"
+    context = "{if keeps_recent { notes } else { "" }}a note: attached (gave up)\n"
+    expect viewer.stdout() == context
+
+    expect reply_to("start a") == ".error it couldn't be started: no such file or folder\n"
+    wait(1s)
+    expect viewer.stdout() == context + notes
   })
 }
 

@@ -4,8 +4,8 @@ import sockets
 import tasks
 import server/scenarios { CommandResult, start_command, wait }
 import ./scenes {
-  ask, config_of, entry, long_run, read_to_end, reply_to, send_raw, start_supervisor, stubborn_run,
-  web_config, with_config,
+  ask, config_of, entry, long_run, read_to_end, recorded_exits, reply_to, send_raw,
+  start_supervisor, stubborn_run, web_config, with_config, with_supervisor,
 }
 
 with scenarios
@@ -79,6 +79,24 @@ test "a wrong request gets an error" {
     unfinished = send_raw("list")
     Net.shutdown(unfinished)
     expect read_to_end(unfinished) == ".error a request has to end with a newline\n"
+  })
+}
+
+test "a request needs exactly its own words, however they're spaced, and only the first counts" {
+  with_supervisor(config_of([entry("a"), entry("b")]), _ => {
+    for request in ["", "list a", "stop", "stop a b", "STOP a", "stop .a", "reload now"] {
+      expect reply_to(request) == ".error unknown request\n"
+    }
+
+    for arguments in ["", "stop", "attach", "stop .a"] {
+      result = ask(arguments)
+      expect result.exit_code == 2 and result.stdout == ""
+    }
+
+    expect recorded_exits().is_empty()
+    expect reply_to("  stop   a\nstop b") == ".ok\n"
+    states = ask("list").stdout.lines()[1..].map(row => row.words().list()[..2].join(" "))
+    expect states == ["a stopped", "b running"]
   })
 }
 

@@ -1,7 +1,9 @@
 // Tests when a reload's new limits take effect.
 import exec { Script, ScriptStep }
 import server/scenarios { start_command, wait }
-import ./scenes { ask, recorded_exits, reload_to, send_raw, start_supervisor, with_config }
+import ./scenes {
+  ask, config_of, entry, recorded_exits, reload_to, send_raw, start_supervisor, with_config,
+}
 import ./viewer_scenes {
   Setup, config_with_grace, cut_off_count, printed_by, start_flood, start_stubborn_flood,
   web_and_db,
@@ -84,5 +86,22 @@ test "a run keeps the grace that it began with, and its viewers' share of that" 
     expect recorded_exits().size == 1
     wait(200ms)
     expect recorded_exits().last() == `"web","run":2,"signal":9`
+  })
+}
+
+fn healthy_after(ms: Int) -> Text {
+  config_of([entry("a", "httpd", "\"restart\": \{\"healthy_after_ms\": {ms}}")])
+}
+
+test "a new healthy_after_ms applies to the run that's going on" {
+  (before_ms, after_ms, failures) = each((60_000, 100, 0), (100, 60_000, 1))
+  with_config(healthy_after(before_ms), () => {
+    Exec.register("httpd", Script { steps: [:sleep(1500ms)], code: 3 })
+    _ = start_supervisor()
+    wait(900ms)
+    expect reload_to(healthy_after(after_ms)) == "updated a\n.ok\n"
+    wait(700ms)
+    expect ask("list").stdout.lines()[1].words().list()[4..].join(" ")
+      == "1 {failures} exited with code 3"
   })
 }
