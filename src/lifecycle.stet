@@ -14,14 +14,20 @@ pub type State =
 
 pub fn State.has_process(self) -> Bool { self is :running(_) | :stopping | :restarting }
 
+// What a program's crashes in a row have led to.
+pub data Backoff {
+  quick_failures: Size = 0,
+  last_wait: Duration? = none,  // The one that was picked at the latest crash.
+}
+
+const no_backoff = Backoff {}
+
 pub type Lifecycle {
   pub readonly policy: Policy,
   pub readonly state: State,
   // How long the latest run is known to have lasted. Its exit may be noticed much later than it is.
   pub readonly known_uptime: Duration = 0s,
-  pub readonly quick_failures: Size = 0,
-  // The wait that was picked at the latest crash. It's forgotten along with the quick failures.
-  pub readonly last_wait: Duration? = none,
+  pub readonly backoff: Backoff = no_backoff,
   pub readonly starts: Size = 0,
   pub readonly recorded_exits: Size = 0,
   pub readonly last_status: Status? = none,
@@ -34,18 +40,18 @@ pub type Lifecycle {
   claim @starts
     == @recorded_exits + if @state.has_process() or @unrecorded is not none { 1 } else { 0 }
   claim not (@state.has_process() and @unrecorded is not none)
-  claim (@state is :gave_up) == (@quick_failures == @policy.max_quick_failures)
-  claim @quick_failures <= @policy.max_quick_failures
+  claim (@state is :gave_up) == (@backoff.quick_failures == @policy.max_quick_failures)
+  claim @backoff.quick_failures <= @policy.max_quick_failures
   // The last wait is kept for as long as the failures add up, so that the next can be no shorter.
-  claim if @last_wait is some(wait) {
-    @policy.allows(@quick_failures, wait)
+  claim if @backoff.last_wait is some(wait) {
+    @policy.allows(@backoff.quick_failures, wait)
   } else {
-    @quick_failures == 0
+    @backoff.quick_failures == 0
   }
 
 pub fn Lifecycle.new(policy: Policy, now: MonotonicTime) -> Lifecycle {
   claim result.policy == policy and result.state == :waiting(now)
-  claim result.starts == 0 and result.quick_failures == 0 and not result.is_pending
+  claim result.starts == 0 and result.backoff.quick_failures == 0 and not result.is_pending
 
   Lifecycle { policy, state: :waiting(now) }
 }
@@ -101,25 +107,29 @@ pub fn Lifecycle.end_run(edit self, exit: Exit, now: MonotonicTime, roll: Size) 
   // An exit that an operator asked for is no failure, whatever its status.
   claim if old @state is :stopping { @state is :stopped }
   claim if old @state is :restarting { @state == :waiting(now) }
-  claim if old @state is :stopping | :restarting { @quick_failures == old @quick_failures }
+  claim if old @state is :stopping | :restarting {
+    @backoff.quick_failures == old @backoff.quick_failures
+  }
 
   claim if old @state is :running(_) and exit.status == :code(0) {
-    @state is :finished and @quick_failures == 0
+    @state is :finished and @backoff.quick_failures == 0
   }
 
   claim if old @state is :running(_) and exit.status != :code(0) {
     is_quick = old @known_uptime < @policy.healthy_after
-    @quick_failures == (if is_quick { old @quick_failures + 1 } else { 0 })
-      and (@state is :gave_up or (@last_wait is some(wait) and @state == :waiting(now + wait)))
+    @backoff.quick_failures == (if is_quick { old @backoff.quick_failures + 1 } else { 0 })
+      and (@state is :gave_up
+        or (@backoff.last_wait is some(wait) and @state == :waiting(now + wait)))
   }
 
   claim if old @state is :running(_) and @state is :waiting(until) and @policy.jitter_percent == 0 {
-    until == now + @policy.delay(@quick_failures)
+    until == now + @policy.delay(@backoff.quick_failures)
   }
 
   // No wait is shorter than the one for a failure fewer.
-  claim if @quick_failures > old @quick_failures and old @last_wait is some(before) {
-    @last_wait is some(wait) and wait >= before
+  claim if @backoff.quick_failures > old @backoff.quick_failures
+      and old @backoff.last_wait is some(before) {
+    @backoff.last_wait is some(wait) and wait >= before
   }
 
   // A program is never left down for longer than the cap, nor given up on after a healthy run.
@@ -133,16 +143,15 @@ pub fn Lifecycle.end_run(edit self, exit: Exit, now: MonotonicTime, roll: Size) 
   @last_status = exit.status
   match @state {
     :running(_) if exit.status is :code(0) => {
-      @quick_failures = 0
-      @last_wait = none
+      @backoff = no_backoff
       @state = :finished
     }
     :running(_) => {
-      @quick_failures = if was_healthy { 0 } else { @quick_failures + 1 }
-      last_wait = if @quick_failures > 0 { @last_wait } else { none }
-      wait = @policy.pick_wait(@quick_failures, last_wait, roll)
-      @last_wait = wait
-      @state = if @quick_failures >= @policy.max_quick_failures {
+      quick_failures = if was_healthy { 0 } else { @backoff.quick_failures + 1 }
+      last_wait = if was_healthy { none } else { @backoff.last_wait }
+      wait = @policy.pick_wait(quick_failures, last_wait, roll)
+      @backoff = Backoff { quick_failures, last_wait: wait }
+      @state = if quick_failures >= @policy.max_quick_failures {
         :gave_up
       } else {
         :waiting(now + wait)
@@ -176,7 +185,11 @@ pub fn Lifecycle.apply(edit self, action: Action, now: MonotonicTime) {
 
   // A start leaves a running program alone. Any other request gives it all of its tries again.
   spec is_ignored = action is :start and old @state is :running(_)
-  claim if is_ignored { self == old self } else { @quick_failures == 0 and @last_wait is none }
+  claim if is_ignored {
+    self == old self
+  } else {
+    @backoff.quick_failures == 0 and @backoff.last_wait is none
+  }
 
   // A start or a restart skips any wait, though not the end of the last run.
   claim if action is not :stop and not is_ignored {
@@ -184,8 +197,7 @@ pub fn Lifecycle.apply(edit self, action: Action, now: MonotonicTime) {
   }
 
   if action is :start and @state is :running(_) { return }
-  @quick_failures = 0
-  @last_wait = none
+  @backoff = no_backoff
   @state = match action {
     :stop => if @state.has_process() { :stopping } else { :stopped }
     :start | :restart => if @state.has_process() { :restarting } else { :waiting(now) }
@@ -194,7 +206,12 @@ pub fn Lifecycle.apply(edit self, action: Action, now: MonotonicTime) {
 
 // Takes on a reloaded policy. If it differs, the failures under the old one no longer count.
 pub fn Lifecycle.set_policy(edit self, policy: Policy, now: MonotonicTime) {
-  spec afresh = Lifecycle { ..old self, policy, quick_failures: 0, last_wait: none }
+  spec afresh = Lifecycle {
+    ..old self,
+    policy,
+    backoff: Backoff { quick_failures: 0, last_wait: none },
+  }
+
   claim if policy == old @policy {
     self == old self
   } else if old @state is :waiting(_) | :gave_up {
@@ -205,8 +222,7 @@ pub fn Lifecycle.set_policy(edit self, policy: Policy, now: MonotonicTime) {
 
   if policy == @policy { return }
   @policy = policy
-  @quick_failures = 0
-  @last_wait = none
+  @backoff = no_backoff
   if @state is :waiting(_) | :gave_up {
     @state = :waiting(now)
     @is_pending = true

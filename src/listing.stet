@@ -16,7 +16,7 @@ fn row(programs: Programs, id: ProgramId, now: MonotonicTime) -> List<Text> {
     describe_state(lifecycle, now),
     programs.pid(id).map(pid => "{pid}") else "-",
     "{lifecycle.starts}",
-    "{lifecycle.quick_failures}",
+    "{lifecycle.backoff.quick_failures}",
     lifecycle.last_status?.describe() else "-",
   ]
 }

@@ -592,7 +592,7 @@ fn Program.report_exit(edit self, status: Status) {
 }
 
 fn Program.report_backoff(edit self, now: MonotonicTime) {
-  failures: (LogLine, Int) = ("quick_failures", @lifecycle.quick_failures)
+  failures: (LogLine, Int) = ("quick_failures", @lifecycle.backoff.quick_failures)
   match @lifecycle.state {
     :waiting(until) => {
       @output.add_note("will restart in {until - now}")
@@ -600,7 +600,7 @@ fn Program.report_backoff(edit self, now: MonotonicTime) {
     }
     :gave_up => {
       @output.add_note(
-        "won't restart, after {@lifecycle.quick_failures.with_noun("quick failure", "quick failures")}"
+        "won't restart, after {@lifecycle.backoff.quick_failures.with_noun("quick failure", "quick failures")}"
       )
       @log(:error, "gave up", numbers: [failures])
     }

@@ -111,7 +111,8 @@ test "a crash is quick unless the run was there to be seen after healthy_after" 
 
   first_chance = if busy_from < 10s { max(busy_from + busy_for, 10s) } else { 10s }
   expect programs.all[0].lifecycle.starts == 2
-  expect programs.all[0].lifecycle.quick_failures == if lasts > first_chance { 0 } else { 1 }
+  expect programs.all[0].lifecycle.backoff.quick_failures
+    == if lasts > first_chance { 0 } else { 1 }
 }
 
 fn config_with(names: [Name]) -> Config {
