@@ -18,8 +18,8 @@ pub fn Change.of(before: ProgramConfig?, after: ProgramConfig?, state: State) ->
   if before == after { return none }
   old_entry = before else return :added
   new_entry = after else return :removed
-  is_stopped = state is :stopping | :stopped
-  if old_entry.command != new_entry.command and not is_stopped { :restarted } else { :updated }
+  has_new_command = old_entry.command != new_entry.command
+  if has_new_command and not state.is_to_stay_down() { :restarted } else { :updated }
 }
 
 // Returns the lines of a reload's answer, without their newlines.

@@ -27,7 +27,7 @@ pub fn Goal.outcome(self, lifecycle: Lifecycle) -> Ending? {
         :ok
       }
     }
-    :begun(_) if lifecycle.state is :stopping | :stopped => :error("it was told to stop meanwhile")
+    :begun(_) if lifecycle.state.is_to_stay_down() => :error("it was told to stop meanwhile")
     :begun(_) if lifecycle.unrecorded is not none => {
       :error("it won't start until its last exit can be recorded")
     }

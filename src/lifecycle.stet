@@ -14,6 +14,12 @@ pub type State =
 
 pub fn State.has_process(self) -> Bool { self is :running(_) | :stopping | :restarting }
 
+// Whether its process has been told to end, whatever is to follow.
+pub fn State.is_being_stopped(self) -> Bool { self is :stopping | :restarting }
+
+// Whether the latest request was a stop, whether or not its process has ended yet.
+pub fn State.is_to_stay_down(self) -> Bool { self is :stopping | :stopped }
+
 // What a program's crashes in a row have led to.
 pub data Backoff {
   quick_failures: Size = 0,
@@ -174,8 +180,7 @@ pub fn Lifecycle.mark_recorded(edit self, recorded: Recorded) {
 
 pub type Action = start | stop | restart
 
-// Does what an operator asks. If that leaves it :stopping or :restarting, the caller has to stop
-// the process.
+// Does what an operator asks. If it's then being stopped, the caller has to stop the process.
 pub fn Lifecycle.apply(edit self, action: Action, now: MonotonicTime) {
   claim @state.has_process() == (old @state).has_process()
   claim @unrecorded == old @unrecorded and @starts == old @starts

@@ -249,9 +249,9 @@ pub fn Programs.find(self, name: Str) -> ProgramId? {
 pub fn Programs.apply(edit self, id: ProgramId, action: Action) {
   require action is :stop or not (@is_shutting_down or @all[id].is_removed)
 
-  had_to_stop = @all[id].lifecycle.state is :stopping | :restarting
+  was_being_stopped = @all[id].lifecycle.state.is_being_stopped()
   @all[id].lifecycle.apply(action, Clock.monotonic())
-  if not had_to_stop and @all[id].lifecycle.state is :stopping | :restarting {
+  if not was_being_stopped and @all[id].lifecycle.state.is_being_stopped() {
     @processes.stop(id)
     @all[id].pause_budget = PauseBudget.new(@all[id].run_grace)
   }
