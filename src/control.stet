@@ -7,12 +7,13 @@ import streams { LineReader }
 import tasks
 import unix
 import ./goals { Goal }
+import ./ids { ClientId, ProgramId }
 import ./lifecycle { Action }
 import ./lines { Lines }
 import ./listing
 import ./open_files { OpenFiles }
 import ./outbox { Missed, Outbox }
-import ./programs { ProgramId, Programs }
+import ./programs { Programs }
 import ./protocol { Ending, Request }
 import ./reloader { Answer, Reloader }
 import ./viewers { MaxLag, Unread, Viewer }
@@ -34,8 +35,6 @@ const farewell_time = 2s
 
 // The system gives a socket as much of this as it allows.
 const largest_send_buffer = 1 << 30
-
-type ClientId = Int
 
 data PartialRequest { reader: LineReader, deadline: MonotonicTime }
 

@@ -1,7 +1,8 @@
 // The table that `list` prints.
 import unicode
+import ./ids { ProgramId }
 import ./lifecycle { Lifecycle }
-import ./programs { ProgramId, Programs }
+import ./programs { Programs }
 
 pub fn of_programs(programs: Programs, now: MonotonicTime) -> Text {
   var rows: List<List<Text>> = [["NAME", "STATE", "PID", "RUNS", "FAILURES", "LAST RUN"]]

@@ -7,6 +7,7 @@ import ./changes { Change }
 import ./config { Config, Name, ProgramConfig }
 import ./exits { Exit, ExitFile, Status }
 import ./group { Group }
+import ./ids { ProgramId }
 import ./lifecycle { Action, Lifecycle }
 import ./lines { Lines }
 import ./output { Output }
@@ -29,9 +30,6 @@ const roll_count = 1 << 56
 
 // A run whose process has exited, while others in its group have yet to die of their SIGKILL.
 data Leftovers { status: Status, give_up_at: MonotonicTime, retry: MonotonicTime }
-
-// A program's position in `Programs.all`. It stands for the same name through any reloads.
-pub type ProgramId = Size
 
 pub type Program {
   pub readonly config: ProgramConfig,

@@ -6,8 +6,9 @@ import system
 import tasks
 import ./changes
 import ./config { Config }
+import ./ids { ProgramId }
 import ./open_files { OpenFiles }
-import ./programs { ProgramId, Programs }
+import ./programs { Programs }
 import ./protocol { Ending }
 
 pub data Answer { lines: List<Text> = [], ending: Ending }

@@ -1,6 +1,8 @@
-// Decides what each viewer is owed, when a program's output is read, and who is too far behind. It
-// knows nothing about sockets, so its rules can be proved.
+// Decides what each viewer is owed, when a program's output is read, and who is too far behind.
+// It's told what a viewer's socket holds, but touches no socket or clock, so its rules can be
+// proved.
 import json { Json }
+import ./ids { ClientId, ProgramId }
 import ./lines { Lines }
 import ./policy { Period }
 
@@ -23,7 +25,7 @@ pub data Unread { in_connection: Size = 0, in_socket: Int = 0 }
 pub data Stall { since: MonotonicTime, first_bytes: Size }
 
 pub type Viewer {
-  pub readonly programs: List<Size>,
+  pub readonly programs: List<ProgramId>,
   // The lines that its connection has yet to take.
   pub readonly backlog: Lines,
   // This is set while its connection has no room for them.
@@ -35,7 +37,7 @@ pub type Viewer {
   claim if @stall is some(stall) { stall.first_bytes > 0 and @backlog.bytes.size > 0 }
   claim every method { @programs == old @programs }
 
-pub fn Viewer.new(programs: [Size], take context: Lines) -> Viewer {
+pub fn Viewer.new(programs: [ProgramId], take context: Lines) -> Viewer {
   claim result.programs == programs and result.backlog == context and result.stall is none
 
   Viewer { programs: copy programs, backlog: context }
@@ -108,8 +110,8 @@ pub spec fn Viewer.is_served(self, max_lag: MaxLag, now: MonotonicTime) -> Bool 
 }
 
 // Queues a program's lines for each of its viewers.
-pub fn publish(edit viewers: Map<Int, Viewer>, program: Size, lines: Lines) {
-  claim every client: Int { viewers.has(client) == (old viewers).has(client) }
+pub fn publish(edit viewers: Map<ClientId, Viewer>, program: ProgramId, lines: Lines) {
+  claim every client: ClientId { viewers.has(client) == (old viewers).has(client) }
   claim every client, before in old viewers {
     viewers[client].backlog.bytes
       == if before.programs.has(program) {
@@ -129,8 +131,8 @@ pub fn publish(edit viewers: Map<Int, Viewer>, program: Size, lines: Lines) {
 }
 
 // Makes sure that no viewer is queued any more of a program's lines, even if its name comes back.
-pub fn unsubscribe(edit viewers: Map<Int, Viewer>, program: Size) {
-  claim every client: Int { viewers.has(client) == (old viewers).has(client) }
+pub fn unsubscribe(edit viewers: Map<ClientId, Viewer>, program: ProgramId) {
+  claim every client: ClientId { viewers.has(client) == (old viewers).has(client) }
   claim every client, before in old viewers {
     viewers[client] == Viewer { ..before, programs: before.programs.filter(id => id != program) }
   }
@@ -139,7 +141,7 @@ pub fn unsubscribe(edit viewers: Map<Int, Viewer>, program: Size) {
 }
 
 // Whether to read a program's output.
-pub fn wants_output(viewers: Map<Int, Viewer>, program: Size) -> Bool {
+pub fn wants_output(viewers: Map<ClientId, Viewer>, program: ProgramId) -> Bool {
   claim result
     == ((every _, viewer in viewers { not viewer.programs.has(program) })
       or (any _, viewer in viewers { viewer.programs.has(program) and viewer.stall is none }))

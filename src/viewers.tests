@@ -2,7 +2,7 @@ const web = 0
 const db = 1
 
 // Viewer 1 watches web, and viewer 2 watches web and db.
-fn two_viewers() -> Map<Int, Viewer> {
+fn two_viewers() -> Map<ClientId, Viewer> {
   Map.of_pairs([(1, Viewer.new([web], Lines.empty())), (2, Viewer.new([web, db], Lines.empty()))])
 }
 
