@@ -3,7 +3,9 @@ import exec
 import ./config { ProgramConfig }
 import ./exits { Status }
 
-pub fn start(program: ProgramConfig) -> exec.StartResult {
+pub data NotStarted { status: Status }
+
+pub fn start(program: ProgramConfig) -> exec.Child {
   options = exec.Start {
     output: :pipe,
     error: :pipe,
@@ -14,7 +16,13 @@ pub fn start(program: ProgramConfig) -> exec.StartResult {
     privileges: exec.any_privileges(),
   }
 
-  exec.start(exec.any_command(program.command), options)
+  why: exec.ExitStatus = match take exec.start(exec.any_command(program.command), options) {
+    :started(child) => return child
+    :not_runnable => :not_runnable
+    :failed(cause) => :failed(cause)
+  }
+
+  fail NotStarted { status: status_of(exec.RunResult { status: why }) }
 }
 
 pub fn status_of(result: exec.RunResult) -> Status {

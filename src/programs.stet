@@ -475,22 +475,16 @@ fn Programs.start_if_due(edit self, id: ProgramId, now: MonotonicTime) {
 }
 
 fn Programs.launch(edit self, id: ProgramId) {
-  started = process.start(@all[id].config)
-  match started {
-    :started(child) => {
-      pid = Exec.pid(child)
-      @all[id].alive_since = Clock.monotonic()
-      @all[id].group = Group.led_by(pid)
-      @all[id].report_start(pid)
-    }
-    :not_runnable => return @end_run(id, :not_started("it isn't a program"))
-    :failed(cause) => return @end_run(id, :not_started("{cause}"))
-  }
+  child = process.start(@all[id].config) catch failure { return @end_run(id, failure.status) }
+  pid = Exec.pid(child)
+  @all[id].alive_since = Clock.monotonic()
+  @all[id].group = Group.led_by(pid)
+  @all[id].report_start(pid)
 
   @all[id].output.begin_run(@config.max_line_bytes)
   @all[id].run_grace = @all[id].config.stop_grace
   stop = exec.StopOptions { grace: @all[id].run_grace, read_after: held_pipe_wait }
-  if not @processes.add(id, started, stop: stop) {
+  if not @processes.add(id, :started(child), stop: stop) {
     panic("a Lifecycle never begins a run before the last one has ended")
   }
 }
