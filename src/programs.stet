@@ -13,6 +13,7 @@ import ./lines { Lines }
 import ./output { Output }
 import ./pause_budget { PauseBudget }
 import ./process
+import ./report { Report }
 
 const record_retry_delay = 1s
 const shutdown_retry_delay = 50ms  // A shutdown has few seconds, and may need many tries.
@@ -479,7 +480,7 @@ fn Programs.launch(edit self, id: ProgramId) {
   pid = Exec.pid(child)
   @all[id].alive_since = Clock.monotonic()
   @all[id].group = Group.led_by(pid)
-  @all[id].report_start(pid)
+  @all[id].report(:started(pid))
 
   @all[id].output.begin_run(@config.max_line_bytes)
   @all[id].run_grace = @all[id].config.stop_grace
@@ -515,7 +516,7 @@ fn Programs.end_run_once_dead(edit self, id: ProgramId, status: Status, give_up_
       return
     }
 
-    program.log(:error, "gave up on a process that outlasted SIGKILL")
+    program.report(:outlasted_kill)
   }
 
   program.group = none
@@ -546,7 +547,7 @@ fn Programs.end_run(edit self, id: ProgramId, status: Status) {
   )
   program.pause_budget = none
   program.output.end_run()
-  program.report_exit(status)
+  program.report(:ended(status))
   program.report_backoff(now)
   @record_exit(id)
 }
@@ -555,62 +556,26 @@ fn Programs.record_exit(edit self, id: ProgramId) {
   edit program = @all[id]
   exit = program.lifecycle.unrecorded else return
   recorded = @exit_file.record(exit) catch e {
-    if program.record_retry is none {
-      program.log(:error, "held until its exit can be recorded", [("error", "{e}")])
-    }
-
+    if program.record_retry is none { program.report(:held(e)) }
     delay = if @is_shutting_down { shutdown_retry_delay } else { record_retry_delay }
     program.record_retry = Clock.monotonic() + delay
     return
   }
 
   program.lifecycle.mark_recorded(recorded)
-  if program.record_retry.take() is not none { program.log(:info, "exit recorded") }
+  if program.record_retry.take() is not none { program.report(:recorded_late) }
 }
 
-fn Program.report_start(edit self, pid: Int) {
-  @output.add_note("started as process {pid}")
-  @log(:info, "started", numbers: [("pid", pid)])
-}
-
-fn Program.report_exit(edit self, status: Status) {
-  @output.add_note(status.describe())
-  match status {
-    :code(code) => @log(:info, "exited", numbers: [("code", code)])
-    :signal(signal) => @log(:info, "exited", numbers: [("signal", signal)])
-    :not_started(reason) => @log(:error, "not started", [("reason", "{reason}")])
-    :unknown => @log(:error, "didn't end when killed")
-  }
+fn Program.report(edit self, report: Report) {
+  if report.note() is some(note) { @output.add_note(note) }
+  report.log(@config.name, @lifecycle.starts)
 }
 
 fn Program.report_backoff(edit self, now: MonotonicTime) {
-  failures: (LogLine, Int) = ("quick_failures", @lifecycle.backoff.quick_failures)
+  quick_failures = @lifecycle.backoff.quick_failures
   match @lifecycle.state {
-    :waiting(until) => {
-      @output.add_note("will restart in {until - now}")
-      @log(:warn, "will restart", numbers: [failures, ("delay_ms", (until - now).ms())])
-    }
-    :gave_up => {
-      @output.add_note(
-        "won't restart, after {@lifecycle.backoff.quick_failures.with_noun("quick failure", "quick failures")}"
-      )
-      @log(:error, "gave up", numbers: [failures])
-    }
+    :waiting(until) => @report(:will_restart(until - now, quick_failures))
+    :gave_up => @report(:gave_up(quick_failures))
     :running(_) | :stopping | :restarting | :stopped | :finished => {}
-  }
-}
-
-fn Program.log(
-  self,
-  level: logging.Level,
-  message: LogLine,
-  fields: [(LogLine, LogLine)] = [],
-  numbers: [(LogLine, Int)] = [],
-) {
-  with Log = logging.ExtraFields {
-    fields: [("program", "{@config.name}")],
-    numbers: [("run", @lifecycle.starts)],
-  } {
-    logging.log(level, message, fields, numbers)
   }
 }
