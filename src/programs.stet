@@ -11,9 +11,9 @@ import ./ids { ProgramId }
 import ./lifecycle { Action, Lifecycle }
 import ./lines { Lines }
 import ./output { Output }
-import ./pause_budget { PauseBudget }
 import ./process
 import ./report { Report }
+import ./run { Run, leftover_wait }
 
 const record_retry_delay = 1s
 const shutdown_retry_delay = 50ms  // A shutdown has few seconds, and may need many tries.
@@ -22,31 +22,20 @@ const shutdown_retry_delay = 50ms  // A shutdown has few seconds, and may need m
 // program itself left in them is read, however long that takes.
 const held_pipe_wait = 200ms
 
-// How long an exit is put off for what's left of its run to die, and how often that's looked at.
-const leftover_wait = 5s
-const leftover_retry_delay = 20ms
-
 // How many random numbers a wait is picked by. That's far more than there are waits to pick from.
 const roll_count = 1 << 56
-
-// A run whose process has exited, while others in its group have yet to die of their SIGKILL.
-data Leftovers { status: Status, give_up_at: MonotonicTime, retry: MonotonicTime }
 
 pub type Program {
   pub readonly config: ProgramConfig,
   pub readonly lifecycle: Lifecycle,
   pub readonly output: Output,
   pub readonly is_removed: Bool,  // It isn't in the config.
-  run_grace: Duration = 0s,       // The `stop_grace` that its latest run began with.
+  run: Run? = none,               // It has one for as long as it has a process.
   // When to try again to record its exit. It's none unless the last try failed.
   record_retry: MonotonicTime? = none,
-  pause_budget: PauseBudget? = none,  // It has one while it's being stopped.
-  group: Group? = none,               // It has one from its start until its run ends.
-  leftovers: Leftovers? = none,
-  // When its process had been started. It's none once that's known to have ended.
-  alive_since: MonotonicTime? = none,
 }
   claim @lifecycle.policy == @config.restart
+  claim if @run is not none { @lifecycle.state.has_process() }
   // A removed program never starts.
   claim if @is_removed { @lifecycle.state is :stopping | :stopped }
 
@@ -63,13 +52,13 @@ pub fn Program.is_gone(self) -> Bool { @is_removed and not @lifecycle.state.has_
 
 // Whether viewers that are all full may hold it up.
 pub fn Program.may_pause(self, now: MonotonicTime) -> Bool {
-  not (@pause_budget is some(budget) and budget.is_spent(now))
+  not (@run?.pause_budget is some(budget) and budget.is_spent(now))
 }
 
 // Returns when to look whether its run has become healthy.
 fn Program.health_due(self) -> MonotonicTime? {
   if @lifecycle.is_healthy() { return none }
-  (try @alive_since) + @config.restart.healthy_after
+  (try @run?.alive_since()) + @config.restart.healthy_after
 }
 
 fn Program.change_for(self, config: Config) -> Change? {
@@ -148,13 +137,12 @@ pub fn Programs.set_reading(edit self, id: ProgramId, is_reading: Bool, now: Mon
   claim Children<ProgramId>.pause(key: id, stream: :output, on: not is_reading) called
   claim Children<ProgramId>.pause(key: id, stream: :error, on: not is_reading) called
   claim Children<ProgramId>.pause.calls.size == 2
-  claim @all.size == old @all.size and every other in 0..@all.size {
-    other == id or @all[other].pause_budget == (old @all)[other].pause_budget
-  }
+  claim @all.size == old @all.size
+    and every other in 0..@all.size { other == id or @all[other].run == (old @all)[other].run }
 
   @processes.pause(id, :output, not is_reading)
   @processes.pause(id, :error, not is_reading)
-  if edit @all[id].pause_budget is some(budget) { budget.set_paused(not is_reading, now) }
+  if edit @all[id].run is some(run) { run.set_paused(not is_reading, now) }
 }
 
 // Returns when `do_due_work` next has something to do, or a pause has to end.
@@ -166,11 +154,11 @@ pub fn Programs.next_deadline(self) -> MonotonicTime? {
   }
 
   claim every id in @listed {
-    if @all[id].pause_budget?.deadline() is some(due) { result is some(time) and time <= due }
+    if @all[id].run?.pause_budget?.deadline() is some(due) { result is some(time) and time <= due }
   }
 
   claim every id in @listed {
-    if @all[id].leftovers is some(left) { result is some(time) and time <= left.retry }
+    if @all[id].run?.leftovers() is some(left) { result is some(time) and time <= left.retry }
   }
 
   claim every id in @listed {
@@ -178,8 +166,8 @@ pub fn Programs.next_deadline(self) -> MonotonicTime? {
   }
 
   work = @listed.filter_map(id => @all[id].record_retry else @all[id].lifecycle.next_start())
-  pauses = @listed.filter_map(id => @all[id].pause_budget?.deadline())
-  kills = @listed.filter_map(id => @all[id].leftovers?.retry)
+  pauses = @listed.filter_map(id => @all[id].run?.pause_budget?.deadline())
+  kills = @listed.filter_map(id => @all[id].run?.leftovers()?.retry)
   looks = @listed.filter_map(id => @all[id].health_due())
   (work + pauses + kills + looks).min()
 }
@@ -188,7 +176,7 @@ pub fn Programs.do_due_work(edit self) {
   ids = @listed.keys()
   for id in ids { @check_health(id, Clock.monotonic()) }
   for id in ids {
-    if @all[id].leftovers is some(left) and left.retry <= Clock.monotonic() {
+    if @all[id].run?.leftovers() is some(left) and left.retry <= Clock.monotonic() {
       @end_run_once_dead(id, left.status, left.give_up_at)
     }
 
@@ -203,35 +191,27 @@ fn Programs.check_health(edit self, id: ProgramId, now: MonotonicTime) {
   require id < @all.size
 
   // `now` is from before the look, so the run has lasted at least this long.
-  spec program = old @all[id]
+  spec was = old @all[id]
   claim before Lifecycle.mark_alive(_, uptime) {
     last Group.is_leader_alive returned true
-      and program.alive_since is some(since)
+      and was.run?.alive_since() is some(since)
       and uptime == now - since
   }
 
-  claim if program.alive_since is some(since)
-      and now - since >= program.config.restart.healthy_after {
-    program.lifecycle.is_healthy() or Group.is_leader_alive called
+  claim if was.run?.alive_since() is some(since)
+      and now - since >= was.config.restart.healthy_after {
+    was.lifecycle.is_healthy() or Group.is_leader_alive called
   }
 
   claim if Group.is_leader_alive returned true and Exec.has_ended returned false {
     @all[id].lifecycle.is_healthy()
   }
 
-  since = @all[id].alive_since else return
-  if @all[id].lifecycle.is_healthy() or now - since < @all[id].config.restart.healthy_after {
-    return
-  }
-
-  group = @all[id].group else panic("a process has a group until its run ends")
-
-  // Where /proc doesn't show it, a dead process seems alive until it's reaped.
-  if group.is_leader_alive() and @processes.child(id) is some(child) and not Exec.has_ended(child) {
-    @all[id].lifecycle.mark_alive(now - since)
-  } else {
-    @all[id].alive_since = none
-  }
+  edit program = @all[id]
+  edit run = program.run else return
+  since = run.alive_since() else return
+  if program.lifecycle.is_healthy() or now - since < program.config.restart.healthy_after { return }
+  if run.check_alive(@processes.child(id)) { program.lifecycle.mark_alive(now - since) }
 }
 
 // Finds a program that's in the config.
@@ -248,11 +228,12 @@ pub fn Programs.find(self, name: Str) -> ProgramId? {
 pub fn Programs.apply(edit self, id: ProgramId, action: Action) {
   require action is :stop or not (@is_shutting_down or @all[id].is_removed)
 
-  was_being_stopped = @all[id].lifecycle.state.is_being_stopped()
-  @all[id].lifecycle.apply(action, Clock.monotonic())
-  if not was_being_stopped and @all[id].lifecycle.state.is_being_stopped() {
+  edit program = @all[id]
+  was_being_stopped = program.lifecycle.state.is_being_stopped()
+  program.lifecycle.apply(action, Clock.monotonic())
+  if program.lifecycle.state.is_being_stopped() and not was_being_stopped {
     @processes.stop(id)
-    @all[id].pause_budget = PauseBudget.new(@all[id].run_grace)
+    if edit program.run is some(run) { run.limit_pauses() }
   }
 }
 
@@ -476,15 +457,20 @@ fn Programs.start_if_due(edit self, id: ProgramId, now: MonotonicTime) {
 }
 
 fn Programs.launch(edit self, id: ProgramId) {
-  child = process.start(@all[id].config) catch failure { return @end_run(id, failure.status) }
-  pid = Exec.pid(child)
-  @all[id].alive_since = Clock.monotonic()
-  @all[id].group = Group.led_by(pid)
-  @all[id].report(:started(pid))
+  require id < @all.size
+  proved require @all[id].lifecycle.state.has_process()
 
-  @all[id].output.begin_run(@config.max_line_bytes)
-  @all[id].run_grace = @all[id].config.stop_grace
-  stop = exec.StopOptions { grace: @all[id].run_grace, read_after: held_pipe_wait }
+  claim (@all[id].run is not none) == @all[id].lifecycle.state.has_process()
+
+  child = process.start(@all[id].config) catch failure { return @end_run(id, failure.status) }
+  edit program = @all[id]
+  pid = Exec.pid(child)
+  grace = program.config.stop_grace
+  program.run = Run.new(pid, grace)
+  program.report(:started(pid))
+  program.output.begin_run(@config.max_line_bytes)
+
+  stop = exec.StopOptions { grace, read_after: held_pipe_wait }
   if not @processes.add(id, :started(child), stop: stop) {
     panic("a Lifecycle never begins a run before the last one has ended")
   }
@@ -504,23 +490,15 @@ fn Programs.end_run_once_dead(edit self, id: ProgramId, status: Status, give_up_
           and now >= give_up_at))
   }
 
-  claim Programs.end_run called or @all[id].leftovers?.status == status
+  claim Programs.end_run called or @all[id].run?.leftovers()?.status == status
 
-  edit program = @all[id]
-  program.alive_since = none
-  group = program.group else panic("only a process can exit")
-  if not group.kill() {
-    now = Clock.monotonic()
-    if now < give_up_at {
-      program.leftovers = Leftovers { status, give_up_at, retry: now + leftover_retry_delay }
-      return
-    }
-
-    program.report(:outlasted_kill)
+  edit run = @all[id].run else panic("only a process can exit")
+  match run.kill_leftovers(status, give_up_at) {
+    :still_dying => return
+    :given_up => @all[id].report(:outlasted_kill)
+    :all_dead => {}
   }
 
-  program.group = none
-  program.leftovers = none
   @end_run(id, status)
 }
 
@@ -545,7 +523,7 @@ fn Programs.end_run(edit self, id: ProgramId, status: Status) {
     now,
     Random.below(roll_count),
   )
-  program.pause_budget = none
+  program.run = none
   program.output.end_run()
   program.report(:ended(status))
   program.report_backoff(now)
