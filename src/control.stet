@@ -339,7 +339,7 @@ fn Control.act(edit self, client: ClientId, action: Action, name: Str, edit prog
   proved require @is_between_roles(client)
 
   id = programs.find(name) else return @finish(client, :error("no program is named {name}"))
-  if programs.is_shutting_down and action is not :stop {
+  if programs.is_shutting_down() and action is not :stop {
     return @finish(client, :error("it's shutting down"))
   }
 

@@ -5,9 +5,6 @@ import ./control { Control }
 import ./programs { Program, Programs }
 import ./reloader { Reloader }
 
-// How long a shutdown keeps trying to record its exits, once the programs have all ended.
-const last_record_wait = 5s
-
 pub type Daemon { programs: Programs, control: Control, reloader: Reloader }
 
 pub fn Daemon.new(
@@ -33,24 +30,18 @@ pub fn Daemon.run(edit self, signals: SignalQueue) -> Bool {
     after Programs.handle_events returned _ { Daemon.pass_on_output returned _ }
   }
 
-  var all_ended: MonotonicTime? = none
   loop {
     @programs.do_due_work()
     @control.answer_waiting(@programs, @reloader.finish(@programs))
     @pass_on_output()
     @programs.unlist_removed()
-    if @programs.is_shutting_down and not @programs.has_process() {
-      now = Clock.monotonic()
-      since = all_ended else now
-      all_ended = since
-      if not @programs.has_unrecorded_exit() or now >= since + last_record_wait { break }
-    }
+    if @programs.advance_shutdown() { break }
 
     has_signal = @wait(signals)
     @programs.handle_events()
     @reloader.handle_hangups(edit @programs, @control.files_for_reload())
     @control.handle_events(edit @programs, edit @reloader)
-    if has_signal and not @programs.is_shutting_down { @programs.begin_shutdown() }
+    if has_signal { @programs.begin_shutdown() }
   }
 
   @control.close()

@@ -1,5 +1,7 @@
 // Runs the programs. It carries out what each one's Lifecycle decides, and reports it to the log
 // and to the viewers.
+part programs/recording
+
 import children { Children }
 import exec
 import logging
@@ -14,9 +16,6 @@ import ./output { Output }
 import ./process
 import ./report { Report }
 import ./run { Run, leftover_wait }
-
-const record_retry_delay = 1s
-const shutdown_retry_delay = 50ms  // A shutdown has few seconds, and may need many tries.
 
 // How long an exit is put off if some other process still has the program's pipes open. What the
 // program itself left in them is read, however long that takes.
@@ -73,7 +72,7 @@ pub type Programs {
   pub readonly listed: Set<ProgramId> = Set(),
   processes: Children<ProgramId>,
   exit_file: ExitFile,
-  pub readonly is_shutting_down: Bool = false,
+  shutdown: Shutdown? = none,
 }
   // No program is lost sight of while it has a process, or an exit to record.
   claim every id in @listed { id < @all.size }
@@ -226,7 +225,7 @@ pub fn Programs.find(self, name: Str) -> ProgramId? {
 }
 
 pub fn Programs.apply(edit self, id: ProgramId, action: Action) {
-  require action is :stop or not (@is_shutting_down or @all[id].is_removed)
+  require action is :stop or not (@is_shutting_down() or @all[id].is_removed)
 
   edit program = @all[id]
   was_being_stopped = program.lifecycle.state.is_being_stopped()
@@ -251,7 +250,7 @@ pub fn Programs.changes_for(self, config: Config) -> List<(Name, Change)> {
 // Takes on a new config, and begins its stops. `do_due_work` does its starts, once those have
 // ended.
 pub fn Programs.reconfigure(edit self, config: Config) {
-  require not @is_shutting_down
+  require not @is_shutting_down()
 
   claim @config == config and process.start never called
   claim every id, before in old @all { @all[id].has_followed(before, config) }
@@ -414,29 +413,8 @@ pub fn Programs.unlist_removed(edit self) {
   @listed.retain(id => not (@all[id].is_gone() and @all[id].lifecycle.unrecorded is none))
 }
 
-pub fn Programs.begin_shutdown(edit self) {
-  logging.info("shutting down")
-  @is_shutting_down = true
-  for id in @listed.keys() {
-    @apply(id, :stop)
-    if @all[id].record_retry is not none { @all[id].record_retry = Clock.monotonic() }
-  }
-}
-
 pub fn Programs.has_process(self) -> Bool {
   @listed.any(id => @all[id].lifecycle.state.has_process())
-}
-
-pub fn Programs.has_unrecorded_exit(self) -> Bool {
-  @listed.any(id => @all[id].lifecycle.unrecorded is not none)
-}
-
-// Tries once more to record the exits that couldn't be, and returns whether none is left.
-pub fn Programs.finish_recording(edit self) -> Bool {
-  claim result == every program in @all { program.lifecycle.unrecorded is none }
-
-  for id in 0..@all.size { @record_exit(id) }
-  not @has_unrecorded_exit()
 }
 
 pub fn Programs.pid(self, id: ProgramId) -> Int? { Exec.pid(try @processes.child(id)) }
@@ -528,20 +506,6 @@ fn Programs.end_run(edit self, id: ProgramId, status: Status) {
   program.report(:ended(status))
   program.report_backoff(now)
   @record_exit(id)
-}
-
-fn Programs.record_exit(edit self, id: ProgramId) {
-  edit program = @all[id]
-  exit = program.lifecycle.unrecorded else return
-  recorded = @exit_file.record(exit) catch e {
-    if program.record_retry is none { program.report(:held(e)) }
-    delay = if @is_shutting_down { shutdown_retry_delay } else { record_retry_delay }
-    program.record_retry = Clock.monotonic() + delay
-    return
-  }
-
-  program.lifecycle.mark_recorded(recorded)
-  if program.record_retry.take() is not none { program.report(:recorded_late) }
 }
 
 fn Program.report(edit self, report: Report) {

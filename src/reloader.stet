@@ -48,7 +48,7 @@ const shutting_down = Refusal { reason: "it's shutting down" }
 data Plan { config: Config, lines: List<Text> }
 
 fn Reloader.plan(self, programs: Programs, open_files: OpenFiles) -> Plan {
-  if programs.is_shutting_down { fail shutting_down }
+  if programs.is_shutting_down() { fail shutting_down }
   if @under_way is not none { fail Refusal { reason: "a reload is under way" } }
 
   // Reading one of these could hold up every program and viewer for good. If the file can't even be
@@ -109,9 +109,14 @@ pub fn Reloader.handle_hangups(edit self, edit programs: Programs, open_files: O
 // Ends the reload that's under way if it's done, and returns its answer. This has to follow
 // `Programs.do_due_work`, so that each start has just been tried.
 pub fn Reloader.finish(edit self, programs: Programs) -> Answer? {
-  if programs.is_stopping_for_reload() and not programs.is_shutting_down { return none }
+  if programs.is_stopping_for_reload() and not programs.is_shutting_down() { return none }
   reload = try @under_way.take()
-  answer = if programs.is_shutting_down { shutting_down.answer() } else { reload.answer(programs) }
+  answer = if programs.is_shutting_down() {
+    shutting_down.answer()
+  } else {
+    reload.answer(programs)
+  }
+
   answer.log()
   answer
 }
