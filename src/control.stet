@@ -11,18 +11,12 @@ import ./ids { ClientId, ProgramId }
 import ./lifecycle { Action }
 import ./lines { Lines }
 import ./listing
-import ./open_files { OpenFiles }
+import ./open_files { OpenFiles, max_places, max_viewers, operator_places }
 import ./outbox { Missed, Outbox }
 import ./programs { Programs }
 import ./protocol { Ending, Request }
 import ./reloader { Answer, Reloader }
 import ./viewers { MaxLag, Unread, Viewer }
-
-const max_viewers = 256
-pub const operator_places = 16  // Viewers can't take these.
-
-// Further clients wait for a place, as they do if the limit on open files leaves fewer.
-const max_connections = max_viewers + operator_places
 
 // A viewer is full if its new lines would take its connection past this.
 const max_unsent_bytes = 64 << 10
@@ -60,7 +54,7 @@ pub type Control {
   claim every client, _ in @requesting { not @waiting.has(client) }
   // Whatever has become of the viewers, they leave room for operators.
   claim every client, _ in @viewers { @outboxes.has(client) }
-  claim @outboxes.size + operator_places <= max_connections
+  claim @outboxes.size + operator_places <= max_places
   claim every client: ClientId {
     if @requesting.has(client) or @waiting.has(client) or @viewers.has(client) {
       client <= @last_id
@@ -71,7 +65,7 @@ pub fn Control.listen(socket: Path, open_files: OpenFiles) -> Control {
   // A timeout would reset the connection, and so could split a line.
   limits = conns.Limits {
     max_unsent_bytes,
-    max_connections,
+    max_connections: max_places,
     idle_timeout: forever,
     write_timeout: forever,
   }
@@ -81,16 +75,16 @@ pub fn Control.listen(socket: Path, open_files: OpenFiles) -> Control {
 
 // Returns how many connections there may be, so that no program is short of files.
 pub fn Control.places(self, programs: Programs) -> Int {
-  min(@open_files.left_beside(programs.most_at_once()), max_connections)
+  @open_files.places(programs.most_at_once())
 }
 
-// Returns the files that a reload has to fit in, beside the present clients and every operator.
+// Returns the files that a reload has to fit in, beside the present clients.
 pub fn Control.files_for_reload(self) -> OpenFiles {
   claim every count: Size {
-    result.left_beside(count) <= @open_files.left_beside(count) - @outboxes.size - operator_places
+    result.left_beside(count) <= @open_files.left_beside(count) - @outboxes.size
   }
 
-  @open_files.with_connections(max(@outboxes.size + operator_places, @sockets.size))
+  @open_files.beside_clients(@outboxes.size, @sockets.size)
 }
 
 // Sends and receives until there's something for `handle_events`, or until it's canceled. It
@@ -358,7 +352,7 @@ fn Control.attach(edit self, client: ClientId, names: [Text], programs: Programs
     control.outboxes.size == max_viewers or control.outboxes.size >= files_left
   }
 
-  viewer_places = @places(programs) - operator_places
+  viewer_places = @open_files.viewer_places(programs.most_at_once())
   if @outboxes.size >= viewer_places { @release_former_viewers() }
   if @outboxes.size >= viewer_places { return @turn_away(client, :error("too many viewers")) }
 

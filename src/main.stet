@@ -9,11 +9,11 @@ import tasks
 import unix { SignalKind }
 import ./client
 import ./config { Config, Name }
-import ./control { Control, operator_places }
+import ./control { Control }
 import ./daemon { Daemon }
 import ./exits { ExitFile }
 import ./lifecycle { Lifecycle }
-import ./open_files { OpenFiles }
+import ./open_files { OpenFiles, operator_places }
 import ./programs { Programs }
 import ./protocol { Names }
 import ./reloader { Reloader }
@@ -82,7 +82,7 @@ fn serve(socket: Path, options: Serve) -> u8 {
   config = Config.read(options.config.path()) catch e { return io.report(2, "supervisor: {e}") }
 
   open_files = OpenFiles.at_start()
-  if open_files.with_connections(operator_places).refusal(config.programs.size) is some(reason) {
+  if open_files.refusal(config.programs.size) is some(reason) {
     return io.report(1, "supervisor: {system.unquoted_line(reason)}")
   }
 

@@ -1,6 +1,11 @@
-// Shares out the limit on open files. The programs come first, and connections get what's left.
+// Shares out the limit on open files. The programs and the operators come first, and viewers get
+// what's left. Each connection takes one file, which is its place.
 import io
 import unix
+
+pub const max_viewers = 256
+pub const operator_places = 16  // Viewers can't take these.
+pub const max_places = max_viewers + operator_places
 
 // A run has two pipes, and three more for its helper.
 const files_per_program = 5
@@ -28,20 +33,34 @@ fn is_inherited(number: Str) -> Bool {
   flags.any(bits => (bits & close_on_exec) == 0)
 }
 
-pub fn OpenFiles.with_connections(self, count: Size) -> OpenFiles {
-  OpenFiles { limit: @limit, taken: @taken + count }
-}
-
 // Returns how many files are left beside this many programs. It's negative if they don't fit.
 pub fn OpenFiles.left_beside(self, programs: Size) -> Int {
   @limit - @taken - programs * files_per_program
 }
 
-// Says why this many programs can't be run, or returns none if they can.
-pub fn OpenFiles.refusal(self, programs: Size) -> Text? {
-  claim (result is none) == (@left_beside(programs) >= 0)
+fn OpenFiles.left_for_viewers(self, programs: Size) -> Int {
+  @left_beside(programs) - operator_places
+}
 
-  left = @left_beside(programs)
+// Returns how many viewers there may be beside this many programs.
+pub fn OpenFiles.viewer_places(self, programs: Size) -> Int {
+  min(@left_for_viewers(programs), max_viewers)
+}
+
+// Returns how many connections there may be, of any kind. Further ones wait for a place.
+pub fn OpenFiles.places(self, programs: Size) -> Int { @viewer_places(programs) + operator_places }
+
+// Returns what the present connections leave for a reload. Those that aren't viewers only count
+// once they've outgrown the operators' places.
+pub fn OpenFiles.beside_clients(self, viewers: Size, connections: Size) -> OpenFiles {
+  OpenFiles { limit: @limit, taken: @taken + max(viewers, connections - operator_places) }
+}
+
+// Says why this many programs can't be run beside every operator, or returns none if they can.
+pub fn OpenFiles.refusal(self, programs: Size) -> Text? {
+  claim (result is none) == (@left_beside(programs) >= operator_places)
+
+  left = @left_for_viewers(programs)
   if left >= 0 { return none }
   "the limit on open files is too low: it's {@limit}, and has to be at least {@limit - left}"
 }

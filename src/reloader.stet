@@ -7,7 +7,7 @@ import tasks
 import ./changes
 import ./config { Config }
 import ./ids { ProgramId }
-import ./open_files { OpenFiles }
+import ./open_files { OpenFiles, operator_places }
 import ./programs { Programs }
 import ./protocol { Ending }
 
@@ -81,7 +81,9 @@ pub fn Reloader.begin(edit self, edit programs: Programs, open_files: OpenFiles)
     old @under_way is none and last Config.read returned config
   }
 
-  claim before Programs.reconfigure(_, config) { open_files.left_beside(config.programs.size) >= 0 }
+  claim before Programs.reconfigure(_, config) {
+    open_files.left_beside(config.programs.size) >= operator_places
+  }
 
   plan = @plan(programs, open_files) catch refusal {
     refusal.answer().log()
