@@ -105,12 +105,12 @@ pub fn Control.handle_events(edit self, edit programs: Programs, edit reloader: 
       :accepted(connection, _) => @admit(connection)
       :data(client, bytes) => @receive(client, bytes, edit programs, edit reloader)
       :read_closed(client) => if @requesting.has(client) {
-        @finish(client, :error("a request has to end with a newline"))
+        @end_reply(client, :error("a request has to end with a newline"))
       } else {
         @detach(client)
       }
       :writable(_) => {}  // This has ended the wait, so `serve_viewers` will try again.
-      :closed(client, _) => @release(client)
+      :closed(client, _) => @free_place(client)
     }
   }
 
@@ -118,7 +118,7 @@ pub fn Control.handle_events(edit self, edit programs: Programs, edit reloader: 
   now = Clock.monotonic()
   for client in @requesting.keys() {
     if @requesting.get(client) is some(request) and request.deadline <= now {
-      @finish(client, :error("no request"))
+      @end_reply(client, :error("no request"))
     }
   }
 }
@@ -130,9 +130,9 @@ pub fn Control.answer_waiting(edit self, programs: Programs, reloaded: Answer?) 
 
     match awaited {
       :program(id, goal) => if goal.outcome(programs.all[id].lifecycle) is some(ending) {
-        @finish(client, ending)
+        @end_reply(client, ending)
       }
-      :reload => if reloaded is some(answer) { @answer(client, answer) }
+      :reload => if reloaded is some(answer) { @answer_reload(client, answer) }
     }
   }
 }
@@ -239,13 +239,13 @@ pub fn Control.close(edit self) {
     @detach(client)
   }
 
-  for client in @requesting.keys() { @finish(client, :error("it's shutting down")) }
+  for client in @requesting.keys() { @end_reply(client, :error("it's shutting down")) }
 
   tasks.limit_waits(deadline - Clock.monotonic(), () => {
     while not @connections.is_empty() and not tasks.is_canceled() {
       @connections.wait()
       while @connections.next() is some(event) {
-        if event is :closed(client, _) { @release(client) }
+        if event is :closed(client, _) { @free_place(client) }
       }
     }
   })
@@ -281,7 +281,7 @@ fn Control.admit(edit self, take connection: net.Conn) {
     }
   } else {
     logging.warn("refused another user")
-    @finish(client, :error("only root and the supervisor's own user may connect"))
+    @end_reply(client, :error("only root and the supervisor's own user may connect"))
   }
 }
 
@@ -295,25 +295,25 @@ fn Control.receive(
   edit partial = @requesting.get(client) else return  // Whatever follows a request is ignored.
   edit reader = partial.reader
   has_line = reader.next_from_buffer(edit bytes, false) catch _ {
-    return @finish(client, :error("that request is too long"))
+    return @end_reply(client, :error("that request is too long"))
   }
 
   if not has_line { return }
-  request = Request.parse(reader.line()) else return @finish(client, :error("unknown request"))
+  request = Request.parse(reader.line()) else return @end_reply(client, :error("unknown request"))
   _ = @requesting.swap_remove(client)
-  if request is :reload | :dry_run { @release_former_viewers() }
+  if request is :reload | :dry_run { @free_former_viewers_places() }
   match request {
-    :list => @finish(client, :ok, listing.of_programs(programs, Clock.monotonic()))
+    :list => @end_reply(client, :ok, listing.of_programs(programs, Clock.monotonic()))
     :act(action, name) => @act(client, action, name, edit programs)
     :attach(names) => @attach(client, names, programs)
     :reload => {
       reloader.begin(edit programs, @files_for_reload()) catch refusal {
-        return @answer(client, refusal.answer())
+        return @answer_reload(client, refusal.answer())
       }
 
       @waiting[client] = :reload
     }
-    :dry_run => @answer(client, reloader.dry_run(programs, @files_for_reload()))
+    :dry_run => @answer_reload(client, reloader.dry_run(programs, @files_for_reload()))
   }
 }
 
@@ -332,9 +332,9 @@ spec fn Control.is_between_roles(self, client: ClientId) -> Bool {
 fn Control.act(edit self, client: ClientId, action: Action, name: Str, edit programs: Programs) {
   proved require @is_between_roles(client)
 
-  id = programs.find(name) else return @finish(client, :error("no program is named {name}"))
+  id = programs.find(name) else return @end_reply(client, :error("no program is named {name}"))
   if programs.is_shutting_down() and action is not :stop {
-    return @finish(client, :error("it's shutting down"))
+    return @end_reply(client, :error("it's shutting down"))
   }
 
   logging.info("requested", [("action", "{action}"), ("program", "{name}")])
@@ -353,12 +353,12 @@ fn Control.attach(edit self, client: ClientId, names: [Text], programs: Programs
   }
 
   viewer_places = @open_files.viewer_places(programs.most_at_once())
-  if @outboxes.size >= viewer_places { @release_former_viewers() }
+  if @outboxes.size >= viewer_places { @free_former_viewers_places() }
   if @outboxes.size >= viewer_places { return @turn_away(client, :error("too many viewers")) }
 
   var ids = List<ProgramId>(), context = Lines.empty()
   for name in names {
-    id = programs.find(name) else return @finish(client, :error("no program is named {name}"))
+    id = programs.find(name) else return @end_reply(client, :error("no program is named {name}"))
     if ids.has(id) { continue }
     ids.push(id)
 
@@ -468,7 +468,7 @@ fn Control.offer_lines(edit self, client: ClientId, max_lag: MaxLag, now: Monoto
       viewer.mark_full(Unread { in_connection: unsent, in_socket }, now)
       if viewer.is_far_behind(max_lag, now) { @cut_off(client) }
     }
-    :closed => @forget(client)
+    :closed => @end_role(client)
   }
 
   false
@@ -484,7 +484,7 @@ fn Control.detach(edit self, client: ClientId) {
 
   viewer = @viewers.swap_remove(client) else return
   @outboxes[client].add(@connections.unsent_bytes(client), viewer.backlog.bytes)
-  @finish(client, :ok, viewer.backlog.bytes)
+  @end_reply(client, :ok, viewer.backlog.bytes)
 }
 
 fn Control.cut_off(edit self, client: ClientId) {
@@ -497,11 +497,11 @@ fn Control.cut_off(edit self, client: ClientId) {
   ])
 
   @outboxes[client].set_missed(missed)
-  @finish(client, missed.ending())
+  @end_reply(client, missed.ending())
 }
 
 // Sends the rest of the reply, however much is already waiting, and then closes the connection.
-fn Control.finish(edit self, client: ClientId, ending: Ending, last_lines: [u8] = []) {
+fn Control.end_reply(edit self, client: ClientId, ending: Ending, last_lines: [u8] = []) {
   // Unless `detach` has taken its backlog, a viewer has to be told how much that was.
   proved require if @viewers.get(client) is some(viewer) {
     last_lines.is_empty() and ending == Missed.of(viewer.backlog).ending()
@@ -514,21 +514,22 @@ fn Control.finish(edit self, client: ClientId, ending: Ending, last_lines: [u8] 
   @connections.set_max_unsent(client, Size.largest())
   _ = @connections.send(client, concat([last_lines, ending.line()]))  // The client may have gone.
   @connections.close(client)
-  @forget(client)
+  @end_role(client)
 }
 
-inline fn Control.answer(edit self, client: ClientId, answer: Answer) {
-  @finish(client, answer.ending, answer.body())
+inline fn Control.answer_reload(edit self, client: ClientId, answer: Answer) {
+  @end_reply(client, answer.ending, answer.body())
 }
 
-// Answers a new client, and frees its place at once. After `finish` it could hold that for 2 s, so
-// a stream of such clients would keep operators waiting.
+// Answers a new client, and frees its place at once. After `end_reply` it could hold that for 2 s,
+// so a stream of such clients would keep operators waiting.
 fn Control.turn_away(edit self, client: ClientId, ending: Ending) {
   _ = Net.write_some(@sockets[client], ending.line())  // Its socket is empty, or else it has gone.
   @connections.abort(client)
 }
 
-fn Control.forget(edit self, client: ClientId) {
+// Stops reading, awaiting or queuing anything for a client. It keeps its place.
+fn Control.end_role(edit self, client: ClientId) {
   _ = @requesting.swap_remove(client)
   _ = @waiting.swap_remove(client)
   _ = @viewers.swap_remove(client)
@@ -536,7 +537,7 @@ fn Control.forget(edit self, client: ClientId) {
 
 // Frees the places of former viewers that have nothing left to be written. Their connections would
 // report that a little later, by when a request that followed a close could have been refused.
-fn Control.release_former_viewers(edit self) {
+fn Control.free_former_viewers_places(edit self) {
   claim @viewers == old @viewers
   claim every client: ClientId {
     if (old self).is_between_roles(client) { @is_between_roles(client) }
@@ -545,14 +546,14 @@ fn Control.release_former_viewers(edit self) {
   for client in @outboxes.keys() {
     if not @viewers.has(client) and @connections.unsent_bytes(client) == 0 {
       @connections.abort(client)  // What's in a Unix socket can still be read.
-      @release(client)
+      @free_place(client)
     }
   }
 }
 
 // Frees a client's place, now that its connection has closed.
-fn Control.release(edit self, client: ClientId) {
-  @forget(client)
+fn Control.free_place(edit self, client: ClientId) {
+  @end_role(client)
   _ = @sockets.swap_remove(client)
   _ = @outboxes.swap_remove(client)
 }
