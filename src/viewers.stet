@@ -1,8 +1,8 @@
-// Decides what each viewer is owed, when a program's output is read, and who is too far behind.
+// Decides what a viewer is owed, whether it's full, and whether it's too far behind.
 // It's told what a viewer's socket holds, but touches no socket or clock, so its rules can be
 // proved.
 import json { Json }
-import ./ids { ClientId, ProgramId }
+import ./ids { ProgramId }
 import ./lines { Lines }
 import ./policy { Period }
 
@@ -109,49 +109,17 @@ pub spec fn Viewer.is_served(self, max_lag: MaxLag, now: MonotonicTime) -> Bool 
   (@stall is none) == @backlog.bytes.is_empty() and not @is_far_behind(max_lag, now)
 }
 
-// Queues a program's lines for each of its viewers.
-pub fn publish(edit viewers: Map<ClientId, Viewer>, program: ProgramId, lines: Lines) {
-  claim every client: ClientId { viewers.has(client) == (old viewers).has(client) }
-  claim every client, before in old viewers {
-    viewers[client].backlog.bytes
-      == if before.programs.has(program) {
-        before.backlog.bytes + lines.bytes
-      } else {
-        before.backlog.bytes
-      }
-  }
-
-  claim every client, before in old viewers {
-    viewers[client].programs == before.programs and viewers[client].stall == before.stall
-  }
-
-  for _, edit viewer in viewers {
-    if viewer.programs.has(program) { viewer.backlog.add(lines) }
-  }
+// Queues a program's lines, if it's one of the viewer's.
+pub fn Viewer.queue(edit self, program: ProgramId, lines: Lines) {
+  if @programs.has(program) { @backlog.add(lines) }
 }
 
-// Makes sure that no viewer is queued any more of a program's lines, even if its name comes back.
-pub fn unsubscribe(edit viewers: Map<ClientId, Viewer>, program: ProgramId) {
-  claim every client: ClientId { viewers.has(client) == (old viewers).has(client) }
-  claim every client, before in old viewers {
-    viewers[client] == Viewer { ..before, programs: before.programs.filter(id => id != program) }
-  }
-
-  for _, edit viewer in viewers { viewer.programs.retain(id => id != program) }
+// Whether it's just as `before` was, apart from having lost this program.
+pub spec fn Viewer.is_without(self, before: Viewer, program: ProgramId) -> Bool {
+  self == Viewer { ..before, programs: before.programs.filter(id => id != program) }
 }
 
-// Whether to read a program's output.
-pub fn wants_output(viewers: Map<ClientId, Viewer>, program: ProgramId) -> Bool {
-  claim result
-    == ((every _, viewer in viewers { not viewer.programs.has(program) })
-      or (any _, viewer in viewers { viewer.programs.has(program) and viewer.stall is none }))
-
-  var is_watched = false
-  for _, viewer in viewers {
-    if not viewer.programs.has(program) { continue }
-    if viewer.stall is none { return true }
-    is_watched = true
-  }
-
-  not is_watched
+// This isn't a method, since no method may change a viewer's programs.
+pub fn unsubscribe(edit viewer: Viewer, program: ProgramId) {
+  viewer.programs.retain(id => id != program)
 }

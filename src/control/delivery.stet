@@ -2,24 +2,28 @@
 part of control
 
 pub fn Control.publish(edit self, id: ProgramId, lines: Lines) {
-  claim lines.bytes.is_empty() or viewers.publish(program: id, lines: lines) called
+  claim lines.bytes.is_empty() or sessions.publish(program: id, lines: lines) called
 
-  if lines.count > 0 { viewers.publish(edit @viewers, id, lines) }
+  if lines.count > 0 { sessions.publish(edit @sessions, id, lines) }
 }
 
 pub fn Control.wants_output(self, id: ProgramId) -> Bool {
-  claim result == viewers.wants_output(@viewers, id)
+  claim result == sessions.wants_output(@sessions, id)
 
-  viewers.wants_output(@viewers, id)
+  sessions.wants_output(@sessions, id)
 }
 
 pub fn Control.serve_viewers(edit self, max_lag: MaxLag, now: MonotonicTime) {
-  claim every _, viewer in @viewers { viewer.is_served(max_lag, now) }
+  claim every client: ClientId {
+    if @viewer(client) is some(viewer) { viewer.is_served(max_lag, now) }
+  }
 
-  clients = @viewers.keys()
+  clients = @clients_where(session => session.viewer() is not none)
   for done, client in clients {
-    invariant every other, viewer in @viewers {
-      clients[done..].has(other) or viewer.is_served(max_lag, now)
+    invariant every other: ClientId {
+      if @viewer(other) is some(viewer) {
+        clients[done..].has(other) or viewer.is_served(max_lag, now)
+      }
     }
 
     @serve_viewer(client, max_lag, now)
@@ -28,10 +32,10 @@ pub fn Control.serve_viewers(edit self, max_lag: MaxLag, now: MonotonicTime) {
 
 // Hands a viewer's lines to its connection, until there are none left or it's full.
 fn Control.serve_viewer(edit self, client: ClientId, max_lag: MaxLag, now: MonotonicTime) {
-  require @viewers.has(client)
+  require @viewer(client) is not none
 
   claim @keeps_other_viewers(old self, client)
-  claim if @viewers.get(client) is some(viewer) { viewer.is_served(max_lag, now) }
+  claim if @viewer(client) is some(viewer) { viewer.is_served(max_lag, now) }
   claim last Control.offer_lines returned false
 
   while @offer_lines(client, max_lag, now) {}
@@ -52,25 +56,26 @@ fn offer_size(backlog: Lines) -> Size {
 // Offers the start of a viewer's backlog to its connection, which takes all of that or none, and
 // cuts the viewer off if it's far behind. Returns true if it was taken, and there's more to offer.
 fn Control.offer_lines(edit self, client: ClientId, max_lag: MaxLag, now: MonotonicTime) -> Bool {
-  require @viewers.has(client)
+  require @viewer(client) is not none
 
   claim @keeps_other_viewers(old self, client)
 
-  spec owed = old @viewers[client].backlog
+  spec was = (old self).viewer(client) else Viewer.new([], Lines.empty())  // It's never none.
+  spec owed = was.backlog
   spec size = if owed.count > 0 { offer_size(owed) } else { 0 }
   claim if owed.count > 0 {
     Conns<ClientId>.send(key: client, bytes: owed.bytes[..size]) called
   }
 
-  claim if @viewers.has(client) { Conns<ClientId>.send.calls.size <= 1 }
-  claim if @viewers.has(client) and Conns<ClientId>.send returned :queued {
-    @outboxes[client].lines.ends_with(owed.bytes[..size])
+  claim if @viewer(client) is not none { Conns<ClientId>.send.calls.size <= 1 }
+  claim if @viewer(client) is not none and Conns<ClientId>.send returned :queued {
+    @viewer_place(client)?.outbox.lines.ends_with(owed.bytes[..size]) == true
   }
 
-  claim if result { @viewers.has(client) }
+  claim if result { @viewer(client) is not none }
 
   // Lines are only forgotten once they've been sent, and the offers go on until one is refused.
-  claim if @viewers.get(client) is some(viewer) {
+  claim if @viewer(client) is some(viewer) {
     if Conns<ClientId>.send returned :full {
       not result
         and viewer.backlog == owed
@@ -84,27 +89,31 @@ fn Control.offer_lines(edit self, client: ClientId, max_lag: MaxLag, now: Monoto
   }
 
   // A connection that's empty takes any amount. That doesn't show that its viewer has room.
-  claim if @viewers.get(client) is some(viewer) and viewer.stall is none {
+  claim if @viewer(client) is some(viewer) and viewer.stall is none {
     owed.bytes.size <= max_unsent_bytes or owed.count == 1
   }
 
   // It's only dropped if its connection has closed, or it's told what it missed.
-  claim @viewers.has(client)
+  claim @viewer(client) is not none
     or Conns<ClientId>.send returned :closed
     or Conns<ClientId>.send(key: client, bytes: Missed.of(owed).ending().line().bytes) called
-  claim before Control.cut_off(control, _) { control.viewers[client].is_far_behind(max_lag, now) }
+  claim before Control.cut_off(control, _) {
+    control.viewer(client) is some(viewer) and viewer.is_far_behind(max_lag, now)
+  }
 
   // It's never cut off for taking too long unless a fresh look shows that nothing has moved.
-  spec was = old @viewers[client]
   claim before Control.cut_off(control, _) {
     (was.stall is some(stall) and owed.bytes.size > stall.first_bytes + max_lag.bytes)
-      or (control.viewers[client].unread == was.unread
+      or (control.viewer(client)?.unread == was.unread
         and last Net.unacked_bytes returned queued
         and queued == was.unread.in_socket)
       or now + max_lag.time == now  // The clock has reached its end.
   }
 
-  edit viewer = @viewers[client]
+  edit session = @sessions[client]
+  socket = session.socket
+  some(ViewerPlace { viewer: some(viewer), outbox }) =
+    edit session.viewer_place() else panic("only a viewer is offered lines")
   if viewer.backlog.count == 0 { return false }
 
   // Once it's full, it has to empty its connection. Otherwise a stuck viewer could take a few more
@@ -114,16 +123,16 @@ fn Control.offer_lines(edit self, client: ClientId, max_lag: MaxLag, now: Monoto
   unsent = @connections.unsent_bytes(client)
   match @connections.send(client, viewer.backlog.bytes[..offered]) {
     :queued => {
-      @outboxes[client].add(unsent, viewer.backlog.bytes[..offered])
+      outbox.add(unsent, viewer.backlog.bytes[..offered])
       viewer.mark_sent(offered, now)
       return viewer.backlog.count > 0
     }
     :full => {
-      in_socket = Net.unacked_bytes(@sockets[client])
+      in_socket = Net.unacked_bytes(socket)
       viewer.mark_full(Unread { in_connection: unsent, in_socket }, now)
       if viewer.is_far_behind(max_lag, now) { @cut_off(client) }
     }
-    :closed => @end_role(client)
+    :closed => session.end_role()
   }
 
   false
@@ -131,22 +140,24 @@ fn Control.offer_lines(edit self, client: ClientId, max_lag: MaxLag, now: Monoto
 
 // Tells a program's viewers that it has been removed, and lets go of those that have no other.
 pub fn Control.dismiss_viewers(edit self, id: ProgramId, name: Str) {
-  claim before viewers.unsubscribe(_, program) { program == id }
-  claim every _, viewer in @viewers { not viewer.programs.has(id) }
-  claim every client, before in old @viewers {
-    if before.programs.any(other => other != id) { @viewers.has(client) }
+  claim before sessions.unsubscribe(_, program) { program == id }
+  claim every client: ClientId { @viewer(client)?.programs.has(id) != true }
+  claim every client: ClientId {
+    if (old self).viewer(client) is some(before) and before.programs.any(other => other != id) {
+      @viewer(client) is not none
+    }
   }
 
-  viewers.publish(edit @viewers, id, Lines.one(name, :note, "removed"))
-  viewers.unsubscribe(edit @viewers, id)
-  spec unsubscribed = @viewers
-  for client in @viewers.keys() {
+  sessions.publish(edit @sessions, id, Lines.one(name, :note, "removed"))
+  sessions.unsubscribe(edit @sessions, id)
+  spec unsubscribed = self
+  for client in @clients_where(session => session.viewer()?.programs.is_empty() == true) {
     invariant every other: ClientId {
-      @viewers.get(other) == unsubscribed.get(other)
-        or (not @viewers.has(other) and unsubscribed.get(other)?.programs.is_empty() == true)
+      @viewer(other) == unsubscribed.viewer(other)
+        or (@viewer(other) is none and unsubscribed.viewer(other)?.programs.is_empty() == true)
     }
 
-    if @viewers[client].programs.is_empty() { @detach(client) }
+    @detach(client)
   }
 }
 
@@ -157,45 +168,51 @@ pub fn Control.cut_off_if_all_full(edit self, id: ProgramId) {
     if (old self).wants_output(other) { @wants_output(other) }
   }
 
-  claim every client, viewer in old @viewers {
-    @viewers.has(client) == ((old self).wants_output(id) or not viewer.programs.has(id))
+  claim every client: ClientId {
+    if (old self).viewer(client) is some(viewer) {
+      (@viewer(client) is not none) == ((old self).wants_output(id) or not viewer.programs.has(id))
+    }
   }
 
   if @wants_output(id) { return }
-  clients = @viewers.keys()
+  clients = @clients_where(session => session.viewer()?.programs.has(id) == true)
   for done, client in clients {
     invariant every other: ClientId {
-      before = (old @viewers).get(other)
-      is_cut_off = before is some(viewer) and viewer.programs.has(id) and clients[..done].has(other)
-      @viewers.get(other) == if is_cut_off { none } else { before }
+      @viewer(other) == if clients[..done].has(other) { none } else { (old self).viewer(other) }
     }
 
-    if @viewers[client].programs.has(id) { @cut_off(client) }
+    @cut_off(client)
   }
 }
 
 // If the client is a viewer, ends its reply after all that it's owed.
 fn Control.detach(edit self, client: ClientId) {
   claim @keeps_other_viewers(old self, client)
-  claim if (old @viewers).get(client) is some(viewer) {
+  claim if (old self).viewer(client) is some(viewer) {
     Conns<ClientId>.send(key: client, bytes: viewer.backlog.bytes + ".ok\n".bytes) called
-      and @outboxes[client].lines.ends_with(viewer.backlog.bytes)
+      and @viewer_place(client)?.outbox.lines.ends_with(viewer.backlog.bytes) == true
   }
 
-  viewer = @viewers.swap_remove(client) else return
-  @outboxes[client].add(@connections.unsent_bytes(client), viewer.backlog.bytes)
+  edit session = @sessions.get(client) else return
+  edit place = session.viewer_place() else return
+  viewer = place.viewer.take() else return
+  place.outbox.add(@connections.unsent_bytes(client), viewer.backlog.bytes)
   @end_reply(client, :ok, viewer.backlog.bytes)
 }
 
 fn Control.cut_off(edit self, client: ClientId) {
-  claim @outboxes[client].missed == Missed.of(old @viewers[client].backlog)
+  claim if (old self).viewer(client) is some(viewer) {
+    @viewer_place(client)?.outbox.missed == Missed.of(viewer.backlog)
+  }
 
-  missed = Missed.of(@viewers[client].backlog)
+  some(ViewerPlace { viewer: some(viewer), outbox }) =
+    edit @viewer_place(client) else panic("only a viewer can be cut off")
+  missed = Missed.of(viewer.backlog)
   logging.log(:warn, "cut off a viewer", numbers: [
     ("missed_lines", missed.lines),
     ("missed_bytes", missed.bytes),
   ])
 
-  @outboxes[client].set_missed(missed)
+  outbox.set_missed(missed)
   @end_reply(client, missed.ending())
 }

@@ -9,21 +9,23 @@ const largest_send_buffer = 1 << 30
 
 // Ends every connection, once its client has had a moment to read what's left.
 pub fn Control.close(edit self) {
-  claim every client, viewer in old @viewers {
-    Conns<ClientId>.send(key: client, bytes: viewer.backlog.bytes + ".ok\n".bytes) called
+  claim every client, session in old @sessions {
+    if session.viewer() is some(viewer) {
+      Conns<ClientId>.send(key: client, bytes: viewer.backlog.bytes + ".ok\n".bytes) called
+    }
   }
 
   deadline = Clock.monotonic() + farewell_time
-  clients = @viewers.keys()
+  clients = @sessions.keys()
   for done, client in clients {
     invariant every at in done..clients.size {
-      @viewers.get(clients[at]) == (old @viewers).get(clients[at])
+      @viewer(clients[at]) == (old self).viewer(clients[at])
     }
 
     @detach(client)
   }
 
-  for client in @requesting.keys() { @end_reply(client, :error("it's shutting down")) }
+  @refuse_all(@clients_where(session => session.role is :requesting(_)), "it's shutting down")
 
   tasks.limit_waits(deadline - Clock.monotonic(), () => {
     while not @connections.is_empty() and not tasks.is_canceled() {
@@ -35,8 +37,9 @@ pub fn Control.close(edit self) {
   })
 
   // The connections mustn't write any more after this.
-  for client, outbox in @outboxes {
-    write_past_limit(@sockets[client], outbox.cut_short(@connections.unsent_bytes(client)))
+  for client, session in @sessions {
+    place = session.viewer_place() else continue
+    write_past_limit(session.socket, place.outbox.cut_short(@connections.unsent_bytes(client)))
   }
 }
 

@@ -9,15 +9,14 @@ fn Control.admit(edit self, take connection: net.Conn) {
     and (peer.user == 0 or peer.user == Process.user())
   @last_id += 1
   client = @last_id
-  @sockets[client] = connection.id()
+  @sessions[client] = Session.new(connection.id(), PartialRequest {
+    reader: LineReader.new_fail_fast(protocol.max_request_bytes),
+    deadline: Clock.monotonic() + request_time,
+  })
+
   if not @connections.add(client, connection) { panic("a client is only accepted if there's room") }
 
-  if is_operator {
-    @requesting[client] = PartialRequest {
-      reader: LineReader.new_fail_fast(protocol.max_request_bytes),
-      deadline: Clock.monotonic() + request_time,
-    }
-  } else {
+  if not is_operator {
     logging.warn("refused another user")
     @end_reply(client, :error("only root and the supervisor's own user may connect"))
   }
@@ -30,7 +29,8 @@ fn Control.receive(
   edit programs: Programs,
   edit reloader: Reloader,
 ) {
-  edit partial = @requesting.get(client) else return  // Whatever follows a request is ignored.
+  edit session = @sessions.get(client) else return
+  edit partial = session.request() else return  // Whatever follows a request is ignored.
   edit reader = partial.reader
   has_line = reader.next_from_buffer(edit bytes, false) catch _ {
     return @end_reply(client, :error("that request is too long"))
@@ -38,7 +38,6 @@ fn Control.receive(
 
   if not has_line { return }
   request = Request.parse(reader.line()) else return @end_reply(client, :error("unknown request"))
-  _ = @requesting.swap_remove(client)
   if request is :reload | :dry_run { @free_former_viewers_places() }
   match request {
     :list => @end_reply(client, :ok, listing.of_programs(programs, Clock.monotonic()))
@@ -49,20 +48,14 @@ fn Control.receive(
         return @answer_reload(client, refusal.answer())
       }
 
-      @waiting[client] = :reload
+      @sessions[client].begin_role(:waiting(:reload))
     }
     :dry_run => @answer_reload(client, reloader.dry_run(programs, @files_for_reload()))
   }
 }
 
-// Whether its request has just been read.
-spec fn Control.is_between_roles(self, client: ClientId) -> Bool {
-  client <= @last_id
-    and not (@requesting.has(client) or @waiting.has(client) or @viewers.has(client))
-}
-
 fn Control.act(edit self, client: ClientId, action: Action, name: Str, edit programs: Programs) {
-  proved require @is_between_roles(client)
+  proved require @is_requesting(client)
 
   id = programs.find(name) else return @end_reply(client, :error("no program is named {name}"))
   if programs.is_shutting_down() and action is not :stop {
@@ -71,22 +64,25 @@ fn Control.act(edit self, client: ClientId, action: Action, name: Str, edit prog
 
   logging.info("requested", [("action", "{action}"), ("program", "{name}")])
   programs.apply(id, action)
-  @waiting[client] = :program(id, Goal.of(action, programs.all[id].lifecycle))
+  goal = Goal.of(action, programs.all[id].lifecycle)
+  @sessions[client].begin_role(:waiting(:program(id, goal)))
 }
 
 fn Control.attach(edit self, client: ClientId, names: [Text], programs: Programs) {
-  proved require @is_between_roles(client)
+  proved require @is_requesting(client)
 
   // A new viewer takes no file that a program or an operator may need, and any other is let in.
   spec files_left = (old @open_files).left_beside(programs.most_at_once()) - operator_places
-  claim if @viewers.has(client) { @outboxes.size <= files_left }
+  claim if @viewer(client) is not none { @viewer_places_taken() <= files_left }
   claim before Control.turn_away(control, _, _) {
-    control.outboxes.size == max_viewers or control.outboxes.size >= files_left
+    control.viewer_places_taken() == max_viewers or control.viewer_places_taken() >= files_left
   }
 
   viewer_places = @open_files.viewer_places(programs.most_at_once())
-  if @outboxes.size >= viewer_places { @free_former_viewers_places() }
-  if @outboxes.size >= viewer_places { return @turn_away(client, :error("too many viewers")) }
+  if @viewer_places_taken() >= viewer_places { @free_former_viewers_places() }
+  if @viewer_places_taken() >= viewer_places {
+    return @turn_away(client, :error("too many viewers"))
+  }
 
   var ids = List<ProgramId>(), context = Lines.empty()
   for name in names {
@@ -99,21 +95,38 @@ fn Control.attach(edit self, client: ClientId, names: [Text], programs: Programs
     context.add(Lines.one(name, :note, "attached ({state})"))
   }
 
-  @viewers[client] = Viewer.new(ids, context)
-  @outboxes[client] = Outbox.new()
+  place = ViewerPlace { viewer: Viewer.new(ids, context), outbox: Outbox.new() }
+  @sessions[client].begin_role(:viewing(place))
 }
 
 // Answers a new client, and frees its place at once. After `end_reply` it could hold that for 2 s,
 // so a stream of such clients would keep operators waiting.
 fn Control.turn_away(edit self, client: ClientId, ending: Ending) {
-  _ = Net.write_some(@sockets[client], ending.line())  // Its socket is empty, or else it has gone.
+  edit session = @sessions[client]
+  _ = Net.write_some(session.socket, ending.line())  // Its socket is empty, or else it has gone.
+  session.end_role()
   @connections.abort(client)
+}
+
+// Gives up on these clients, whose requests haven't arrived.
+fn Control.refuse_all(edit self, clients: [ClientId], reason: Str) {
+  proved require every client in clients { @viewer(client) is none }
+
+  for client in clients {
+    invariant every other in clients { @viewer(other) is none }
+
+    @end_reply(client, :error(reason))
+  }
 }
 
 // Answers each start, stop and restart that's now complete, and the reload if that has just ended.
 pub fn Control.answer_waiting(edit self, programs: Programs, reloaded: Answer?) {
-  for client, awaited in copy @waiting {
-    invariant every other, _ in old @waiting { not @viewers.has(other) }
+  waiting = @sessions.filter_map((client, session) => {
+    if session.role is :waiting(awaited) { (client, awaited) } else { none }
+  })
+
+  for (client, awaited) in waiting {
+    invariant every (other, _) in waiting { @viewer(other) is none }
 
     match awaited {
       :program(id, goal) => if goal.outcome(programs.all[id].lifecycle) is some(ending) {
