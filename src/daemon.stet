@@ -96,12 +96,13 @@ fn Daemon.pass_on_output(edit self) {
     if not @programs.all[id].may_pause(now) { @control.cut_off_if_all_full(id) }
   }
 
+  has_full_viewer = @control.has_full_viewer()  // This saves a search for each program.
   for at, id in ids {
     invariant every later in ids[at..] {
       @programs.all[later].may_pause(now) or @control.wants_output(later)
     }
 
-    @programs.set_reading(id, @control.wants_output(id), now)
+    @programs.set_reading(id, not has_full_viewer or @control.wants_output(id), now)
   }
 }
 

@@ -13,12 +13,18 @@ pub fn Control.wants_output(self, id: ProgramId) -> Bool {
   sessions.wants_output(@sessions, id)
 }
 
+pub fn Control.has_full_viewer(self) -> Bool {
+  claim result or every id: ProgramId { @wants_output(id) }
+
+  @sessions.any((_, session) => session.viewer()?.stall is not none)
+}
+
 pub fn Control.serve_viewers(edit self, max_lag: MaxLag, now: MonotonicTime) {
   claim every client: ClientId {
     if @viewer(client) is some(viewer) { viewer.is_served(max_lag, now) }
   }
 
-  clients = @clients_where(session => session.viewer() is not none)
+  clients = @clients_where(session => session.viewer() is some(viewer) and viewer.backlog.count > 0)
   for done, client in clients {
     invariant every other: ClientId {
       if @viewer(other) is some(viewer) {
