@@ -1,6 +1,5 @@
-// Decides what a viewer is owed, whether it's full, and whether it's too far behind.
-// It's told what a viewer's socket holds, but touches no socket or clock, so its rules can be
-// proved.
+// Decides what a viewer is owed, whether it's full, and whether it's too far behind. It's told what
+// the viewer's socket holds, but touches no socket or clock itself, so its rules can be proved.
 import json { Json }
 import ./ids { ProgramId }
 import ./lines { Lines }
