@@ -12,12 +12,12 @@ None.
 2. **A crashed program comes back,** until it has failed quickly the set number of times in a row.
 3. **Every exit is recorded once,** with its status and under its own name, before that program
    starts again. That goes for any reloads, and for a shutdown too.
-   - An exit goes unrecorded if the supervisor is killed, or if the exits file stays unwritable until
-     a shutdown has ended.
+   - An exit goes unrecorded if the supervisor is killed, or if the exits file stays unwritable
+     until a shutdown has ended.
 4. **A program never runs twice at once,** and nothing that a reload starts runs beside anything
    that it stops.
-   - A process that outlasts SIGKILL, as when it's stuck on a disk, is given up on within about 15 s.
-     The exit is recorded, as `unknown` if it wasn't seen, and the program may start again.
+   - A process that outlasts SIGKILL, as when it's stuck on a disk, is given up on within about
+     15 s. The exit is recorded, as `unknown` if it wasn't seen, and the program may start again.
    - If a run's helper is killed, a process that has left the run's group runs on. So does the rest
      of the group, if the supervisor is killed too.
    - A supervisor that follows a killed one doesn't wait for the old programs to finish dying.
@@ -29,8 +29,8 @@ None.
 7. **A program's output is read only while it has no viewers, or one of them has room.**
    - A dead program's pipe is drained even if every viewer is full, so that no viewer can delay the
      record of its exit.
-8. **As a viewer I get every line in order,** or else I'm cut off and told exactly how much I missed.
-   No line is split, or mixed with another program's. That goes for a shutdown too.
+8. **As a viewer I get every line in order,** or else I'm cut off and told exactly how much I
+   missed. No line is split, or mixed with another program's. That goes for a shutdown too.
    - At a shutdown, the rest of a line has to fit in the socket. README.md has the size.
 9. **As a viewer that keeps reading at the least rate, I'm never cut off for taking too long.**
    - I may still be cut off for `max_lag.bytes`, for holding up a stop, or at a shutdown.
@@ -61,15 +61,13 @@ None.
   `delay_ms` leaves out any fraction that comes from the config, and `list` rounds up to seconds.
 
 ### The exits file and the log
-- A program whose exit can't be recorded, as on a full disk, stays down and is listed as `held`. To
-  put uptime first, pass `--exits /dev/null`.
 - A write that fails is tried again each second, or every 50 ms during a shutdown. A shutdown's 5 s
   count from the signal, if that's later than the last program's end. Meanwhile viewers stay
   attached, and `list` is answered.
 - The exits file is only ever added to, and may be moved away to rotate it. Run numbers begin at 1
   each time that the supervisor starts.
-- A new exits file is private to the supervisor's user, since exits can't be recorded while anyone
-  has it locked. One that's already there keeps its mode.
+- A new exits file is private to the supervisor's user, so that nobody else can lock it. One that's
+  already there keeps its mode.
 - The lock file is private to the user who first ran the supervisor, and stays after it ends.
 - If the log's reader stalls, log lines are dropped. The exits file isn't affected.
 
@@ -87,7 +85,7 @@ None.
 ### Viewers
 - Lines keep their order within standard output and within standard error, but not between the two.
   A last line with no newline is sent when the program ends.
-- A line over `max_line_bytes` is left out whole, and a note takes its place once it ends.
+- A note takes the place of a line over `max_line_bytes`, once that line ends.
 - The supervisor's notes count as lines, both among the recent ones and in what a viewer missed.
 - A stuck viewer is cut off after `max_lag.ms`, even if it's the only one. Its socket is looked at
   every 100 ms, or four times in `max_lag.ms` if that's more often, so it may get two looks longer.
@@ -105,9 +103,9 @@ None.
 - Without /proc, inherited files aren't counted against the limit.
 
 ### Reloads
-- `reload` and SIGHUP read the config again, and log the outcome. If `serve` would refuse it, the
-  answer is `.error` with the reason, on one line. A config that's a pipe or a device is refused
-  too, since reading it could hang the supervisor.
+- A reload logs its outcome. If `serve` would refuse the config, the answer is `.error` with the
+  reason, on one line. A config that's a pipe or a device is refused too, since reading it could
+  hang the supervisor.
 - Programs are matched by name, and compared with their defaults filled in. An unchanged one keeps
   its process, state, wait, count and viewers. `list` follows the new config's order.
 - An *added* program starts. A name that was there earlier carries on its run numbers, but has no
